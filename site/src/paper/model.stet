@@ -1,0 +1,105 @@
+// A model is a design that has been cut out and glued, and lies flat in the closed card.
+import vectors { vec2 }
+import ./design { Design }
+import ./flat { Line, Point, Polygon, covers, overlaps, rectangle }
+import ./piece { Crease, Half, Piece, Side, straddles }
+import ./support { Fold, Id, Seat, Support }
+
+pub const page_width = 110.0
+pub const page_length = 160.0
+pub const page: Polygon = rectangle(0.0, 0.0, page_width, page_length)
+
+// The card's own pages are the first two panels. Each piece then adds its base half and its cover
+// half.
+pub const base = 0
+pub const cover = 1
+
+pub const spine = Crease {
+  line: Line { origin: vec2(0.0, 0.0), along: vec2(0.0, 1.0), out: vec2(1.0, 0.0) },
+  length: page_length,
+  below: base,
+  above: cover,
+}
+
+// Why a support can't be glued where it is.
+pub type Misfit = off_crease(id: Id) | off_paper(id: Id) | tabs_overlap(id: Id, other: Id)
+
+pub type Model { pub readonly pieces: List<Piece> }
+  // Each piece is glued wholly onto paper that was there before it, and clear of the other tabs.
+  claim every i in 0..@pieces.size { is_glued(@pieces[..i], @pieces[i]) }
+
+fn is_glued(earlier: [Piece], piece: Piece) -> Bool {
+  is_on_paper(earlier, piece.base_half)
+    and is_on_paper(earlier, piece.cover_half)
+    and not earlier.any(other => tabs_overlap(other, piece))
+}
+
+fn is_on_paper(earlier: [Piece], half: Half) -> Bool {
+  0 <= half.host < panel_of(earlier.size, :base)
+    and covers(outline_of(earlier, half.host), half.tab)
+}
+
+// A base half is glued to the top of its host and a cover half to the underside, so those never
+// meet.
+fn tabs_overlap(a: Piece, b: Piece) -> Bool {
+  share_paper(a.base_half, b.base_half) or share_paper(a.cover_half, b.cover_half)
+}
+
+fn share_paper(a: Half, b: Half) -> Bool { a.host == b.host and overlaps(a.tab, b.tab) }
+
+fn outline_of(pieces: [Piece], panel: Int) -> [Point] {
+  if panel <= cover { page } else { pieces[panel / 2 - 1].half(side_of(panel)).outline }
+}
+
+pub fn panel_of(piece: Size, side: Side) -> Int {
+  2 * piece + if side == :base { 2 } else { 3 }
+}
+
+pub fn side_of(panel: Int) -> Side {
+  if panel % 2 == 0 { :base } else { :cover }
+}
+
+pub fn Model.new() -> Model { Model { pieces: [] } }
+
+pub fn Model.of(design: Design) -> Model fails Misfit {
+  var model = Model()
+  for support in design.supports { model.glue(support) }
+  model
+}
+
+pub fn Model.glue(edit self, support: Support) fails Misfit {
+  claim if fails { identical(self, old self) }
+
+  crease = @crease(support.seat) else fail Misfit.off_crease(support.id)
+  if not straddles(support, crease) { fail Misfit.off_crease(support.id) }
+  piece = Piece(support, crease)
+  if not (is_on_paper(@pieces, piece.base_half) and is_on_paper(@pieces, piece.cover_half)) {
+    fail Misfit.off_paper(support.id)
+  }
+
+  if @pieces.first_where(other => tabs_overlap(other, piece)) is some(other) {
+    fail Misfit.tabs_overlap(support.id, other.support.id)
+  }
+
+  @pieces.push(piece)
+}
+
+pub fn Model.panel_count(self) -> Int { panel_of(@pieces.size, :base) }
+pub fn Model.outline(self, panel: Int) -> [Point] { outline_of(@pieces, panel) }
+
+// The piece that a panel is half of, or none for a page of the card.
+pub fn Model.owner(self, panel: Int) -> read Piece? {
+  if panel <= cover { none } else { @pieces[panel / 2 - 1] }
+}
+
+pub fn Model.index_of(self, id: Id) -> Size? { @pieces.find_where(piece => piece.support.id == id) }
+
+pub fn Model.crease(self, seat: Seat) -> Crease? {
+  :on(id, fold) = seat else return spine
+  index = try @index_of(id)
+  @pieces[index].crease(fold, panel_of(index, :base))
+}
+
+pub fn Model.seats(self) -> List<Seat> {
+  [Seat.spine] + @pieces.flat_map(piece => Fold.all.map(fold => Seat.on(piece.support.id, fold)))
+}

@@ -1,4 +1,5 @@
 // Supports and models for the other tests to share.
+import random
 import ./design { Design }
 import ./model { Model }
 import ./support { Cut, Dial, Id, Seat, Sizes, Support, limits }
@@ -15,4 +16,28 @@ pub fn peak(id: Id, seat: Seat, at: Int, height: Int, width: Int = 40, sides: In
 
 pub fn glued(supports: [Support]) -> Model {
   Model.of(Design.of(supports)) catch misfit { panic("the sample doesn't fit") }
+}
+
+// Tries many supports of every sort on the newest creases, and keeps the first few that fit.
+pub fn random_model(seed: u32, size: Int = 6) -> Model {
+  var rng = random.new(seed), model = Model()
+  for _ in 0..300 {
+    if model.pieces.size == size { break }
+    seats = model.seats()
+    seat = seats[seats.size - 1 - rng.below(min(seats.size, 7))]
+    cut = Cut.all[rng.below(Cut.all.size)]
+    var support = Support { ..peak(model.pieces.size, seat, 0, 20, 20, 20), cut }
+    support.is_flipped = rng.below(2) == 0
+    for dial in Dial.all {
+      (low, high) = limits(cut.kind, dial)
+
+      // Small supports fit more often, and the limits are where the arithmetic is hardest.
+      value = low + rng.below((high - low) / (1 + rng.below(4)) + 1)
+      support = support.turned(dial, [low, high, value, value, value, value][rng.below(6)])
+    }
+
+    model.glue(support) catch _ {}
+  }
+
+  model
 }

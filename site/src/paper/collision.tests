@@ -1,0 +1,100 @@
+import vectors { vec2 }
+import ./flat { Point, edges }
+import ./pose { Pose }
+import ./samples { box, glued, random_model }
+import ./support { Support }
+
+fn pairs(model: Model, degrees: F64) -> List<(Int, Int)> {
+  crossings(model, Pose(model, degrees).frames).map(it => (it.first, it.second))
+}
+
+test "a tall step and a deep one cut each other where they overlap" {
+  model = glued([box(0, :spine, 80, 20, 40), box(1, :spine, 100, 40, 20)])
+  [crossing] = crossings(model, Pose(model, 90.0).frames) else { panic("expected one crossing") }
+  expect (crossing.first, crossing.second) == (2, 5)
+  middle = crossing.from.mix(crossing.to, 0.5)
+  expect (middle.x.round(), middle.y.round(), middle.z.round()) == (20.0, 90.0, 20.0)
+  expect (crossing.to - crossing.from).length().is_near(10.0, 1e-3)
+}
+
+test "steps that are side by side, nested or stacked don't collide" {
+  degrees = each(0.0, 0.25, 45.0, 90.0, 180.0)
+  neighbor = each(
+    box(1, :spine, 110, 40, 20),
+    box(1, :spine, 80, 10, 10),
+    box(1, :on(0, :base_foot), 15, 20, 40),
+    box(1, :on(0, :inside), 15, 10, 10),
+  )
+  expect pairs(glued([box(0, :spine, 80, 20, 40), neighbor]), degrees) == []
+}
+
+test "paper may pass through the hole that a gable leaves in a roof" {
+  house = Support { ..box(0, :spine, 80, 50, 20, width: 60), cut: :house }.turned(:height, 30)
+  chimney = box(1, :spine, 80, 42, 30, width: 12)
+  expect pairs(glued([house, chimney]), 90.0) == []
+  expect pairs(glued([Support { ..house, cut: :block }, chimney]), 90.0) == [(3, 4)]
+}
+
+// A plainer test of a collision: an edge of one panel goes through the inside of the other.
+fn pierces(model: Model, frames: [Frame], needle: Int, cloth: Int) -> Bool {
+  frame = frames[cloth]
+  edges(model.outline(needle)).any(edge => {
+    from = frames[needle].place(edge.from) - frame.origin
+    to = frames[needle].place(edge.to) - frame.origin
+    (a, b) = (from.dot(frame.normal()), to.dot(frame.normal()))
+    if a.abs() < 0.01 or b.abs() < 0.01 or a * b > 0.0 { return false }
+    hole = from.mix(to, a / (a - b))
+    is_well_inside(model.outline(cloth), vec2(hole.dot(frame.x), hole.dot(frame.y)))
+  })
+}
+
+fn distance_to_edge(polygon: [Point], point: Point) -> F64 {
+  var nearest = F64.infinity()
+  for edge in edges(polygon) {
+    way = edge.to - edge.from
+    foot = edge.from + way * ((point - edge.from).dot(way) / way.dot(way)).clamp(0.0, 1.0)
+    nearest = min(nearest, (point - foot).length())
+  }
+
+  nearest
+}
+
+fn is_inside(polygon: [Point], point: Point) -> Bool {
+  turning = edges(polygon).sum(edge => {
+    (a, b) = (edge.from - point, edge.to - point)
+    a.cross(b).atan2(a.dot(b))
+  })
+
+  turning.abs() > 3.0
+}
+
+fn is_well_inside(polygon: [Point], point: Point) -> Bool {
+  is_inside(polygon, point) and distance_to_edge(polygon, point) > 0.5
+}
+
+test "every piercing is found, and every crossing is on both panels" (seed: u32, turn: u16) {
+  model = random_model(seed)
+  frames = Pose(model, F64(turn % 721) / 4.0).frames
+  found = crossings(model, frames)
+  for second in 0..frames.size {
+    for first in 0..second {
+      if pierces(model, frames, first, second) or pierces(model, frames, second, first) {
+        expect found.any(it => it.first == first and it.second == second)
+      }
+    }
+  }
+
+  for crossing in found {
+    for panel in [crossing.first, crossing.second] {
+      (frame, outline) = (frames[panel], model.outline(panel))
+      offset = crossing.from.mix(crossing.to, 0.5) - frame.origin
+      point = vec2(offset.dot(frame.x), offset.dot(frame.y))
+      expect offset.dot(frame.normal()).abs() < 0.001
+      expect is_inside(outline, point) or distance_to_edge(outline, point) < 0.01
+    }
+  }
+}
+
+test "a corner that has only just gone through the base is found" {
+  expect pairs(random_model(874746642), 2.25).has((0, 8))
+}

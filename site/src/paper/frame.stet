@@ -46,4 +46,20 @@ pub proof fn keeps_distances(frame: Frame, a: Point, b: Point) {
   require a.x.abs() <= 500.0, a.y.abs() <= 500.0, b.x.abs() <= 500.0, b.y.abs() <= 500.0
   claim ((frame.place(a) - frame.place(b)).length_squared() - (a - b).length_squared()).abs()
     <= 1e-3
+
+  way = a - b
+  placed = frame.place(a) - frame.place(b)
+  prove is_within(placed - frame.direction(way), 1e-9)
+  near_lengths(placed, frame.direction(way))
+  keeps_length(frame, way)
+}
+
+proof fn keeps_length(frame: Frame, way: Point) {
+  require way.x.abs() <= 1000.0, way.y.abs() <= 1000.0
+  claim (frame.direction(way).length_squared() - way.length_squared()).abs() <= 5e-4
+}
+
+proof fn near_lengths(a: Place, b: Place) {
+  require is_within(b, 5000.0), is_within(a - b, 1e-9)
+  claim (a.length_squared() - b.length_squared()).abs() <= 1e-4
 }

@@ -28,7 +28,9 @@ pub type Model { pub readonly pieces: List<Piece> }
   // Each piece is glued wholly onto paper that was there before it, and clear of the other tabs.
   claim every i in 0..@pieces.size { is_glued(@pieces[..i], @pieces[i]) }
 
-fn is_glued(earlier: [Piece], piece: Piece) -> Bool {
+spec fn is_glued(earlier: [Piece], piece: Piece) -> Bool {
+  opaque
+
   is_on_paper(earlier, piece.base_half)
     and is_on_paper(earlier, piece.cover_half)
     and not earlier.any(other => tabs_overlap(other, piece))
@@ -81,7 +83,12 @@ pub fn Model.glue(edit self, support: Support) fails Misfit {
     fail Misfit.tabs_overlap(support.id, other.support.id)
   }
 
+  spec earlier = @pieces
+  prove is_glued(earlier, piece)
   @pieces.push(piece)
+  prove every i in 0..=earlier.size { identical(@pieces[..i], earlier[..i]) }
+  prove every i in 0..earlier.size { is_glued(@pieces[..i], @pieces[i]) }
+  prove is_glued(@pieces[..earlier.size], @pieces[earlier.size])
 }
 
 pub fn Model.panel_count(self) -> Int { panel_of(@pieces.size, :base) }

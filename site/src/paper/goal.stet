@@ -1,0 +1,52 @@
+// What a design has to do: stay inside the closed card, and bring its tips to the targets.
+import ./flat { Point }
+import ./frame { Place }
+import ./model { Model, page_length, page_width }
+
+// A tip that's within this many millimeters of a target has reached it.
+pub const reach = 5.0
+
+// A corner may be past the card's edge by this much, which allows for rounding.
+const leeway = 1e-6
+
+pub table Opening | degrees: Int {
+  upright         | 90
+  flat            | 180
+}
+
+pub data Goal { opening: Opening, targets: List<Place> = [] }
+
+pub fn is_on_page(point: Point) -> Bool {
+  -leeway <= point.x <= page_width + leeway and -leeway <= point.y <= page_length + leeway
+}
+
+// The panels that stick out of the closed card. It's convex, so their corners are enough to tell.
+pub fn overhangs(model: Model) -> List<Int> {
+  claim every panel in 0..model.panel_count() {
+    result.has(panel) == not model.outline(panel).all(is_on_page)
+  }
+
+  var found = List<Int>()
+  for panel in 0..model.panel_count() {
+    if not model.outline(panel).all(is_on_page) { found.push(panel) }
+  }
+
+  found
+}
+
+// The tip that's nearest to a target, by its piece's position in the model.
+pub data Approach { piece: Size, tip: Place, distance: F64 }
+
+pub fn nearest(tips: [Place], target: Place) -> Approach? {
+  var best: Approach? = none
+  for piece, tip in tips {
+    distance = (tip - target).length()
+    if distance < (best?.distance else F64.infinity()) { best = Approach { piece, tip, distance } }
+  }
+
+  best
+}
+
+pub fn is_reached(tips: [Place], target: Place) -> Bool {
+  tips.any(tip => (tip - target).length() <= reach)
+}

@@ -1,0 +1,67 @@
+// A trial pulls the card open from shut, a quarter of a degree at a time.
+import ./collision { Crossing, crossings }
+import ./goal { Goal, Opening, is_on_page, is_reached, overhangs }
+import ./model { Model }
+import ./pose { Pose }
+
+pub const steps_per_degree = 4
+
+// How far the card is open. The page shows no angle between two steps.
+pub type Step = Int where 0 <= it <= 180 * steps_per_degree
+
+pub fn degrees(step: Step) -> F64 { F64(step) / F64(steps_per_degree) }
+pub fn last_step(opening: Opening) -> Step { opening.degrees * steps_per_degree }
+
+pub fn crossings_at(model: Model, step: Step) -> List<Crossing> {
+  crossings(model, Pose(model, degrees(step)).frames)
+}
+
+fn is_clear(model: Model, step: Step) -> Bool { crossings_at(model, step).is_empty() }
+
+fn first_jam(model: Model, last: Step) -> Step? {
+  claim if result is some(jam) { jam <= last and not is_clear(model, jam) }
+  claim every step in 0..(result else last + 1) { is_clear(model, step) }
+
+  for step in 0..=last {
+    if not is_clear(model, step) { return step }
+  }
+
+  none
+}
+
+pub type Trial { pub readonly model: Model, pub readonly goal: Goal, pub readonly jam: Step? }
+  // The card jams at the first step where panels collide, and only then.
+  claim if @jam is some(jam) {
+    jam <= last_step(@goal.opening) and not is_clear(@model, jam)
+  }
+  claim every step in 0..(@jam else last_step(@goal.opening) + 1) { is_clear(@model, step) }
+
+pub fn Trial.new(model: Model, goal: Goal) -> Trial {
+  Trial { model, goal, jam: first_jam(model, last_step(goal.opening)) }
+}
+
+// How far the card opens when it's pulled to `wanted`.
+pub fn Trial.pulled_to(self, wanted: Step) -> Step {
+  claim result == min(wanted, @jam else last_step(@goal.opening))
+
+  // Paper never passes through paper on the way.
+  claim every step in 0..result { is_clear(@model, step) }
+
+  min(wanted, @jam else last_step(@goal.opening))
+}
+
+pub fn Trial.is_success(self) -> Bool {
+  claim if result {
+    every step in 0..=last_step(@goal.opening) { is_clear(@model, step) }
+  }
+
+  claim if result {
+    every panel in 0..@model.panel_count() { @model.outline(panel).all(is_on_page) }
+  }
+
+  tips = Pose(@model, F64(@goal.opening.degrees)).tips(@model)
+  not @model.pieces.is_empty()
+    and @jam is none
+    and overhangs(@model).is_empty()
+    and @goal.targets.all(target => is_reached(tips, target))
+}

@@ -1,0 +1,56 @@
+import vectors { vec3 }
+import ./goal { nearest }
+import ./samples { box, glued, peak }
+import ./support { Support }
+
+const step_goal = Goal { opening: :upright, targets: [vec3(20.0, 80.0, 50.0)] }
+
+test "a design succeeds when its tip is within 5 mm of the target" {
+  expect Trial(glued([box(0, :spine, 85, 20, 50)]), step_goal).is_success()
+  expect not Trial(glued([box(0, :spine, 85, 21, 50)]), step_goal).is_success()
+}
+
+test "every target has to be reached, and an empty card is no success" {
+  two = Goal { ..step_goal, targets: step_goal.targets + [vec3(20.0, 20.0, 50.0)] }
+  expect not Trial(glued([box(0, :spine, 80, 20, 50)]), two).is_success()
+  expect Trial(glued([box(0, :spine, 80, 20, 50), box(1, :spine, 20, 20, 50)]), two).is_success()
+  expect not Trial(glued([]), Goal { opening: :flat }).is_success()
+}
+
+test "a design fails if anything sticks out of the closed card" {
+  free = Goal { opening: :upright }
+  expect Trial(glued([box(0, :spine, 80, 60, 50)]), free).is_success()
+  expect not Trial(glued([box(0, :spine, 80, 60, 51)]), free).is_success()
+  expect overhangs(glued([box(0, :spine, 80, 60, 51)])) == [2, 3]
+
+  // This one's tip falls 86.6 toward the near end.
+  expect overhangs(glued([peak(0, :spine, 87, 100)])) == []
+  expect overhangs(glued([peak(0, :spine, 86, 100)])) == [2, 3]
+}
+
+test "crossed steps jam at once, and can't be pulled further" {
+  trial = Trial(glued([box(0, :spine, 80, 20, 50), box(1, :spine, 80, 40, 20)]), step_goal)
+  expect trial.jam == 1 and trial.pulled_to(360) == 1 and trial.pulled_to(0) == 0
+  expect not trial.is_success()
+}
+
+test "a card opens no further than its goal" {
+  expect Trial(glued([box(0, :spine, 80, 20, 50)]), step_goal).pulled_to(720) == 360
+}
+
+test "the nearest tip is found" {
+  tips = [vec3(0.0, 0.0, 0.0), vec3(3.0, 4.0, 10.0), vec3(0.0, 0.0, 30.0)]
+  found = nearest(tips, vec3(0.0, 0.0, 10.0))
+  expect found?.piece == 1 and found?.distance == 5.0
+  expect nearest([], vec3(0.0, 0.0, 10.0)) is none
+}
+
+test "a jam can come partway, and stops the card there" {
+  // The two peaks fall apart when the card is shut, and lean into each other as it opens.
+  near = peak(0, :spine, 40, 60).turned(:rise, -40)
+  far = Support { ..peak(1, :spine, 100, 60), is_flipped: true }.turned(:rise, -40)
+  trial = Trial(glued([near.turned(:width, 20), far.turned(:width, 20)]), Goal { opening: :flat })
+
+  // By hand, the ridges meet halfway when cos(angle / 2) = (sin 40° / 2 - 1/4) / (3/4), at 169.07°.
+  expect trial.jam == 677 and trial.pulled_to(720) == 677 and trial.pulled_to(676) == 676
+}

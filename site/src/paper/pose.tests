@@ -1,4 +1,3 @@
-import ./flat { edges }
 import ./samples { box, glued, peak, random_model }
 import ./support { Support }
 

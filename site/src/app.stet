@@ -1,4 +1,4 @@
-import ./cards
+import ./designs
 import ./drawing/art
 import ./drawing/camera { Camera }
 import ./drawing/scene
@@ -6,7 +6,7 @@ import ./paper/model { Model }
 import ./paper/pose { Pose }
 
 var degrees = 180
-live model = Model.of(cards.castle()) catch _ { Model() }
+live model = Model.of(designs.castle()) catch _ { Model() }
 live lens = Camera.facing(:flat).lens()
 live frames = Pose(@model, F64(@degrees)).frames
 live looks = art.of_model(@model, :flat)

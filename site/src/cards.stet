@@ -1,36 +1,65 @@
-// The cards that come with the page: a finished castle, some challenges and two blank ones.
+// The cards that there are to work on: a finished castle, six challenges and two blank ones.
+import vectors { vec3 }
+import ./designs
 import ./paper/design { Design }
-import ./paper/support { Color, Cut, Id, Seat, Sizes, Support }
+import ./paper/frame { Place }
+import ./paper/goal { Goal, Opening }
 
-fn support(
-  id: Id,
-  seat: Seat,
-  cut: Cut,
-  color: Color,
-  sizes: [Int; 6],
-  is_flipped: Bool = false,
-) -> Support {
-  [position, base_side, cover_side, rise, width, height] = sizes
-  Support {
-    id,
-    seat,
-    cut,
-    color,
-    is_flipped,
-    sizes: Sizes { position, base_side, cover_side, rise, width, height },
-  }
+pub table Card  | title: Str   | opening: Opening {
+  showpiece     | "Castle"     | :flat
+  doorstep      | "Doorstep"   | :upright
+  pine          | "Lone pine"  | :flat
+  terraces      | "Terraces"   | :upright
+  snag          | "The snag"   | :flat
+  gatehouse     | "Gatehouse"  | :flat
+  citadel       | "Citadel"    | :flat
+  blank_upright | "Blank 90°"  | :upright
+  blank_flat    | "Blank 180°" | :flat
 }
 
-pub fn castle() -> Design {
-  Design.of([
-    support(0, :spine, :wall, :sand, [40, 64, 64, 0, 78, 36]),
-    support(1, :spine, :wall, :slate, [76, 64, 64, 0, 54, 64]),
-    support(2, :spine, :tower, :sand, [112, 64, 64, 0, 22, 118]),
-    support(3, :on(0, :base_foot), :house, :lilac, [60, 20, 26, 0, 26, 15]),
-    support(4, :on(0, :cover_foot), :house, :lilac, [60, 26, 20, 0, 26, 15], is_flipped: true),
-    support(5, :on(0, :base_foot), :rampart, :gold, [30, 11, 18, 0, 24, 4]),
-    support(6, :on(0, :cover_foot), :rampart, :gold, [30, 18, 11, 0, 24, 4], is_flipped: true),
-    support(7, :on(1, :base_foot), :house, :sky, [42, 18, 52, 0, 20, 14]),
-    support(8, :on(1, :cover_foot), :house, :sky, [42, 52, 18, 0, 20, 14], is_flipped: true),
-  ])
+pub table brief(card: Card) -> Str {
+  :showpiece     => "Nine pieces of folded paper, and one pull raises them all. Click any piece to change it, or learn the craft in the challenges."
+  :doorstep      => "Glue a box pleat across the spine, and drag its handles until its gold tip is in the ring."
+  :pine          => "This card opens flat, which pulls a plain pleat flat too. A V-fold stands up instead, but it needs room to lie down."
+  :terraces      => "Three pleats on the spine would cut through each other. Each one makes new creases at its feet, so build on those."
+  :snag          => "Both tips are in their rings, so what could go wrong? Pull the card, and then mend it."
+  :gatehouse     => "Two of these rings are far from the spine. Raise a wall, and let its feet lift the rest."
+  :citadel       => "Seven rings and no hints. Tall pieces need the most room to lie down in."
+  :blank_upright => "Make whatever you like. This card stands open at a right angle, like a stage."
+  :blank_flat    => "Make whatever you like. This card opens flat on the table."
 }
+
+table rings(card: Card) -> List<(Int, Int, Int)> {
+  :doorstep  => [(40, 100, 50)]
+  :pine      => [(0, 104, 90)]
+  :terraces  => [(68, 80, 20), (40, 80, 42), (20, 80, 84)]
+  :snag      => [(0, 45, 60), (9, 84, 65)]
+  :gatehouse => [(-57, 80, 50), (0, 80, 56), (57, 80, 50)]
+  :citadel   => [(-64, 49, 40), (0, 38, 36), (64, 49, 40), (-48, 80, 70), (0, 76, 66), (48, 80, 70), (0, 112, 118)]
+  else       => []
+}
+
+pub table first_design(card: Card) -> Design {
+  :showpiece => designs.castle()
+  :snag      => designs.tangled_hillside()
+  else       => Design()
+}
+
+// One way to meet a challenge.
+pub table solution(card: Card) -> Design? {
+  :doorstep  => designs.doorstep()
+  :pine      => designs.pine()
+  :terraces  => designs.terraces()
+  :snag      => designs.hillside()
+  :gatehouse => designs.gatehouse()
+  :citadel   => designs.castle()
+  else       => none
+}
+
+pub fn Card.goal(self) -> Goal {
+  targets: List<Place> = rings(self).map(((x, y, z)) => vec3(F64(x), F64(y), F64(z)))
+  Goal { opening: @opening, targets }
+}
+
+pub fn Card.is_challenge(self) -> Bool { not rings(self).is_empty() }
+pub fn Card.next(self) -> Card? { Card.all.get(Int(self) + 1) }

@@ -1,9 +1,48 @@
 @import "stet/look";
 
-/* The build works out the page's colors from this one. `stet doc PAGE-PARTS.look` has the other settings, and the classes. */
-@palette { color: #2a5bd7 }
+@palette { color: #1f6b62; gray: warm }
 
-.scene { background: #173f3c; height: 90vh; width: 100%; }
-.mat { fill: none; stroke: #ffffff14; }
-.shadow { fill: #10203030; }
-.edges { fill: none; stroke: #2b2a3a70; stroke-width: 0.8; stroke-linecap: round; }
+:root {
+  --font-heading: "Iowan Old Style", "Palatino Linotype", Palatino, Georgia, serif;
+  --font-size: 15px;
+  --mat: #16403c;
+  --gold: #ffd257;
+  --jam: hsl(354 92% 58%);
+  --overhang: hsl(27 98% 58%);
+  --desk: light-dark(#faf6ee, #1b1a18);
+}
+
+.app {
+  display: grid;
+  grid-template: auto minmax(0, 1fr) / minmax(0, 1fr);
+  height: 100dvh;
+  background: var(--desk);
+}
+
+.app > header {
+  display: flex;
+  align-items: center;
+  gap: 0 1.5rem;
+  padding: 0.35rem 1rem 0;
+  border-bottom: 1px solid var(--border);
+}
+
+.app h1 {
+  display: flex;
+  align-items: center;
+  gap: 0.5rem;
+  margin: 0;
+  font-size: 1.2rem;
+  white-space: nowrap;
+}
+
+.app > header [role="tablist"] { flex: 1; min-width: 0; border: 0; box-shadow: none; }
+.app > main { padding: 0; }
+
+.table {
+  display: grid;
+  grid-template: "stage" minmax(0, 1fr) / minmax(0, 1fr);
+  height: 100%;
+  margin: 0;
+  padding: 0;
+}

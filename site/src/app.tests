@@ -1,9 +1,46 @@
-import test_tabs { css, open_tab }
+import test_tabs { css, open_tab, wait }
 
-test "the castle is drawn at the angle that's chosen" with test_tabs {
+with test_tabs
+
+test "the castle opens by itself" {
   tab = open_tab("/")
-  open = tab.attribute(css(".scene > .shadow"), "d")
-  tab.type("Opening", "90")
-  expect tab.attribute(css(".scene > .shadow"), "d") != open
-  expect tab.count(css(".panel")) >= 20
+  tab.set_frame_rate(10)
+  expect tab.texts(css(".angle")) == ["0°"]
+  wait(4s)
+  expect tab.texts(css(".angle")) == ["180°"]
+  expect tab.count(css(".jammed")) == 0
+}
+
+test "a collision freezes the card, and colors the panels that met" {
+  tab = open_tab("/")
+  tab.set_frame_rate(10)
+  tab.click("The snag")
+  expect tab.count(css(".jammed")) == 0
+  tab.click("Pull")
+  wait(6s)
+  expect tab.value("Opening") == "319"
+  expect tab.count(css(".jammed")) > 0
+
+  tab.type("Opening", "100")
+  expect tab.texts(css(".angle")) == ["25°"]
+  tab.type("Opening", "700")
+  expect tab.value("Opening") == "319"
+  tab.type("Opening", "710")
+  expect tab.value("Opening") == "319"
+}
+
+test "taking hold of the slider, or of another card, stops a pull" {
+  tab = open_tab("/")
+  tab.set_frame_rate(10)
+  wait(1s)
+  tab.type("Opening", "180")
+  wait(4s)
+  expect tab.texts(css(".angle")) == ["45°"]
+
+  tab.click("Pull")
+  wait(1s)
+  tab.click("Doorstep")
+  expect tab.texts(css(".angle")) == ["90°"]
+  wait(500ms)
+  expect tab.texts(css(".angle")) == ["90°"]
 }

@@ -1,0 +1,15 @@
+// The panels that are at fault, which every view colors alike.
+import ../paper/collision { Crossing }
+import ../paper/goal { overhangs }
+import ../paper/trial { crossings_at }
+import ./motion
+import ./workshop
+
+pub live jam_crossings: List<Crossing> = if motion.verdict?.jam is some(jam) {
+  crossings_at(workshop.model, jam)
+} else {
+  []
+}
+
+pub live jammed = (@jam_crossings + motion.cuts).flat_map(it => [it.first, it.second])
+pub live sticking_out = overhangs(workshop.model)

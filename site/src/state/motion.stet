@@ -1,0 +1,95 @@
+// How far the card is open, and what pulling it has shown.
+import math { pi }
+import ../paper/collision { crossings }
+import ../paper/pose { Pose }
+import ../paper/trial { Step, Trial, degrees, last_step }
+import ./workshop
+
+// How far someone is pulling. It's none while the card is laid open to be worked on.
+var pull: Step? = none
+
+// Whether this design has been pulled as far as it goes.
+var is_judged = false
+
+// A trial takes a moment, so there's none until the card is pulled.
+live needs_trial = @pull is not none or @is_judged
+live trial: Trial? = if @needs_trial { Trial(workshop.model, workshop.goal) } else { none }
+
+pub live verdict: Trial? = if @is_judged { @trial } else { none }
+pub live last = last_step(workshop.goal.opening)
+
+pub live step: Step = if (@trial, @pull) is (some(trial), some(pull)) {
+  trial.pulled_to(pull)
+} else {
+  @last
+}
+
+pub live is_frozen = @pull is not none and @trial?.jam == @step
+pub live is_fully_open = @step == @last and not play.running
+
+// Paper has no thickness here, so a card that's shut or flat is drawn a hair from that, where its
+// layers still have an order.
+pub live pose = Pose(workshop.model, degrees(@step).clamp(0.05, 179.95))
+pub live open_pose = Pose(workshop.model, degrees(@last))
+
+// Where paper cuts through paper, at the angle that's shown.
+pub live cuts = if @step == @last {
+  crossings(workshop.model, @open_pose.frames)
+} else if @is_frozen {
+  crossings(workshop.model, @pose.frames)
+} else {
+  []
+}
+
+pub fn pull_by_hand(wanted: Step) {
+  play.stop()
+  pull_to(wanted)
+}
+
+fn pull_to(wanted: Step) {
+  @pull = wanted
+  if @is_frozen or @step == @last { @is_judged = true }
+}
+
+pub fn lay_open() {
+  play.stop()
+  @pull = none
+}
+
+pub fn forget_trial() {
+  lay_open()
+  @is_judged = false
+}
+
+// Shuts the card, and then pulls it open as far as it goes.
+pub action play(starts_shut: Bool = false) {
+  restart if running
+
+  @is_judged = false
+  @pull = if starts_shut { 0 } else { @step }
+  from = @step
+  var glide = Glide { from, to: 0, milliseconds: 1.0 + F64(from) * 1.1 }
+  var last_frame = await Window.next_frame()
+  while not @is_judged {
+    now = await Window.next_frame()
+
+    // A hidden tab gets no frames, so a long gap counts as a short one.
+    glide.elapsed += min(now - last_frame, 100.0)
+    last_frame = now
+    if glide.to > 0 {
+      pull_to(glide.step())
+    } else {
+      @pull = glide.step()
+      if glide.elapsed > glide.milliseconds + 300.0 {
+        glide = Glide { from: 0, to: @last, milliseconds: 1400.0 + F64(@last) * 1.6 }
+      }
+    }
+  }
+}
+
+data Glide { from: Step, to: Step, milliseconds: F64, elapsed: F64 = 0.0 }
+
+fn Glide.step(self) -> Step {
+  eased = (1.0 - (pi * min(@elapsed / @milliseconds, 1.0)).cos()) / 2.0
+  (F64(@from) + F64(@to - @from) * eased).round().to_int_clamped(0, 720)
+}

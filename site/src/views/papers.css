@@ -1,0 +1,11 @@
+.mat { fill: none; stroke: #ffffff0e; }
+.mat.major { stroke: #ffffff1c; }
+.shadow { fill: #0c1c2c33; pointer-events: none; }
+
+.edges { fill: none; stroke: #2b2a3a78; stroke-width: 0.8; stroke-linecap: round; }
+
+.traced { opacity: 0.3; }
+.traced.jammed { opacity: 0.88; }
+.jammed .edges { stroke: #5c0512; stroke-width: 1.4; }
+
+.cuts { fill: none; stroke: #fff; stroke-width: 5; stroke-linecap: round; pointer-events: none; }

@@ -1,0 +1,53 @@
+// Draws the table, the card and the pieces on it.
+import ../drawing/art { Art }
+import ../drawing/camera { Lens }
+import ../drawing/paint
+import ../drawing/path
+import ../drawing/scene { Fill }
+import ../paper/flat { Segment }
+import ../state/faults
+import ../state/motion
+import ../state/workshop
+
+live printed = art.of_model(workshop.model, workshop.goal.opening)
+
+live looks = List.filled_by(@printed.size, panel => {
+  if faults.jammed.has(panel) { return Art { paper: paint.jammed, prints: [] } }
+  if faults.sticking_out.has(panel) { return Art { paper: paint.sticking_out, prints: [] } }
+  @printed[panel]
+})
+
+pub view Mat(lens: Lens) {
+  <path class="mat" d={scene.mat_lines(lens, 10)}/>
+  <path class="mat major" d={scene.mat_lines(lens, 50)}/>
+  <path class="shadow" d={scene.table_shadow(motion.pose.frames, lens)}/>
+}
+
+pub view Panels(lens: Lens) {
+  live cuts =
+    motion.cuts.map(cut => Segment { from: lens.project(cut.from), to: lens.project(cut.to) })
+
+  for i, layer in scene.layers(workshop.model, motion.pose.frames, @looks, lens) key i {
+    is_jammed = faults.jammed.has(layer.panel)
+
+    // A jam is often deep inside a card that's nearly shut, so the rest turns to tracing paper.
+    <g
+      class="panel"
+      data-panel={layer.panel}
+      class.jammed={is_jammed}
+      class.traced={motion.is_frozen}
+    >
+      for j, fill in layer.fills key j { <Painted fill={fill}/> }
+      <path class="shadow" d={layer.shadows}/>
+      <path class="edges" d={layer.edges}/>
+    </g>
+  }
+  <path class="cuts" d={path.of_segments(@cuts)}/>
+}
+
+pub view Painted(fill: Fill) {
+  <path
+    d={fill.path}
+    fill="hsl({fill.paint.hue} {fill.paint.saturation}% {fill.paint.lightness}%)"
+  />
+}

@@ -41,7 +41,7 @@
 
 .table {
   display: grid;
-  grid-template: "stage" minmax(0, 1fr) / minmax(0, 1fr);
+  grid-template: "report stage" minmax(0, 1fr) / 17.5rem minmax(0, 1fr);
   height: 100%;
   margin: 0;
   padding: 0;

@@ -3,6 +3,7 @@ import widgets/tabs
 import ./cards { Card }
 import ./state/motion
 import ./state/workshop
+import ./views/report { Report }
 import ./views/stage { Stage }
 
 // The castle opens by itself, to show what the page is for.
@@ -28,6 +29,7 @@ view Page() {
     </header>
     <main>
       <tabs.Panel id="cards" class="table">
+        <Report/>
         <Stage key={workshop.card.name}/>
       </tabs.Panel>
     </main>

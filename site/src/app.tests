@@ -44,3 +44,28 @@ test "taking hold of the slider, or of another card, stops a pull" {
   wait(500ms)
   expect tab.texts(css(".angle")) == ["90°"]
 }
+
+test "the report says what's wrong with the snag, once it has been pulled" {
+  tab = open_tab("/")
+  tab.click("The snag")
+  expect tab.texts(css(".check.passed .title"))
+    == ["Hides when closed", "Ring 1 has tip A", "Ring 2 has tip B"]
+  expect tab.texts(css(".check small")) == ["Pull to find out"]
+
+  tab.type("Opening", "700")
+  expect tab.texts(css(".check.failed small")) == ["B hits A at 80°"]
+  expect tab.texts(css(".banner p")) == ["Jammed at 80°. B hits A."]
+  expect tab.count(css(".target.reached")) == 0
+
+  tab.click("Lay it open")
+  expect tab.texts(css(".angle")) == ["180°"]
+  expect tab.count(css(".jammed")) > 0 and tab.count(css(".target.reached")) == 2
+}
+
+test "an empty card opens, but is no success" {
+  tab = open_tab("/")
+  tab.click("Blank 90°")
+  tab.type("Opening", "0")
+  tab.type("Opening", "360")
+  expect tab.texts(css(".banner p")) == ["It opens, but there's nothing in it yet."]
+}

@@ -24,13 +24,15 @@ pub live step: Step = if (@trial, @pull) is (some(trial), some(pull)) {
   @last
 }
 
-pub live is_frozen = @pull is not none and @trial?.jam == @step
+pub live is_pulled = @pull is not none
+pub live is_frozen = @is_pulled and @trial?.jam == @step
 pub live is_fully_open = @step == @last and not play.running
 
 // Paper has no thickness here, so a card that's shut or flat is drawn a hair from that, where its
 // layers still have an order.
 pub live pose = Pose(workshop.model, degrees(@step).clamp(0.05, 179.95))
 pub live open_pose = Pose(workshop.model, degrees(@last))
+pub live open_tips = @open_pose.tips(workshop.model)
 
 // Where paper cuts through paper, at the angle that's shown.
 pub live cuts = if @step == @last {

@@ -4,8 +4,11 @@
 
 .edges { fill: none; stroke: #2b2a3a78; stroke-width: 0.8; stroke-linecap: round; }
 
-.traced { opacity: 0.3; }
+.traced { opacity: 0.5; }
+.traced[data-panel="0"] { opacity: 1; }
+.traced[data-panel="1"] { opacity: 0.3; }
 .traced.jammed { opacity: 0.88; }
-.jammed .edges { stroke: #5c0512; stroke-width: 1.4; }
+.jammed .edges { stroke: #5c0512; stroke-width: 2; }
 
 .cuts { fill: none; stroke: #fff; stroke-width: 5; stroke-linecap: round; pointer-events: none; }
+.impact { fill: none; stroke: #fff; stroke-width: 2; stroke-dasharray: 4 4; pointer-events: none; }

@@ -43,6 +43,10 @@ pub view Panels(lens: Lens) {
     </g>
   }
   <path class="cuts" d={path.of_segments(@cuts)}/>
+  for i, cut in @cuts key i {
+    middle = cut.from.mix(cut.to, 0.5)
+    <circle class="impact" cx={middle.x} cy={middle.y} r="16"/>
+  }
 }
 
 pub view Painted(fill: Fill) {

@@ -16,7 +16,7 @@
   outline-offset: -2px;
 }
 
-.recenter { position: absolute; right: 0.75rem; bottom: 4.75rem; }
+.recenter { position: absolute; right: 0.75rem; top: 0.75rem; }
 
 .pull-bar {
   display: flex;
@@ -26,7 +26,7 @@
   background: #0a2422c0;
 }
 
-.pull-bar input { flex: 1; min-width: 0; accent-color: var(--gold); }
+.pull-bar input { flex: 1; min-width: 0; --primary: var(--gold); }
 .angle { width: 2.6rem; text-align: end; font-size: 1.1rem; }
 
 .pull {

@@ -5,6 +5,9 @@ import ../drawing/camera { Camera, view_height, view_width }
 import ../paper/trial { Step, degrees }
 import ../state/motion
 import ../state/workshop
+import ../wording
+import ./aims { Aims }
+import ./outcome { Outcome }
 import ./papers
 
 pub view Stage() {
@@ -35,7 +38,9 @@ pub view Stage() {
     >
       <papers.Mat lens={@lens}/>
       <papers.Panels lens={@lens}/>
+      <Aims lens={@lens}/>
     </svg>
+    <Outcome/>
     if @camera != Camera.facing(workshop.goal.opening) {
       <button class="small recenter" on.click={@camera = Camera.facing(workshop.goal.opening)}>
         <Icon name={icons.focus}/>
@@ -58,6 +63,6 @@ view PullBar() {
       value={motion.step}
       on.input={motion.pull_by_hand(value)}
     />
-    <span class="angle number">"{degrees(motion.step).to_fixed(0)}°"</span>
+    <span class="angle number">{wording.angle(motion.step)}</span>
   </div>
 }

@@ -1,0 +1,46 @@
+// Says how a pull ended.
+import ../paper/goal { is_reached }
+import ../paper/trial { Trial }
+import ../state/faults
+import ../state/motion
+import ../state/workshop
+import ../wording
+
+pub view Outcome() {
+  <div class="outcome" role="status">
+    if motion.verdict is some(trial) {
+      if trial.jam is some(jam) {
+        <div class="banner jam">
+          <p>
+            <strong>"Jammed at {wording.angle(jam)}."</strong>
+            " {wording.collisions(trial.model, faults.jam_crossings)}."
+          </p>
+          if motion.is_pulled {
+            <button class="small" on.click={motion.lay_open()}>"Lay it open"</button>
+          }
+        </div>
+      } else if trial.is_success() {
+        <div class="banner success">
+          <p><strong>"It rises!"</strong></p>
+          if workshop.card.next() is some(next) and next.is_challenge() {
+            <button class="small" on.click={workshop.open(next)}>
+              if workshop.card.is_challenge() { "Next challenge" } else { "Try a challenge" }
+            </button>
+          }
+        </div>
+      } else {
+        <div class="banner"><p><strong>"It opens,"</strong>" but {shortfall(trial)}."</p></div>
+      }
+    }
+  </div>
+}
+
+fn shortfall(trial: Trial) -> Text {
+  if trial.model.pieces.is_empty() { return "there's nothing in it yet" }
+  if not faults.sticking_out.is_empty() {
+    return "{wording.sticking_out(trial.model, faults.sticking_out)} when it's closed"
+  }
+
+  missed = trial.goal.targets.count(target => not is_reached(motion.open_tips, target))
+  "{missed.with_noun("ring has", "rings have")} no tip"
+}

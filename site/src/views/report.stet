@@ -1,0 +1,104 @@
+// What the card asks for, and how the design measures up.
+import icons { Icon }
+import ../drawing/path
+import ../paper/frame { Place }
+import ../paper/goal { is_reached, nearest }
+import ../paper/model { cover, page, page_length, page_width }
+import ../paper/support { letter }
+import ../state/faults
+import ../state/motion
+import ../state/workshop
+import ../wording
+import ../cards { brief }
+
+type Standing = passed | failed | unknown
+
+pub view Report() {
+  <section class="report" aria-label="The task">
+    <h2>{workshop.card.title}</h2>
+    <p class="brief">{brief(workshop.card)}</p>
+    <ul class="checks">
+      <MotionCheck/>
+      if faults.sticking_out.is_empty() {
+        <Check standing={:passed} title="Hides when closed" detail=""/>
+      } else {
+        <Check
+          standing={:failed}
+          title="Hides when closed"
+          detail={wording.sticking_out(workshop.model, faults.sticking_out)}
+        />
+      }
+      for i, target in workshop.goal.targets key i { <RingCheck number={i + 1} target={target}/> }
+    </ul>
+    <ClosedCard/>
+  </section>
+}
+
+view MotionCheck() {
+  title = "Opens freely"
+
+  if motion.verdict?.jam is some(jam) {
+    hits = wording.collisions(workshop.model, faults.jam_crossings)
+    <Check standing={:failed} title={title} detail="{hits} at {wording.angle(jam)}"/>
+  } else if not motion.cuts.is_empty() {
+    <Check
+      standing={:failed}
+      title={title}
+      detail={wording.collisions(workshop.model, motion.cuts)}
+    />
+  } else if motion.verdict is none {
+    <Check standing={:unknown} title={title} detail="Pull to find out"/>
+  } else {
+    <Check standing={:passed} title={title} detail=""/>
+  }
+}
+
+view RingCheck(number: Int, target: Place) {
+  title = "Ring {number}"
+
+  if nearest(motion.open_tips, target) is some(best) {
+    name = letter(workshop.model.pieces[best.piece].support.id)
+    if is_reached(motion.open_tips, target) {
+      <Check standing={:passed} title="{title} has tip {name}" detail=""/>
+    } else {
+      way = wording.directions(target - best.tip, workshop.goal.opening)
+      <Check standing={:unknown} title={title} detail="From tip {name}: {way}"/>
+    }
+  } else {
+    <Check standing={:unknown} title={title} detail="No tip yet"/>
+  }
+}
+
+view Check(standing: Standing, title: Str, detail: Str) {
+  <li class="check {standing.name}">
+    match standing {
+      :passed => <span role="img" aria-label="Passed"><Icon name={icons.circle_check}/></span>
+      :failed => <span role="img" aria-label="Failed"><Icon name={icons.circle_x}/></span>
+      :unknown => <span role="img" aria-label="Not yet"><Icon name={icons.circle_dashed}/></span>
+    }
+    <div>
+      <span class="title">{title}</span>
+      if not detail.is_empty() { <small>{detail}</small> }
+    </div>
+  </li>
+}
+
+// The closed card as if it were held up to the light, with the spine on the left.
+view ClosedCard() {
+  <figure>
+    <svg viewBox="-30 -20 170 200" role="img" aria-label="The pieces inside the closed card">
+      <g transform="translate(0 {page_length}) scale(1 -1)">
+        <rect class="page" width={page_width} height={page_length}/>
+        for panel in cover + 1..workshop.model.panel_count() {
+          <path
+            class="folded"
+            class.outside={faults.sticking_out.has(panel)}
+            d={path.of_polygons([workshop.model.outline(panel)])}
+          />
+        }
+        <path class="spine" d="M0 0V{page_length}"/>
+      </g>
+    </svg>
+    <figcaption>"Inside the closed card"</figcaption>
+  </figure>
+}

@@ -1,0 +1,58 @@
+// Puts what the rules find into words.
+import ./paper/collision { Crossing }
+import ./paper/frame { Place }
+import ./paper/goal { Opening }
+import ./paper/model { Model, base }
+import ./paper/support { letter }
+import ./paper/trial { Step, degrees }
+
+// A page of the card, or the letter of the piece that a panel is half of.
+pub fn panel_name(model: Model, panel: Int) -> Text {
+  if model.owner(panel) is some(piece) { return letter(piece.support.id) }
+  if panel == base { "the base" } else { "the cover" }
+}
+
+pub fn listed(names: [Text]) -> Text {
+  distinct = without_repeats(names)
+  if distinct.size <= 1 { return distinct.join("") }
+  "{distinct[..distinct.size - 1].join(", ")} and {distinct[distinct.size - 1]}"
+}
+
+fn without_repeats(names: [Text]) -> List<Text> {
+  var kept = List<Text>()
+  for name in names {
+    if not kept.has(name) { kept.push(name) }
+  }
+
+  kept
+}
+
+pub fn collisions(model: Model, crossings: [Crossing]) -> Text {
+  listed(crossings.map(it => "{panel_name(model, it.second)} hits {panel_name(model, it.first)}"))
+}
+
+pub fn sticking_out(model: Model, panels: [Int]) -> Text {
+  names = without_repeats(panels.map(panel => panel_name(model, panel)))
+  "{listed(names)} {if names.size == 1 { "sticks" } else { "stick" }} out"
+}
+
+// A jam in the first degree would read as "0°", as if the card were shut.
+pub fn angle(step: Step) -> Text {
+  if 0.0 < degrees(step) < 1.0 { "{degrees(step)}°" } else { "{degrees(step).to_fixed(0)}°" }
+}
+
+// How to move a tip by `offset`, as it looks from the front of the card.
+pub fn directions(offset: Place, opening: Opening) -> Text {
+  (right, back) = if opening == :flat { (offset.x, offset.y) } else { (offset.y, -offset.x) }
+  moves = [(offset.z, "up", "down"), (right, "right", "left"), (back, "back", "forward")]
+  moves
+    .filter(move => move.0.abs() >= 1.0)
+    .map(((by, more, less)) => "{by.abs().to_fixed(0)} mm {if by > 0.0 { more } else { less }}")
+    .join(", ")
+}
+
+expect listed([]) == ""
+  and listed(["A", "A"]) == "A"
+  and listed(["A", "B", "A", "C"]) == "A, B and C"
+
+expect angle(0) == "0°" and angle(1) == "0.25°" and angle(319) == "80°"

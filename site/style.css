@@ -41,7 +41,7 @@
 
 .table {
   display: grid;
-  grid-template: "report stage" minmax(0, 1fr) / 17.5rem minmax(0, 1fr);
+  grid-template: "report stage bench" minmax(0, 1fr) / 16.5rem minmax(0, 1fr) 19.5rem;
   height: 100%;
   margin: 0;
   padding: 0;

@@ -1,8 +1,10 @@
 import icons { Icon }
 import widgets/tabs
+import widgets/toasts
 import ./cards { Card }
 import ./state/motion
 import ./state/workshop
+import ./views/bench { Bench }
 import ./views/report { Report }
 import ./views/stage { Stage }
 
@@ -31,7 +33,9 @@ view Page() {
       <tabs.Panel id="cards" class="table">
         <Report/>
         <Stage key={workshop.card.name}/>
+        <Bench/>
       </tabs.Panel>
     </main>
+    <toasts.ToastList/>
   </div>
 }

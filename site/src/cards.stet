@@ -4,6 +4,7 @@ import ./designs
 import ./paper/design { Design }
 import ./paper/frame { Place }
 import ./paper/goal { Goal, Opening }
+import ./paper/support { Cut, Kind }
 
 pub table Card  | title: Str   | opening: Opening {
   showpiece     | "Castle"     | :flat
@@ -63,3 +64,9 @@ pub fn Card.goal(self) -> Goal {
 
 pub fn Card.is_challenge(self) -> Bool { not rings(self).is_empty() }
 pub fn Card.next(self) -> Card? { Card.all.get(Int(self) + 1) }
+
+// The cut that a new piece starts with, which on a challenge is one that suits it.
+pub fn usual_cut(card: Card, kind: Kind) -> Cut {
+  suited = solution(card)?.supports.first_where(support => support.cut.kind == kind)
+  suited?.cut else if kind == :pleat { Cut.rampart } else { Cut.wall }
+}

@@ -2,8 +2,8 @@
 import ./paper/collision { Crossing }
 import ./paper/frame { Place }
 import ./paper/goal { Opening }
-import ./paper/model { Model, base }
-import ./paper/support { letter }
+import ./paper/model { Misfit, Model, base }
+import ./paper/support { Seat, letter }
 import ./paper/trial { Step, degrees }
 
 // A page of the card, or the letter of the piece that a panel is half of.
@@ -34,6 +34,18 @@ pub fn collisions(model: Model, crossings: [Crossing]) -> Text {
 pub fn sticking_out(model: Model, panels: [Int]) -> Text {
   names = without_repeats(panels.map(panel => panel_name(model, panel)))
   "{listed(names)} {if names.size == 1 { "sticks" } else { "stick" }} out"
+}
+
+pub fn seat(seat: Seat) -> Text {
+  if seat is :on(id, fold) { "{letter(id)}'s {fold.label}" } else { "The spine" }
+}
+
+pub fn misfit(misfit: Misfit) -> Text {
+  match misfit {
+    :off_crease(id) => "{letter(id)} would run past the end of its crease."
+    :off_paper(id) => "One of {letter(id)}'s glue tabs would hang off the paper."
+    :tabs_overlap(id, other) => "The glue tabs of {letter(other)} and {letter(id)} would overlap."
+  }
 }
 
 // A jam in the first degree would read as "0°", as if the card were shut.

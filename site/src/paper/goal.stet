@@ -6,7 +6,7 @@ import ./model { Model, page_length, page_width }
 // A tip that's within this many millimeters of a target has reached it.
 pub const reach = 5.0
 
-// A corner may be past the card's edge by this much, which allows for rounding.
+// A corner or a tip that's exactly on a limit mustn't fail by a rounding error.
 const leeway = 1e-6
 
 pub table Opening | degrees: Int {
@@ -48,5 +48,5 @@ pub fn nearest(tips: [Place], target: Place) -> Approach? {
 }
 
 pub fn is_reached(tips: [Place], target: Place) -> Bool {
-  tips.any(tip => (tip - target).length() <= reach)
+  tips.any(tip => (tip - target).length() <= reach + leeway)
 }

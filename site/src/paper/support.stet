@@ -34,6 +34,10 @@ pub table Fold | label: Str {
 // The crease that a support straddles.
 pub type Seat = spine | on(id: Id, fold: Fold)
 
+pub fn Seat.owner(self) -> Id? {
+  if self is :on(id, _) { id } else { none }
+}
+
 pub type Dial = position | base_side | cover_side | rise | width | height
 
 // Lengths are in millimeters. A V-fold's sides and rise are angles, in degrees.

@@ -1,0 +1,94 @@
+// The piece that's in hand, and the things that can be done to it.
+import widgets/toasts
+import ../cards { usual_cut }
+import ../paper/design { Design }
+import ../paper/fitting
+import ../paper/support { Dial, Id, Kind, Seat, Support, letter }
+import ../wording
+import ./motion
+import ./workshop
+
+type Hand = empty | holding(Id) | placing(Kind)
+
+var hand = Hand.empty
+
+// Why the latest change was refused or cut short, with the design that it was said of.
+var refusal: (Design, Text)? = none
+
+pub live selected: Support? = if @hand is :holding(id) { workshop.design.find(id) } else { none }
+pub live placing: Kind? = if @hand is :placing(kind) and has_room() { kind } else { none }
+
+pub live notice: Text = if @refusal is some((design, why)) and design == workshop.design {
+  why
+} else {
+  ""
+}
+
+pub fn has_room() -> Bool { workshop.design.free_id() is not none }
+
+fn take_up(held: Hand) {
+  @hand = held
+  @refusal = none
+  workshop.end_gesture()
+}
+
+fn refuse(why: Str) { @refusal = (workshop.design, why) }
+
+pub fn put_down() { take_up(:empty) }
+
+pub fn select(id: Id) {
+  take_up(:holding(id))
+  motion.lay_open()
+}
+
+// An empty card has only its spine, so there's no crease to choose.
+pub fn start_placing(kind: Kind) {
+  if @placing == kind { return put_down() }
+  take_up(:placing(kind))
+  motion.lay_open()
+  if workshop.design.supports.is_empty() { place(:spine) }
+}
+
+pub fn place(seat: Seat) {
+  kind = @placing else return
+  id = workshop.design.free_id() else return
+  plain = fitting.plain_support(id, seat, usual_cut(workshop.card, kind))
+  support = fitting.suggest(workshop.model, workshop.goal.opening, plain)
+    else return refuse("There's no room to glue one there. Try another crease.")
+
+  var design = copy workshop.design
+  _ = design.add(support)
+  workshop.change(design)
+  select(id)
+}
+
+// Part of a drag, which `workshop.end_gesture` finishes.
+pub fn turn(dial: Dial, value: Int) {
+  support = @selected else return
+  turned = fitting.turn(workshop.design, support, dial, value)
+  workshop.change_in_gesture(turned.design)
+  if turned.stopped_by is some(why) { refuse(wording.misfit(why)) }
+}
+
+pub fn restyle(changed: Support) {
+  var design = copy workshop.design
+  design.replace(changed)
+  if fitting.misfit(design) is some(why) { return refuse(wording.misfit(why)) }
+  workshop.change(design)
+}
+
+pub fn remove() {
+  support = @selected else return
+  rest = workshop.design.without(support.id)
+  others = workshop.design.supports.size - rest.supports.size - 1
+  workshop.change(rest)
+  put_down()
+  if others > 0 {
+    toasts.show("Peeled off {letter(support.id)} and {others.with_noun("piece", "pieces")} on it.")
+  }
+}
+
+pub fn replace_all(design: Design) {
+  workshop.change(design)
+  put_down()
+}

@@ -1,0 +1,28 @@
+.bench {
+  grid-area: bench;
+  display: flex;
+  flex-direction: column;
+  gap: 0.6rem;
+  padding: 1rem 1rem 0.5rem;
+  overflow-y: auto;
+  outline: none;
+}
+
+.adders { display: grid; grid-template-columns: 1fr 1fr; gap: 0.5rem; }
+.adder { flex-direction: column; gap: 0.15rem; height: auto; padding: 0.5rem; font-weight: 600; }
+.adder[aria-pressed="true"] { box-shadow: 0 0 0 2px var(--primary); }
+.adder svg { width: 3.6rem; height: 2.4rem; stroke-width: 1; stroke-linejoin: round; }
+.adder .card { fill: #fffdf7; stroke: #8b8578; }
+.adder .paper { fill: var(--gold); stroke: #6b5210; }
+
+.hint { margin: 0; color: var(--muted-foreground); }
+
+.creases { display: flex; flex-direction: column; min-height: 6rem; overflow-y: auto; }
+.creases button { flex: none; justify-content: start; }
+
+.pieces { flex: 0 1 auto; min-height: 2.2rem; }
+
+.notice { margin: 0; min-height: 2.7em; font-size: 0.9rem; color: light-dark(#9a4a00, #ffb878); }
+
+footer { display: flex; align-items: center; margin-top: auto; }
+.end { margin-inline-start: auto; }

@@ -1,0 +1,117 @@
+import test_tabs { css, open_tab }
+
+with test_tabs
+
+test "the doorstep is solved by following the directions" {
+  tab = open_tab("/")
+  tab.click("Doorstep")
+  expect tab.texts(css(".check small")) == ["Pull to find out", "No tip yet"]
+  tab.click("Add a Box pleat")
+
+  // The new house is 24 deep and 24 high with a gable of 14, at 80. The ring is at (40, 100, 50).
+  expect tab.is_visible("From tip A: 12 mm up, 20 mm right, 16 mm forward")
+  tab.type("Position", "100")
+  tab.type("Base side", "46")
+  tab.type("Cover side", "36")
+  expect tab.is_visible("From tip A: 6 mm back")
+  tab.type("Opening", "0")
+  tab.type("Opening", "360")
+  expect tab.texts(css(".banner p")) == ["It opens, but 1 ring has no tip."]
+
+  tab.type("Base side", "45")
+  expect tab.count(css(".banner")) == 0
+  tab.type("Opening", "0")
+  tab.type("Opening", "360")
+  expect tab.texts(css(".banner p")) == ["It rises!"]
+}
+
+test "a piece that sticks out is colored, and fails" {
+  tab = open_tab("/")
+  tab.click("Blank 90°")
+  tab.click("Add a Box pleat")
+  tab.type("Base side", "80")
+  expect tab.count(css(".folded.outside")) == 0
+
+  // 80 + 26 + a trim of 5 is 1 mm more than the page.
+  tab.type("Cover side", "26")
+  expect tab.count(css(".folded.outside")) == 1
+  expect tab.texts(css(".check.failed small")) == ["A sticks out"]
+  tab.type("Opening", "0")
+  tab.type("Opening", "360")
+  expect tab.texts(css(".banner p")) == ["It opens, but A sticks out when it's closed."]
+}
+
+test "a second piece goes on the crease that's chosen, and holds the first one's size" {
+  tab = open_tab("/")
+  tab.click("Blank 90°")
+  tab.click("Add a Box pleat")
+  tab.click("Add a Box pleat")
+  expect tab.texts(css(".creases button"))
+    == ["The spine", "A's base-side foot", "A's cover-side foot", "A's inside fold"]
+  tab.click("A's base-side foot")
+  expect tab.texts(css("h3")) == ["Box pleat B"]
+  tab.type("Cover side", "15")
+
+  tab.click("A · Rampart spine")
+  tab.type("Cover side", "8")
+  expect tab.value("Cover side") == "15"
+  expect tab.texts(css(".notice")) == ["One of B's glue tabs would hang off the paper."]
+  tab.type("Cover side", "30")
+  expect tab.texts(css(".notice")) == [""]
+
+  tab.click("Remove")
+  expect tab.is_visible("Peeled off A and 1 piece on it.")
+  expect tab.count(css(".folded")) == 0
+  tab.click("Undo")
+  expect tab.count(css(".folded")) == 4
+}
+
+test "undo takes back one change at a time, and only on this card" {
+  tab = open_tab("/")
+  tab.click("Blank 180°")
+  tab.click("Add a V-fold")
+  tab.type("Height", "40")
+  tab.type("Width", "30")
+  tab.click("Undo")
+  expect (tab.value("Height"), tab.value("Width")) == ("40", "50")
+  tab.click("Undo")
+  expect tab.value("Height") == "50"
+  tab.click("Redo")
+  expect tab.value("Height") == "40"
+
+  tab.click("Lone pine")
+  expect tab.is_disabled("Undo") and tab.is_disabled("Redo") and tab.count(css("h3")) == 0
+}
+
+test "designs outlast a reload, and another tab's change clears the undo history" {
+  tab = open_tab("/")
+  tab.click("Terraces")
+  tab.click("Show me")
+  tab.reload()
+  expect tab.texts(css("h2")) == ["Terraces"] and tab.count(css(".folded")) == 6
+
+  tab.click("Start over")
+  expect not tab.is_disabled("Undo")
+  open_tab("/").click("Add a V-fold")
+  expect tab.count(css(".folded")) == 2 and tab.is_disabled("Undo")
+}
+
+test "a saved design that can't be glued is set aside" {
+  tab = open_tab("/")
+  tab.click("Doorstep")
+  tab.click("Show me")
+  saved = tab.stored(:local, "one-pull.designs") else panic("nothing was saved")
+  tab.store(:local, "one-pull.designs", saved.replace(`"position":100`, `"position":0`))
+  expect tab.count(css(".folded")) == 0
+  tab.click("Add a Box pleat")
+  expect tab.count(css(".folded")) == 2
+}
+
+test "work goes on when the browser's storage is full" {
+  tab = open_tab("/")
+  tab.click("Doorstep")
+  tab.set_storage_full(true)
+  tab.click("Add a Box pleat")
+  tab.type("Width", "60")
+  expect tab.count(css(".folded")) == 2 and tab.value("Width") == "60"
+}

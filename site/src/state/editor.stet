@@ -15,6 +15,9 @@ var hand = Hand.empty
 // Why the latest change was refused or cut short, with the design that it was said of.
 var refusal: (Design, Text)? = none
 
+// The crease whose name is under the pointer or has the focus.
+pub var pointed_at: Seat? = none
+
 pub live selected: Support? = if @hand is :holding(id) { workshop.design.find(id) } else { none }
 pub live placing: Kind? = if @hand is :placing(kind) and has_room() { kind } else { none }
 
@@ -29,6 +32,7 @@ pub fn has_room() -> Bool { workshop.design.free_id() is not none }
 fn take_up(held: Hand) {
   @hand = held
   @refusal = none
+  @pointed_at = none
   workshop.end_gesture()
 }
 
@@ -48,6 +52,8 @@ pub fn start_placing(kind: Kind) {
   motion.lay_open()
   if workshop.design.supports.is_empty() { place(:spine) }
 }
+
+pub fn point_at(seat: Seat?) { @pointed_at = seat }
 
 pub fn place(seat: Seat) {
   kind = @placing else return

@@ -20,7 +20,7 @@
 .creases { display: flex; flex-direction: column; min-height: 6rem; overflow-y: auto; }
 .creases button { flex: none; justify-content: start; }
 
-.pieces { flex: 0 1 auto; min-height: 2.2rem; }
+.pieces { flex: 0 1 auto; min-height: 4rem; }
 
 .notice { margin: 0; min-height: 2.7em; font-size: 0.9rem; color: light-dark(#9a4a00, #ffb878); }
 

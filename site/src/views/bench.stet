@@ -60,7 +60,15 @@ view Creases() {
   </p>
   <div class="creases">
     for i, seat in workshop.model.seats() key i {
-      <button class="small ghost" on.click={editor.place(seat)}>{wording.seat(seat)}</button>
+      <button
+        class="small ghost"
+        on.click={editor.place(seat)}
+        on.pointerenter={editor.point_at(seat)}
+        on.focus={editor.point_at(seat)}
+        on.pointerleave={editor.point_at(none)}
+      >
+        {wording.seat(seat)}
+      </button>
     }
   </div>
 }

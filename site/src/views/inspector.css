@@ -11,5 +11,6 @@ h3 { flex: 1; margin: 0; font-size: 1.05rem; }
 .swatch[aria-pressed="true"] { box-shadow: 0 0 0 2px var(--desk), 0 0 0 4px var(--primary); }
 
 .dial { display: grid; grid-template-columns: 4.9rem minmax(0, 1fr) 3.6rem; align-items: center; gap: 0.4rem; margin: 0; font-weight: 400; }
-.dial input { width: 100%; margin: 0; }
+.dial > * { grid-area: auto; }
+.dial input { min-height: 1.5rem; height: 1.5rem; width: 100%; margin: 0; }
 .amount { text-align: end; color: var(--muted-foreground); }

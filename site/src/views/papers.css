@@ -4,6 +4,9 @@
 
 .edges { fill: none; stroke: #2b2a3a78; stroke-width: 0.8; stroke-linecap: round; }
 
+.piece { cursor: pointer; }
+.selected .edges { stroke: #1462e0; stroke-width: 2.6; }
+
 .traced { opacity: 0.5; }
 .traced[data-panel="0"] { opacity: 1; }
 .traced[data-panel="1"] { opacity: 0.3; }

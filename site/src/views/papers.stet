@@ -5,6 +5,8 @@ import ../drawing/paint
 import ../drawing/path
 import ../drawing/scene { Fill }
 import ../paper/flat { Segment }
+import ../paper/support { Id }
+import ../state/editor
 import ../state/faults
 import ../state/motion
 import ../state/workshop
@@ -23,12 +25,13 @@ pub view Mat(lens: Lens) {
   <path class="shadow" d={scene.table_shadow(motion.pose.frames, lens)}/>
 }
 
-pub view Panels(lens: Lens) {
+pub view Panels(lens: Lens, on.grab: Id) {
   live cuts =
     motion.cuts.map(cut => Segment { from: lens.project(cut.from), to: lens.project(cut.to) })
 
   for i, layer in scene.layers(workshop.model, motion.pose.frames, @looks, lens) key i {
     is_jammed = faults.jammed.has(layer.panel)
+    owner = workshop.model.owner(layer.panel)?.support.id
 
     // A jam is often deep inside a card that's nearly shut, so the rest turns to tracing paper.
     <g
@@ -36,6 +39,9 @@ pub view Panels(lens: Lens) {
       data-panel={layer.panel}
       class.jammed={is_jammed}
       class.traced={motion.is_frozen}
+      class.piece={owner is not none}
+      class.selected={owner is not none and owner == editor.selected?.id}
+      on.pointerdown={if owner is some(id) { on.grab(id) }}
     >
       for j, fill in layer.fills key j { <Painted fill={fill}/> }
       <path class="shadow" d={layer.shadows}/>

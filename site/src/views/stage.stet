@@ -1,21 +1,49 @@
 // The card in three dimensions, and the controls that open it.
 import icons { Icon }
 import extra/gestures
-import ../drawing/camera { Camera, view_height, view_width }
+import ../drawing/camera { Camera, Lens, screen_point, view_height, view_width }
+import ../drawing/handles { Handle }
+import ../paper/flat { Point }
 import ../paper/trial { Step, degrees }
+import ../state/editor
 import ../state/motion
 import ../state/workshop
 import ../wording
 import ./aims { Aims }
+import ./controls { Controls, Grab }
 import ./outcome { Outcome }
 import ./papers
 
 pub view Stage() {
   var camera = Camera.facing(workshop.goal.opening)
   var pointers = gestures.Pointers.new()
+  var pressed = Grab.table
+  var held = Grab.table
   live lens = @camera.lens()
 
-  fn orbit(motion: gestures.Motion) { @camera.orbit(motion.dx, motion.dy, motion.scale) }
+  fn orbit(moved: gestures.Motion) { @camera.orbit(moved.dx, moved.dy, moved.scale) }
+
+  // What's pressed hears the event before the stage does. A second finger makes it a pinch.
+  fn press(event: PointerEvent) {
+    if event.button == 0 { @pointers.press(event) }
+    @held = if @pointers.count() == 1 { @pressed } else { :table }
+    @pressed = :table
+  }
+
+  fn move(event: PointerEvent) {
+    moved = @pointers.move(event) else return
+    pointer = screen_point(event.x, event.y, event.width, event.height)
+    match @held {
+      :handle(handle) => drag(handle, @lens, pointer)
+      :grip => motion.pull_by_hand(handles.pulled(@lens, motion.last, pointer))
+      else => orbit(moved)
+    }
+  }
+
+  fn let_go() {
+    @held = :table
+    workshop.end_gesture()
+  }
 
   <section class="stage" aria-label="The card">
     <svg
@@ -24,10 +52,16 @@ pub view Stage() {
       role="img"
       aria-label="The card in three dimensions. Drag it or use the arrow keys to look around."
       tabindex="0"
-      on.pointerdown={@pointers.press(event)}
-      on.pointermove={if @pointers.move(event) is some(moved) { orbit(moved) }}
-      on.pointerup={@pointers.lift(event)}
-      on.pointercancel={@pointers.cancel(event)}
+      on.pointerdown={press(event)}
+      on.pointermove={move(event)}
+      on.pointerup={
+        if @pointers.lift(event) { tap(@held) }
+        let_go()
+      }
+      on.pointercancel={
+        @pointers.cancel(event)
+        let_go()
+      }
       on.wheel.prevent={@camera.orbit(0.0, 0.0, gestures.wheel(event, always_zooms: true).scale)}
       on.keydown={
         if gestures.key(event, 200.0, 200.0) is some(moved) {
@@ -37,8 +71,9 @@ pub view Stage() {
       }
     >
       <papers.Mat lens={@lens}/>
-      <papers.Panels lens={@lens}/>
+      <papers.Panels lens={@lens} on.grab={@pressed = :piece(value)}/>
       <Aims lens={@lens}/>
+      <Controls lens={@lens} on.grab={@pressed = value}/>
     </svg>
     <Outcome/>
     if @camera != Camera.facing(workshop.goal.opening) {
@@ -49,6 +84,22 @@ pub view Stage() {
     }
     <PullBar/>
   </section>
+}
+
+fn tap(grab: Grab) {
+  match grab {
+    :table => editor.put_down()
+    :piece(id) => editor.select(id)
+    :crease(seat) => editor.place(seat)
+    :grip => motion.play()
+    :handle(_) => {}
+  }
+}
+
+fn drag(handle: Handle, lens: Lens, pointer: Point) {
+  support = editor.selected else return
+  wanted = handles.dragged(workshop.model, motion.open_pose, lens, support, handle, pointer)
+  for dial in handles.dials(support.cut.kind, handle) { editor.turn(dial, wanted.sizes.get(dial)) }
 }
 
 view PullBar() {

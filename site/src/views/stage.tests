@@ -1,0 +1,97 @@
+import test_tabs { BrowserTab, css, open_tab }
+import vectors { vec3 }
+import ../paper/goal { Opening }
+
+with test_tabs
+
+// Where a place in space is on the stage, seen from the front.
+fn seen(opening: Opening, x: F64, y: F64, z: F64) -> Point {
+  Camera.facing(opening).lens().project(vec3(x, y, z))
+}
+
+fn point(tab: BrowserTab, at: Point) { tab.point_at(css(".scene"), at.x, at.y) }
+
+fn click(tab: BrowserTab, at: Point) {
+  point(tab, at)
+  tab.pointer_down()
+  tab.pointer_up()
+}
+
+// The new pleat is 24 deep, 24 high and 44 wide, at 80 along the spine.
+fn with_one_pleat() -> BrowserTab {
+  tab = open_tab("/")
+  tab.click("Blank 90°")
+  tab.click("Add a Box pleat")
+  tab
+}
+
+test "a panel is drawn where its sizes put it" {
+  tab = with_one_pleat()
+  tab.click("Block")
+  tab.type("Base side", "50")
+  corners = [(58.0, 0.0), (102.0, 0.0), (102.0, 24.0), (58.0, 24.0)]
+    .map(((y, z)) => seen(:upright, 50.0, y, z))
+    .map(at => "{at.x.to_fixed(2)} {at.y.to_fixed(2)}")
+  expect tab.attribute(css(`[data-panel="2"] > path:first-of-type`), "d") == "M{corners.join("L")}Z"
+}
+
+test "dragging a handle sizes the piece, as one step to undo" {
+  tab = with_one_pleat()
+  point(tab, seen(:upright, 24.0, 80.0, 0.0))
+  tab.pointer_down()
+  point(tab, seen(:upright, 40.0, 90.0, 0.0))
+  point(tab, seen(:upright, 55.0, 100.0, 0.0))
+  tab.pointer_up()
+  expect (tab.value("Base side"), tab.value("Position")) == ("55", "100")
+  expect not tab.is_visible("Front view")
+
+  point(tab, seen(:upright, 70.0, 50.0, 0.0))
+  tab.click("Undo")
+  expect (tab.value("Base side"), tab.value("Position")) == ("24", "80")
+}
+
+test "a drag that's interrupted lets go of its handle" {
+  tab = with_one_pleat()
+  (from, to) = (seen(:upright, 24.0, 80.0, 0.0), seen(:upright, 55.0, 80.0, 0.0))
+  tab.finger_down(css(".scene"), from.x, from.y)
+  tab.finger_move(css(".scene"), to.x, to.y)
+  tab.cancel_touch()
+  expect tab.value("Base side") == "55"
+
+  tab.finger_down(css(".scene"), -300.0, 250.0)
+  tab.finger_move(css(".scene"), -200.0, 250.0)
+  tab.finger_up()
+  expect tab.value("Base side") == "55" and tab.is_visible("Front view")
+}
+
+test "a click picks a piece, a crease or nothing" {
+  tab = with_one_pleat()
+  click(tab, seen(:upright, 90.0, 20.0, 0.0))
+  expect tab.count(css("h3")) == 0
+  click(tab, seen(:upright, 24.0, 66.0, 12.0))
+  expect tab.texts(css("h3")) == ["Box pleat A"]
+
+  tab.click("Add a Box pleat")
+  click(tab, seen(:upright, 0.0, 64.0, 24.0))
+  expect tab.is_visible("B · Rampart cover-side foot")
+}
+
+test "the grip opens and closes the card by hand" {
+  tab = with_one_pleat()
+  point(tab, seen(:upright, 0.0, 80.0, 110.0))
+  tab.pointer_down()
+  point(tab, seen(:upright, 95.26, 80.0, 55.0))
+  expect tab.texts(css(".angle")) == ["30°"] and tab.count(css(".handle")) == 0
+  point(tab, seen(:upright, -20.0, 80.0, 110.0))
+  tab.pointer_up()
+  expect tab.texts(css(".banner p")) == ["It rises!"]
+}
+
+test "the keys look around, and a button comes back" {
+  tab = with_one_pleat()
+  front = tab.attribute(css(".scene > .shadow"), "d")
+  tab.press_in(css(".scene"), "left")
+  expect tab.attribute(css(".scene > .shadow"), "d") != front
+  tab.click("Front view")
+  expect tab.attribute(css(".scene > .shadow"), "d") == front
+}

@@ -94,6 +94,8 @@ pub fn Model.glue(edit self, support: Support) fails Misfit {
 pub fn Model.panel_count(self) -> Int { panel_of(@pieces.size, :base) }
 pub fn Model.outline(self, panel: Int) -> [Point] { outline_of(@pieces, panel) }
 
+pub fn Model.half(self, panel: Int) -> read Half { @pieces[panel / 2 - 1].half(side_of(panel)) }
+
 // The piece that a panel is half of, or none for a page of the card.
 pub fn Model.owner(self, panel: Int) -> read Piece? {
   if panel <= cover { none } else { @pieces[panel / 2 - 1] }

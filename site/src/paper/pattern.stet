@@ -1,0 +1,84 @@
+// The printable pattern: what to cut, where to fold, and which tab goes where.
+import ./flat { Line, Polygon, Segment, edges }
+import ./layout { Placement, arrange, prints_top_face }
+import ./model { Model, cover, side_of, spine }
+import ./trial { Trial }
+
+// A glue tab, or the place that one is glued to. `panel` is the one that it's printed with.
+pub data Mark { number: Int, panel: Int, outline: Polygon, is_on_back: Bool = false }
+
+// One panel, as it's printed.
+pub data Part { placement: Placement, cuts: List<Segment>, folds: List<Segment> }
+
+pub type Pattern {
+  pub readonly parts: List<Part>,
+  pub readonly tabs: List<Mark>,
+  pub readonly places: List<Mark>,
+}
+  // Every half of every piece has a tab, and the tabs are numbered from 1.
+  claim @tabs.size == @parts.size - 2
+  claim every i, tab in @tabs { tab.number == i + 1 and tab.panel == i + 2 }
+
+  // Every tab has exactly one place, which is on a part of the pattern, and no place is left over.
+  claim every tab in @tabs { @places.count(place => place.number == tab.number) == 1 }
+  claim @places.size == @tabs.size
+  claim every place in @places { 0 <= place.panel < @parts.size }
+
+// Only a design that succeeds has a pattern.
+pub fn Pattern.of(trial: Trial) -> Pattern? {
+  claim (result is not none) == trial.is_success()
+
+  if trial.is_success() { draft(trial.model) } else { none }
+}
+
+fn draft(model: Model) -> Pattern {
+  placements = arrange(model)
+  parts = List.filled_by(model.panel_count(), panel => part(model, panel, placements[panel]))
+  var tabs = List<Mark>(), places = List<Mark>()
+  for panel in 2..model.panel_count() {
+    (half, number) = (model.half(panel), panel - 1)
+    tabs.push(Mark { number, panel, outline: placements[panel].polygon(half.tab) })
+
+    // A base half is glued to its host's top face, and a cover half to the one underneath.
+    places.push(Mark {
+      number,
+      panel: half.host,
+      outline: placements[half.host].polygon(half.tab),
+      is_on_back: (half.side == :base) != prints_top_face(half.host),
+    })
+  }
+
+  Pattern { parts, tabs, places }
+}
+
+pub fn Pattern.sheet_count(self) -> Int {
+  (@parts.map(part => part.placement.sheet).max() else 0) + 1
+}
+
+fn part(model: Model, panel: Int, placement: Placement) -> Part {
+  var sides = edges(model.outline(panel))
+  var hinges: List<Line> = [spine.line]
+  if model.owner(panel) is some(piece) {
+    half = model.half(panel)
+    hinges = [piece.ridge, half.foot]
+
+    // The tab's last side is the glue line, which the outline has already.
+    sides.extend(edges(half.tab)[..3])
+  }
+
+  var part = Part { placement, cuts: [], folds: [] }
+  for side in sides {
+    printed = Segment { from: placement.point(side.from), to: placement.point(side.to) }
+    if hinges.any(hinge => lies_on(hinge, side)) {
+      part.folds.push(printed)
+    } else {
+      part.cuts.push(printed)
+    }
+  }
+
+  part
+}
+
+fn lies_on(line: Line, segment: Segment) -> Bool {
+  line.offset(segment.from).abs() < 1e-6 and line.offset(segment.to).abs() < 1e-6
+}

@@ -1,0 +1,111 @@
+import vectors { vec2 }
+import ./flat { Point, covers, middle, overlaps, rectangle, signed_area }
+import ./frame { Place }
+import ./goal { Goal }
+import ./layout { heading_height, sheet_height, sheet_width }
+import ./pose { Pose }
+import ./samples { box, glued, peak, random_model }
+import ./support { Support }
+
+fn length(segments: [Segment]) -> F64 { segments.sum(it => (it.to - it.from).length()).round_to(3) }
+
+test "only a success has a pattern" {
+  goal = Goal { opening: :upright }
+  expect Pattern.of(Trial(glued([box(0, :spine, 80, 60, 50)]), goal)) is not none
+  expect Pattern.of(Trial(glued([box(0, :spine, 80, 60, 51)]), goal)) is none
+}
+
+test "a step is printed at full size, with its places measured from the spine" {
+  pattern = draft(glued([box(0, :spine, 80, 20, 50)]))
+  expect pattern.sheet_count() == 2
+
+  // The spine is at y = 128, and starts at x = 15. The base is below it.
+  expect pattern.places[0].outline
+    == [vec2(80.0, 148.0), vec2(84.0, 142.0), vec2(106.0, 142.0), vec2(110.0, 148.0)]
+  expect pattern.places[1].outline
+    == [vec2(80.0, 78.0), vec2(84.0, 84.0), vec2(106.0, 84.0), vec2(110.0, 78.0)]
+
+  // The front has two sides of 50, and its tab has one of 22 and two of √52.
+  expect length(pattern.parts[2].cuts) == 136.422 and length(pattern.parts[2].folds) == 60.0
+  expect length(pattern.parts[0].cuts) == 380.0 and length(pattern.parts[0].folds) == 160.0
+}
+
+test "a gable is cut and not folded" {
+  house = Support { ..box(0, :spine, 80, 20, 50, width: 50), cut: :house }
+  expect length(draft(glued([house])).parts[2].folds) == 50.0 + 2.0 * 7.0
+}
+
+test "a place is on the back only inside a piece" {
+  model = glued([
+    box(0, :spine, 80, 40, 40), box(1, :on(0, :base_foot), 15, 20, 22),
+    box(2, :on(0, :inside), 15, 22, 22),
+  ])
+  expect draft(model).places.map(place => (place.panel, place.is_on_back))
+    == [(0, false), (1, false), (0, false), (2, false), (2, true), (3, true)]
+}
+
+fn fits_its_sheet(pattern: Pattern) -> Bool {
+  pattern.parts.all(part => part.cuts.all(cut => {
+    -1e-6 <= cut.from.x <= sheet_width + 1e-6
+      and heading_height - 1e-6 <= cut.from.y <= sheet_height + 1e-6
+  }))
+}
+
+test "the largest pieces fit on a sheet" {
+  expect fits_its_sheet(draft(glued([box(0, :spine, 80, 80, 80, width: 150).turned(:rise, 30)])))
+  tower = Support { ..peak(0, :spine, 40, 120, width: 80, sides: each(20, 50, 80)), cut: :tower }
+  leaning = tower.turned(:cover_side, each(20, 50, 80)).turned(:rise, each(-70, -30, 0, 30, 70))
+  expect fits_its_sheet(draft(glued([leaning])))
+}
+
+test "parts stay on their sheets, and clear of each other's tabs" (seed: u32) {
+  model = random_model(seed)
+  pattern = draft(model)
+  expect fits_its_sheet(pattern)
+  for tab in pattern.tabs {
+    sheet = pattern.parts[tab.panel].placement.sheet
+    for panel, part in pattern.parts {
+      if part.placement.sheet != sheet { continue }
+      expect not overlaps(part.placement.polygon(model.outline(panel)), tab.outline)
+    }
+
+    for other in pattern.tabs[..tab.number - 1] {
+      expect pattern.parts[other.panel].placement.sheet != sheet
+        or not overlaps(other.outline, tab.outline)
+    }
+  }
+}
+
+test "every tab is the shape of its place, and its number lands face to face on it" (seed: u32) {
+  model = random_model(seed)
+  pattern = draft(model)
+  for i, tab in pattern.tabs {
+    place = pattern.places[i]
+    expect covers(
+      pattern.parts[place.panel].placement.polygon(model.outline(place.panel)),
+      place.outline,
+    )
+    for a in 0..4 {
+      for b in 0..a {
+        expect (tab.outline[a] - tab.outline[b]).length()
+          .is_near((place.outline[a] - place.outline[b]).length(), 1e-6)
+      }
+    }
+
+    // Two shapes that meet face to face are mirror images. One that's seen through the paper isn't.
+    is_mirrored = signed_area(tab.outline) * signed_area(place.outline) < 0.0
+    expect is_mirrored != place.is_on_back
+  }
+}
+
+test "a piece's halves are printed joined at the ridge" (seed: u32) {
+  model = random_model(seed)
+  parts = draft(model).parts
+  for i, piece in model.pieces {
+    (lower, upper) = (parts[2 * i + 2].placement, parts[2 * i + 3].placement)
+    expect lower.sheet == upper.sheet
+    for end in [piece.ridge.origin, piece.ridge.at(piece.ridge_length, 0.0)] {
+      expect (lower.point(end) - upper.point(end)).length() < 1e-6
+    }
+  }
+}

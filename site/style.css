@@ -12,6 +12,8 @@
   --desk: light-dark(#faf6ee, #1b1a18);
 }
 
+@page { margin: 9mm; }
+
 .app {
   display: grid;
   grid-template: auto minmax(0, 1fr) / minmax(0, 1fr);

@@ -5,6 +5,7 @@ import ./cards { Card }
 import ./state/motion
 import ./state/workshop
 import ./views/bench { Bench }
+import ./views/printout { Printout }
 import ./views/report { Report }
 import ./views/stage { Stage }
 
@@ -36,6 +37,7 @@ view Page() {
         <Bench/>
       </tabs.Panel>
     </main>
+    <Printout/>
     <toasts.ToastList/>
   </div>
 }

@@ -1,9 +1,7 @@
 import vectors { vec2 }
 import ./flat { Point, covers, middle, overlaps, rectangle, signed_area }
-import ./frame { Place }
 import ./goal { Goal }
 import ./layout { heading_height, sheet_height, sheet_width }
-import ./pose { Pose }
 import ./samples { box, glued, peak, random_model }
 import ./support { Support }
 

@@ -5,6 +5,7 @@ import ../state/faults
 import ../state/motion
 import ../state/workshop
 import ../wording
+import ./printout
 
 pub view Outcome() {
   <div class="outcome" role="status">
@@ -22,6 +23,7 @@ pub view Outcome() {
       } else if trial.is_success() {
         <div class="banner success">
           <p><strong>"It rises!"</strong></p>
+          <button class="small" on.click={printout.open()}>"Get the pattern"</button>
           if workshop.card.next() is some(next) and next.is_challenge() {
             <button class="small" on.click={workshop.open(next)}>
               if workshop.card.is_challenge() { "Next challenge" } else { "Try a challenge" }

@@ -22,6 +22,8 @@ figure { flex: 1 0 9rem; display: grid; grid-template-rows: minmax(0, 1fr) auto;
 figure svg { width: 100%; height: 100%; contain: size; }
 figcaption { margin: 0; text-align: center; font-size: 0.85rem; color: var(--muted-foreground); }
 
+footer { display: grid; margin-top: auto; }
+
 .page { fill: light-dark(#fff, #2c2a27); stroke: var(--muted-foreground); stroke-width: 0.8; }
 .spine { stroke: var(--foreground); stroke-width: 2.5; }
 .folded { fill: #3c9c8e; fill-opacity: 0.16; stroke: #3c9c8e; stroke-width: 0.6; }

@@ -1,5 +1,6 @@
 // What the card asks for, and how the design measures up.
 import icons { Icon }
+import ../cards { brief }
 import ../drawing/path
 import ../paper/frame { Place }
 import ../paper/goal { is_reached, nearest }
@@ -9,7 +10,7 @@ import ../state/faults
 import ../state/motion
 import ../state/workshop
 import ../wording
-import ../cards { brief }
+import ./printout
 
 type Standing = passed | failed | unknown
 
@@ -31,6 +32,12 @@ pub view Report() {
       for i, target in workshop.goal.targets key i { <RingCheck number={i + 1} target={target}/> }
     </ul>
     <ClosedCard/>
+    <footer>
+      <button class="primary" disabled={printout.pattern is none} on.click={printout.open()}>
+        <Icon name={icons.scissors}/>
+        "Printable pattern"
+      </button>
+    </footer>
   </section>
 }
 

@@ -1,0 +1,156 @@
+// The pattern, on sheets that print at full size.
+import icons { Icon }
+import widgets/dialog
+import ../drawing/art { Art }
+import ../drawing/path
+import ../drawing/scene { Fill }
+import ../paper/flat { middle }
+import ../paper/layout { Placement, sheet_height, sheet_width }
+import ../paper/model { Model, cover, panel_of }
+import ../paper/pattern { Mark, Pattern }
+import ../paper/support { letter }
+import ../paper/trial { Trial }
+import ../state/motion
+import ../state/workshop
+import ../wording
+import ./papers { Painted }
+
+var is_open = false
+
+pub live pattern: Pattern? = if motion.verdict is some(trial) { Pattern.of(trial) } else { none }
+
+pub fn open() { @is_open = @pattern is not none }
+
+// Another tab can change the design, and the dialog mustn't then come back at the next success.
+task close_when_gone {
+  restart on @pattern
+
+  if @pattern is none { @is_open = false }
+}
+
+pub view Printout() {
+  var is_colored = true
+
+  if @is_open and @pattern is some(pattern) {
+    looks = art.of_model(workshop.model, workshop.goal.opening)
+    <dialog.Dialog class="printout" aria-label="Pattern" on.close={@is_open = false}>
+      <header>
+        <h2>"Pattern: {workshop.card.title}"</h2>
+        <label><input type="checkbox" checked={edit @is_colored}/>"In color"</label>
+        <button class="primary" on.click={Window.print()}>
+          <Icon name={icons.printer}/>"Print"
+        </button>
+        <button class="icon ghost" aria-label="Close" on.click={@is_open = false}>
+          <Icon name={icons.x}/>
+        </button>
+      </header>
+      <div class="sheets">
+        for sheet in 0..pattern.sheet_count() {
+          <Sheet pattern={pattern} sheet={sheet} looks={looks} is_colored={@is_colored}/>
+        }
+        <Instructions model={workshop.model} pattern={pattern}/>
+      </div>
+    </dialog.Dialog>
+  }
+}
+
+view Sheet(pattern: Pattern, sheet: Int, looks: List<Art>, is_colored: Bool) {
+  live panels = List
+    .filled_by(pattern.parts.size, i => i)
+    .filter(i => pattern.parts[i].placement.sheet == sheet)
+
+  <svg
+    class="sheet"
+    viewBox="-1 -1 {sheet_width + 2.0} {sheet_height + 2.0}"
+    role="img"
+    aria-label="Sheet {sheet + 1}"
+  >
+    <text class="heading" y="5">
+      "{workshop.card.title} · sheet {sheet + 1} of {pattern.sheet_count()}"
+    </text>
+    <path class="cut" d="M{sheet_width - 50.0} 2v3h50v-3"/>
+    <text class="scale" x={sheet_width - 25.0} y="3.5">"50 mm"</text>
+    if is_colored {
+      for panel in @panels {
+        for i, fill in fills(workshop.model, panel, pattern.parts[panel].placement, looks[panel])
+            key i {
+          <Painted fill={fill}/>
+        }
+      }
+    }
+    for mark in pattern.places key mark.number {
+      if @panels.has(mark.panel) { <Numbered mark={mark} is_tab={false}/> }
+    }
+    for mark in pattern.tabs key mark.number {
+      if @panels.has(mark.panel) { <Numbered mark={mark} is_tab={true}/> }
+    }
+    for panel in @panels {
+      <path class="cut" d={path.of_segments(pattern.parts[panel].cuts)}/>
+      <path
+        class="fold"
+        class.valley={panel <= cover}
+        d={path.of_segments(pattern.parts[panel].folds)}
+      />
+    }
+  </svg>
+}
+
+fn fills(model: Model, panel: Int, placement: Placement, look: Art) -> List<Fill> {
+  stock = Fill {
+    paint: look.paper,
+    path: path.of_polygons([placement.polygon(model.outline(panel))]),
+  }
+
+  [stock] + look.prints.map(print => Fill {
+    paint: print.ink,
+    path: path.of_polygons(print.shapes.map(shape => placement.polygon(shape))),
+  })
+}
+
+// A place on the back has its number off center, since there may be one on the front as well.
+view Numbered(mark: Mark, is_tab: Bool) {
+  center = middle(mark.outline)
+  at = if mark.is_on_back { center.mix(middle(mark.outline[..2]), 0.65) } else { center }
+
+  <g class={if is_tab { "tab" } else { "place" }} class.back={mark.is_on_back}>
+    <path d={path.of_polygons([mark.outline])}/>
+    <text x={at.x} y={at.y}>"{mark.number}"</text>
+    if is_tab {
+      <text class="letter" x={at.x + 3.8} y={at.y}>
+        {wording.panel_name(workshop.model, mark.panel)}
+      </text>
+    }
+  </g>
+}
+
+view Instructions(model: Model, pattern: Pattern) {
+  <div class="instructions">
+    <h3>"To make it"</h3>
+    <p>
+      "Print on card stock at 100%, so that the bar on each sheet is 50 mm long. Cut along the solid black lines."
+    </p>
+    <p>
+      "Fold the card shut along its dotted spine. Fold each piece along its dashed lines, with the printed side out and the gray tabs tucked under."
+    </p>
+    <p>"Then glue each tab onto the white place that has its number, in this order:"</p>
+    <ol>
+      for i, piece in model.pieces key piece.support.id {
+        first = panel_of(i, :base) - 2
+        <li>
+          <strong>"{piece.support.cut.label} {letter(piece.support.id)}: "</strong>
+          "{destination(model, pattern.places[first])}, and {destination(model, pattern.places[first + 1])}."
+        </li>
+      }
+    </ol>
+    if pattern.places.any(place => place.is_on_back) {
+      <p>
+        "A place with a dotted edge and a slanted number is on the back. Prick its corners through with a pin."
+      </p>
+    }
+  </div>
+}
+
+fn destination(model: Model, place: Mark) -> Text {
+  face = if place.is_on_back { "the back of " } else { "" }
+  "tab {place.number} onto {face}{wording.panel_name(model, place.panel)}"
+}

@@ -3,8 +3,10 @@ import widgets/tabs
 import widgets/toasts
 import ./cards { Card }
 import ./state/motion
+import ./state/progress
 import ./state/workshop
 import ./views/bench { Bench }
+import ./views/help
 import ./views/printout { Printout }
 import ./views/report { Report }
 import ./views/stage { Stage }
@@ -17,7 +19,7 @@ task greet {
 }
 
 view Page() {
-  <div class="app">
+  <div class="app" on.keydown={help.press(event)}>
     <header>
       <h1><Icon name={icons.castle}/>"Opening With One Pull"</h1>
       <tabs.Tabs
@@ -27,8 +29,14 @@ view Page() {
         selected={workshop.card}
         on.select={workshop.open(value)}
       >
-        view label(card) { {card.title} }
+        view label(card) {
+          {card.title}
+          if progress.is_solved(card) {
+            <span class="solved" title="Solved"><Icon name={icons.check}/></span>
+          }
+        }
       </tabs.Tabs>
+      <help.Help/>
     </header>
     <main>
       <tabs.Panel id="cards" class="table">

@@ -69,3 +69,42 @@ test "an empty card opens, but is no success" {
   tab.type("Opening", "360")
   expect tab.texts(css(".banner p")) == ["It opens, but there's nothing in it yet."]
 }
+
+test "a challenge that's met is ticked for good, and leads to the next" {
+  tab = open_tab("/")
+  tab.click("Doorstep")
+  tab.click("Show me")
+  expect tab.count(css(".solved")) == 0
+  tab.type("Opening", "0")
+  tab.type("Opening", "360")
+  tab.click("Next challenge")
+  expect tab.texts(css("h2")) == ["Lone pine"]
+
+  tab.type("Opening", "0")
+  tab.type("Opening", "720")
+  tab.reload()
+  expect tab.texts(css("[role=tab]:has(.solved)")) == ["Doorstep"]
+}
+
+test "the keys do what the guide says" {
+  tab = open_tab("/")
+  tab.click("Blank 180°")
+  tab.press("v")
+  expect tab.texts(css("h3")) == ["V-fold A"]
+  tab.press_in("Height", "right")
+  tab.press("ctrl+z")
+  expect tab.value("Height") == "50"
+  tab.press("delete")
+  expect tab.count(css(".folded")) == 0
+  tab.press("ctrl+z")
+  tab.press("b")
+  expect tab.count(css(".crease")) == 4
+  tab.press("escape")
+  expect tab.count(css(".crease")) == 0
+
+  // Nothing behind the guide hears a key.
+  tab.press("?")
+  tab.press("b")
+  tab.click("Got it")
+  expect tab.count(css(".crease")) == 0
+}

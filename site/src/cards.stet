@@ -25,7 +25,7 @@ pub table brief(card: Card) -> Str {
   :terraces      => "Three pleats on the spine would cut through each other. Each one makes new creases at its feet, so build on those."
   :snag          => "Both tips are in their rings, so what could go wrong? Pull the card, and then mend it."
   :gatehouse     => "Two of these rings are far from the spine. Raise a wall, and let its feet lift the rest."
-  :citadel       => "Seven rings and no hints. Tall pieces need the most room to lie down in."
+  :citadel       => "Seven rings, and all that you've learned. Tall pieces need the most room to lie down in, so they go at the back."
   :blank_upright => "Make whatever you like. This card stands open at a right angle, like a stage."
   :blank_flat    => "Make whatever you like. This card opens flat on the table."
 }
@@ -34,7 +34,7 @@ table rings(card: Card) -> List<(Int, Int, Int)> {
   :doorstep  => [(40, 100, 50)]
   :pine      => [(0, 104, 90)]
   :terraces  => [(68, 80, 20), (40, 80, 42), (20, 80, 84)]
-  :snag      => [(0, 45, 60), (9, 84, 65)]
+  :snag      => [(0, 45, 60), (-9, 84, 65)]
   :gatehouse => [(-57, 80, 50), (0, 80, 56), (57, 80, 50)]
   :citadel   => [(-64, 49, 40), (0, 38, 36), (64, 49, 40), (-48, 80, 70), (0, 76, 66), (48, 80, 70), (0, 112, 118)]
   else       => []

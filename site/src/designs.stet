@@ -46,14 +46,14 @@ pub fn terraces() -> Design {
 pub fn tangled_hillside() -> Design {
   Design.of([
     support(0, :spine, :fir, :moss, [45, 30, 30, 0, 45, 60]),
-    support(1, :spine, :peak, :slate, [110, 75, 55, 20, 65, 70]),
+    support(1, :spine, :peak, :slate, [110, 55, 75, 20, 65, 70]),
   ])
 }
 
 pub fn hillside() -> Design {
   Design.of([
     support(0, :spine, :fir, :moss, [45, 45, 45, 0, 24, 60]),
-    support(1, :spine, :peak, :slate, [110, 75, 55, 20, 65, 70]),
+    support(1, :spine, :peak, :slate, [110, 55, 75, 20, 65, 70]),
   ])
 }
 

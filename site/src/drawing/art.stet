@@ -43,6 +43,22 @@ fn of_page(panel: Int, opening: Opening) -> Art {
   Art { paper: card_stock, prints }
 }
 
+// The outside of the cover, with a little gold castle on it.
+pub fn of_jacket() -> Art {
+  jacket = hsl(268, 34, 46)
+  corners: List<(Int, Int)> = [
+    (0, 0), (40, 0), (40, 26), (34, 40), (28, 26), (28, 18), (24, 18), (24, 22), (16, 22),
+  ] + [(16, 18), (12, 18), (12, 26), (6, 40), (0, 26)]
+  castle = corners.map(((x, y)) => vec2(F64(35 + x), F64(62 + y)))
+  Art {
+    paper: jacket,
+    prints: [
+      Print { ink: jacket.lighter(-6), shapes: [rectangle(7.0, 7.0, 96.0, 146.0)] },
+      Print { ink: hsl(44, 80, 68), shapes: [castle] },
+    ],
+  }
+}
+
 fn tufts() -> List<Polygon> {
   List.filled_by(14, i => disc(F64(12 + i * 53 % 86), F64(14 + i * 10), F64(2 + i % 3)))
 }

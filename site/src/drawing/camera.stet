@@ -16,7 +16,7 @@ pub data Camera { focus: Place, yaw: F64, pitch: F64, zoom: F64 }
 pub fn Camera.facing(opening: Opening) -> Camera {
   match opening {
     :upright => Camera { focus: vec3(42.0, 80.0, 42.0), yaw: 62.0, pitch: 24.0, zoom: 3.35 }
-    :flat => Camera { focus: vec3(0.0, 80.0, 26.0), yaw: 16.0, pitch: 25.0, zoom: 2.85 }
+    :flat => Camera { focus: vec3(0.0, 80.0, 26.0), yaw: 22.0, pitch: 25.0, zoom: 2.8 }
   }
 }
 

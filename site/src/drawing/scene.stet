@@ -1,36 +1,33 @@
 // Turns an opened model into flat shapes, in the order in which to draw them.
 import vectors { vec2, vec3 }
-import ../paper/flat {
-  Point, Polygon, Segment, clip, counterclockwise, edges, intersection, rectangle,
-}
-import ../paper/flat { Line }
+import ../paper/flat { Point, Polygon, Segment, clip, counterclockwise, edges, intersection }
 import ../paper/frame { Frame, Place, on_table }
 import ../paper/model { Model, base, cover, page }
 import ./art { Art }
 import ./camera { Lens }
 import ./depth { Fragment, back_to_front }
-import ./paint { Paint, hsl }
+import ./paint { Paint }
 import ./path
 
 const sun: Place = vec3(0.52, -0.42, 0.744)
-const jacket = hsl(268, 34, 46)
 
 pub data Fill { paint: Paint, path: Text }
 
 // All or part of one panel.
 pub data Layer { panel: Int, fills: List<Fill>, shadows: Text, edges: Text }
 
-pub fn layers(model: Model, frames: [Frame], art: [Art], lens: Lens) -> List<Layer> {
+// Each panel has the same art on both faces, except that the outside of the cover has `jacket`.
+pub fn layers(model: Model, frames: [Frame], art: [Art], jacket: Art, lens: Lens) -> List<Layer> {
   back_to_front(model, frames, lens.eye)
     .map(fragment => { layer(model, frames, art[fragment.panel], lens, fragment) })
 }
 
-fn layer(model: Model, frames: [Frame], art: Art, lens: Lens, fragment: Fragment) -> Layer {
+fn sees_top(lens: Lens, frame: Frame) -> Bool { frame.normal().dot(lens.eye - frame.origin) > 0.0 }
+
+fn layer(model: Model, frames: [Frame], look: Art, lens: Lens, fragment: Fragment) -> Layer {
   (panel, frame) = (fragment.panel, frames[fragment.panel])
-  sees_top = frame.normal().dot(lens.eye - frame.origin) > 0.0
-  facing = if sees_top { frame.normal() } else { -frame.normal() }
+  facing = if sees_top(lens, frame) { frame.normal() } else { -frame.normal() }
   light = 0.5 + 0.5 * facing.dot(sun)
-  look = if panel == cover and sees_top { jacket_art() } else { art }
 
   stock = outline_path(lens, frame, [fragment.trim(model.outline(panel))])
   prints = look.prints.map(print => Fill {
@@ -38,7 +35,8 @@ fn layer(model: Model, frames: [Frame], art: Art, lens: Lens, fragment: Fragment
     path: outline_path(lens, frame, print.shapes.map(shape => fragment.trim(shape))),
   })
 
-  is_sunlit_page = panel <= cover and sees_top == (panel == base) and facing.dot(sun) > 0.1
+  is_sunlit_page =
+    panel <= cover and sees_top(lens, frame) == (panel == base) and facing.dot(sun) > 0.1
   shadows: List<Polygon> = if is_sunlit_page {
     shadows_on(model, frames, panel, facing)
   } else {
@@ -52,21 +50,6 @@ fn layer(model: Model, frames: [Frame], art: Art, lens: Lens, fragment: Fragment
     fills: [Fill { paint: look.paper.lit(light), path: stock }] + prints,
     shadows: outline_path(lens, frame, shadows.map(shadow => fragment.trim(shadow))),
     edges: segment_path(lens, frame, sides),
-  }
-}
-
-// The outside of the cover, with a little gold castle on it.
-fn jacket_art() -> Art {
-  corners: List<(Int, Int)> = [
-    (0, 0), (40, 0), (40, 26), (34, 40), (28, 26), (28, 18), (24, 18), (24, 22), (16, 22),
-  ] + [(16, 18), (12, 18), (12, 26), (6, 40), (0, 26)]
-  castle = corners.map(((x, y)) => vec2(F64(35 + x), F64(62 + y)))
-  Art {
-    paper: jacket,
-    prints: [
-      art.Print { ink: jacket.lighter(-6), shapes: [rectangle(7.0, 7.0, 96.0, 146.0)] },
-      art.Print { ink: hsl(44, 80, 68), shapes: [castle] },
-    ],
   }
 }
 

@@ -109,7 +109,8 @@ pub data Support {
 
 pub Support is Json
 
-pub fn letter(id: Id) -> Text { "{Char(u8('A') + u8(id))}" }
+// I and O are left out, since they'd be read as words or numbers.
+pub fn letter(id: Id) -> Text { "{Char("ABCDEFGHJKLMNPQR"[id])}" }
 
 // The same support with one dial turned as near to `value` as its limits allow.
 pub fn Support.turned(self, dial: Dial, value: Int) -> Support {

@@ -9,3 +9,4 @@
 .tip { fill: var(--gold); stroke: #4a3600; stroke-width: 1.5; }
 
 text { fill: #fff; stroke: #12302c; stroke-width: 4; paint-order: stroke; font-size: 17px; font-weight: 700; }
+.letter { fill: var(--gold); font-size: 15px; text-anchor: end; }

@@ -5,6 +5,10 @@ import ../drawing/path
 import ../paper/flat { Segment }
 import ../paper/frame { Place }
 import ../paper/goal { is_reached, nearest, reach }
+import ../paper/model { panel_of }
+import ../paper/support { letter }
+import ../state/editor
+import ../state/faults
 import ../state/motion
 import ../state/workshop
 
@@ -14,17 +18,26 @@ pub view Aims(lens: Lens) {
   // A ring is lit by where the tips end up, which a card that's drawn a hair from flat could miss.
   live reaching = if motion.step == motion.last { motion.open_tips } else { @tips }
 
-  if workshop.card.is_challenge() {
-    <g class="aims">
-      for i, target in workshop.goal.targets key i {
-        <Ring lens={lens} number={i + 1} target={target} tips={@reaching}/>
-      }
-      for i, tip in @tips key i {
-        at = lens.project(tip)
-        <circle class="tip" cx={at.x} cy={at.y} r="4.5"/>
-      }
-    </g>
-  }
+  <g class="aims">
+    for i, target in workshop.goal.targets key i {
+      <Ring lens={lens} number={i + 1} target={target} tips={@reaching}/>
+    }
+    for i, tip in @tips key i {
+      if not is_marked(i) { continue }
+      at = lens.project(tip)
+      <circle class="tip" cx={at.x} cy={at.y} r="4.5"/>
+      <text class="letter" x={at.x - 17.0} y={at.y - 9.0}>
+        {letter(workshop.model.pieces[i].support.id)}
+      </text>
+    }
+  </g>
+}
+
+// On a card with no rings, a piece's letter shows only while the page is using it.
+fn is_marked(piece: Size) -> Bool {
+  at_fault = faults.jammed + faults.sticking_out
+  if at_fault.has(panel_of(piece, :base)) or at_fault.has(panel_of(piece, :cover)) { return true }
+  editor.placing is not none or (workshop.card.is_challenge() and motion.step > 0)
 }
 
 // A plumb line down to the card shows how far back a ring is.

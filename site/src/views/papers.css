@@ -9,7 +9,9 @@
 
 .traced { opacity: 0.5; }
 .traced[data-panel="0"] { opacity: 1; }
-.traced[data-panel="1"] { opacity: 0.3; }
+.traced[data-panel="0"] .shadow { display: none; }
+.traced[data-panel="1"]:not(.jammed) { opacity: 1; fill-opacity: 0.08; pointer-events: none; }
+.traced[data-panel="1"]:not(.jammed) .edges { stroke: #fff9; stroke-width: 1.5; }
 .traced.jammed { opacity: 0.88; }
 .jammed .edges { stroke: #5c0512; stroke-width: 2; }
 

@@ -5,6 +5,7 @@ import ../drawing/paint
 import ../drawing/path
 import ../drawing/scene { Fill }
 import ../paper/flat { Segment }
+import ../paper/model { cover }
 import ../paper/support { Id }
 import ../state/editor
 import ../state/faults
@@ -19,6 +20,8 @@ live looks = List.filled_by(@printed.size, panel => {
   @printed[panel]
 })
 
+live jacket = if faults.jammed.has(cover) { @looks[cover] } else { art.of_jacket() }
+
 pub view Mat(lens: Lens) {
   <path class="mat" d={scene.mat_lines(lens, 10)}/>
   <path class="mat major" d={scene.mat_lines(lens, 50)}/>
@@ -29,7 +32,7 @@ pub view Panels(lens: Lens, on.grab: Id) {
   live cuts =
     motion.cuts.map(cut => Segment { from: lens.project(cut.from), to: lens.project(cut.to) })
 
-  for i, layer in scene.layers(workshop.model, motion.pose.frames, @looks, lens) key i {
+  for i, layer in scene.layers(workshop.model, motion.pose.frames, @looks, @jacket, lens) key i {
     is_jammed = faults.jammed.has(layer.panel)
     owner = workshop.model.owner(layer.panel)?.support.id
 

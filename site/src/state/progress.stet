@@ -1,12 +1,16 @@
 // The challenges that have been met.
+import json { Json }
 import storage
 import ../cards { Card }
 import ./motion
 import ./workshop
 
-live solved = storage.slot<List<Text>>("one-pull.solved", [])
+data Solved { cards: List<Text> = [] }
+Solved is Json
 
-pub fn is_solved(card: Card) -> Bool { @solved.value.has(card.name) }
+live solved = storage.slot("one-pull.solved", Solved {})
+
+pub fn is_solved(card: Card) -> Bool { @solved.value.cards.has(card.name) }
 
 task note_successes {
   restart on motion.verdict
@@ -14,6 +18,6 @@ task note_successes {
   trial = motion.verdict else return
   if trial.is_success() and workshop.card.is_challenge() and not is_solved(workshop.card) {
     name: Text = workshop.card.name
-    @solved.change(it => it.push(copy name))
+    @solved.change(it => it.cards.push(copy name))
   }
 }

@@ -51,3 +51,11 @@
   margin: 0;
   padding: 0;
 }
+
+/* On a narrow screen the page scrolls, and the stage stays in view above the controls. */
+@media screen and (max-width: 62rem) {
+  .app { display: block; height: auto; min-height: 100dvh; }
+  .app > header { flex-wrap: wrap; justify-content: space-between; }
+  .app > header [role="tablist"] { flex-basis: 100%; order: 1; }
+  .table { display: flex; flex-direction: column; gap: 0.75rem; height: auto; padding-bottom: 1rem; }
+}

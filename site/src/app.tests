@@ -108,3 +108,13 @@ test "the keys do what the guide says" {
   tab.click("Got it")
   expect tab.count(css(".crease")) == 0
 }
+
+test "the page fits a phone, and the card stays in view beside a slider" {
+  tab = open_tab("/")
+  tab.resize(360, 740)
+  tab.click("Gatehouse")
+  tab.click("Add a V-fold")
+  tab.type("Height", "56")
+  expect not tab.overflows_horizontally(css("html"))
+  expect tab.bounding_box(css(".scene")).y >= 0.0
+}

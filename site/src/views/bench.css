@@ -26,3 +26,9 @@
 
 footer { display: flex; align-items: center; margin-top: auto; }
 .end { margin-inline-start: auto; }
+
+@media screen and (max-width: 62rem) {
+  .bench { padding-block: 0; overflow: visible; }
+  .pieces, .creases { max-height: 12rem; min-height: 0; }
+  .notice { min-height: 1.4em; }
+}

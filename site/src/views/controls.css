@@ -14,3 +14,9 @@
 .inside .halo, .inside .glow { stroke-dasharray: 1 11; }
 .crease:hover .halo { stroke-width: 12; }
 .crease:hover .glow, .crease.pointed .glow { stroke: #e81fa8; stroke-width: 8; }
+
+/* The stage is drawn at half size on a phone, and fingers need more room than a mouse. */
+@media (max-width: 36rem) {
+  .handle circle, .grip > * { scale: 1.6; transform-box: fill-box; transform-origin: center; }
+  .crease .reach { stroke-width: 40; }
+}

@@ -24,3 +24,8 @@
 .banner p { margin: 0 0.3rem 0 0; }
 .jam { border-color: var(--jam); }
 .success { border-color: #2fc474; }
+
+@media screen and (max-width: 62rem) {
+  .outcome { inset: auto 0.4rem 3.6rem; }
+  .banner { padding: 0.25rem 0.5rem; font-size: 0.9rem; }
+}

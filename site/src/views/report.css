@@ -28,3 +28,11 @@ footer { display: grid; margin-top: auto; }
 .spine { stroke: var(--foreground); stroke-width: 2.5; }
 .folded { fill: #3c9c8e; fill-opacity: 0.16; stroke: #3c9c8e; stroke-width: 0.6; }
 .folded.outside { fill: var(--overhang); fill-opacity: 0.4; stroke: var(--overhang); stroke-width: 1; }
+
+/* The brief comes before the tools, and the checks come right after the sliders that affect them. */
+@media screen and (max-width: 62rem) {
+  .report { display: contents; }
+  .report > * { margin-inline: 1rem; }
+  .checks, figure, footer { order: 2; }
+  figure { flex: none; height: 14rem; }
+}

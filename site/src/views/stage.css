@@ -26,7 +26,7 @@
   background: #0a2422c0;
 }
 
-.pull-bar input { flex: 1; min-width: 0; --primary: var(--gold); }
+.pull-bar input { flex: 1; min-width: 0; --ring: var(--gold); --input: #ffffff50; }
 .angle { width: 2.6rem; text-align: end; font-size: 1.1rem; }
 
 .pull {
@@ -40,3 +40,13 @@
 }
 
 .pull:hover { background: #ffe08a; }
+
+@media screen and (max-width: 62rem) {
+  .stage { order: -1; height: min(54dvh, 105vw); min-height: 17rem; }
+  .pull-bar { padding-block: 0.4rem; }
+  .pull { padding-block: 0.3rem; }
+}
+
+@media screen and (max-width: 62rem) and (min-height: 36rem) {
+  .stage { position: sticky; top: 0; z-index: 1; }
+}

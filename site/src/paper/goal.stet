@@ -26,6 +26,8 @@ pub fn overhangs(model: Model) -> List<Int> {
     result.has(panel) == not model.outline(panel).all(is_on_page)
   }
 
+  claim every panel in result { 0 <= panel < model.panel_count() }
+
   var found = List<Int>()
   for panel in 0..model.panel_count() {
     if not model.outline(panel).all(is_on_page) { found.push(panel) }

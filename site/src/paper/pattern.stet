@@ -27,6 +27,7 @@ pub type Pattern {
 // Only a design that succeeds has a pattern.
 pub fn Pattern.of(trial: Trial) -> Pattern? {
   claim (result is not none) == trial.is_success()
+  claim if result is some(pattern) { pattern.tabs.size == 2 * trial.model.pieces.size }
 
   if trial.is_success() { draft(trial.model) } else { none }
 }

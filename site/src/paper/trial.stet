@@ -1,5 +1,6 @@
 // A trial pulls the card open from shut, a quarter of a degree at a time.
 import ./collision { Crossing, crossings }
+import ./frame { Place }
 import ./goal { Goal, Opening, is_on_page, is_reached, overhangs }
 import ./model { Model }
 import ./pose { Pose }
@@ -42,7 +43,9 @@ pub fn Trial.new(model: Model, goal: Goal) -> Trial {
 
 // How far the card opens when it's pulled to `wanted`.
 pub fn Trial.pulled_to(self, wanted: Step) -> Step {
-  claim result == min(wanted, @jam else last_step(@goal.opening))
+  // It stops short only at its full opening, or at a collision.
+  claim result <= wanted and result <= last_step(@goal.opening)
+  claim result == wanted or result == last_step(@goal.opening) or not is_clear(@model, result)
 
   // Paper never passes through paper on the way.
   claim every step in 0..result { is_clear(@model, step) }
@@ -51,17 +54,16 @@ pub fn Trial.pulled_to(self, wanted: Step) -> Step {
 }
 
 pub fn Trial.is_success(self) -> Bool {
-  claim if result {
-    every step in 0..=last_step(@goal.opening) { is_clear(@model, step) }
-  }
+  spec opens = every step in 0..=last_step(@goal.opening) { is_clear(@model, step) }
+  spec hides = every panel in 0..@model.panel_count() { @model.outline(panel).all(is_on_page) }
+  spec reaches = every target in @goal.targets { is_reached(@final_tips(), target) }
+  claim result == (@model.pieces.size > 0 and opens and hides and reaches)
 
-  claim if result {
-    every panel in 0..@model.panel_count() { @model.outline(panel).all(is_on_page) }
-  }
-
-  tips = Pose(@model, F64(@goal.opening.degrees)).tips(@model)
+  tips = @final_tips()
   not @model.pieces.is_empty()
     and @jam is none
     and overhangs(@model).is_empty()
     and @goal.targets.all(target => is_reached(tips, target))
 }
+
+fn Trial.final_tips(self) -> List<Place> { Pose(@model, F64(@goal.opening.degrees)).tips(@model) }

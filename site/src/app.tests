@@ -1,13 +1,24 @@
-import test_tabs { css, open_tab, wait }
+import test_tabs { BrowserTab, css, open_tab, wait }
 
 with test_tabs
+
+// The hue of the paper in the first fragment that's drawn of a panel.
+fn hue(tab: BrowserTab, panel: Int) -> Text {
+  fill = tab.attribute(
+    css(`:nth-child(1 of [data-panel="` + "{panel}" + `"]) > :first-child`),
+    "fill",
+  ) else ""
+  fill.replace("hsl(", "").cut(' ').0
+}
 
 test "the castle opens by itself" {
   tab = open_tab("/")
   tab.set_frame_rate(10)
   expect tab.texts(css(".angle")) == ["0°"]
+  expect hue(tab, 1) == "268"
   wait(4s)
   expect tab.texts(css(".angle")) == ["180°"]
+  expect hue(tab, 1) == "44"
   expect tab.count(css(".jammed")) == 0
 }
 
@@ -19,7 +30,10 @@ test "a collision freezes the card, and colors the panels that met" {
   tab.click("Pull")
   wait(6s)
   expect tab.value("Opening") == "319"
-  expect tab.count(css(".jammed")) > 0
+
+  // The halves that met are the cover halves of the tree and the mountain.
+  for panel in [3, 5] { expect hue(tab, panel) == "354" }
+  expect tab.count(css(`.jammed:not([data-panel="3"], [data-panel="5"])`)) == 0
 
   tab.type("Opening", "100")
   expect tab.texts(css(".angle")) == ["25°"]
@@ -117,4 +131,12 @@ test "the page fits a phone, and the card stays in view beside a slider" {
   tab.type("Height", "56")
   expect not tab.overflows_horizontally(css("html"))
   expect tab.bounding_box(css(".scene")).y >= 0.0
+}
+
+test "clicking and typing at random breaks nothing" {
+  set_time_limit(120s)
+  tab = open_tab("/")
+  tab.set_frame_rate(4)
+  tab.run_random_steps(80)
+  expect tab.count(css(".scene")) == 1
 }

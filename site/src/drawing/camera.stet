@@ -42,8 +42,11 @@ pub fn Camera.lens(self) -> Lens {
   }
 }
 
-// How many units of the screen a millimeter takes up at this place.
-pub fn Lens.scale_at(self, place: Place) -> F64 { @focal_length / (place - @eye).dot(@forward) }
+// How many units of the screen a millimeter takes up at this place. Paper that
+// sticks far out can get behind the camera, and mustn't then be drawn upside down.
+pub fn Lens.scale_at(self, place: Place) -> F64 {
+  @focal_length / max((place - @eye).dot(@forward), 20.0)
+}
 
 pub fn Lens.project(self, place: Place) -> Point {
   seen = place - @eye

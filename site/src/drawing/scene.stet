@@ -18,8 +18,10 @@ pub data Layer { panel: Int, fills: List<Fill>, shadows: Text, edges: Text }
 
 // Each panel has the same art on both faces, except that the outside of the cover has `jacket`.
 pub fn layers(model: Model, frames: [Frame], art: [Art], jacket: Art, lens: Lens) -> List<Layer> {
-  back_to_front(model, frames, lens.eye)
-    .map(fragment => { layer(model, frames, art[fragment.panel], lens, fragment) })
+  back_to_front(model, frames, lens.eye).map(fragment => {
+    is_outside = fragment.panel == cover and sees_top(lens, frames[cover])
+    layer(model, frames, if is_outside { jacket } else { art[fragment.panel] }, lens, fragment)
+  })
 }
 
 fn sees_top(lens: Lens, frame: Frame) -> Bool { frame.normal().dot(lens.eye - frame.origin) > 0.0 }

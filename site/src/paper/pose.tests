@@ -29,7 +29,7 @@ test "motion passes up through three layers" {
 }
 
 test "panels stay rigid and edges stay joined, in any design at any angle" (seed: u32, turn: u16) {
-  model = random_model(seed)
+  model = random_model(seed, if seed % 8 == 0 { 16 } else { 6 })
   for degrees in [0.0, 0.25, 90.0, 179.75, 180.0, F64(turn % 18000) / 100.0] {
     frames = Pose(model, degrees).frames
     for panel, frame in frames {

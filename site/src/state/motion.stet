@@ -69,29 +69,23 @@ pub action play(starts_shut: Bool = false) {
 
   @is_judged = false
   @pull = if starts_shut { 0 } else { @step }
+  await glide(0, F64(@step) * 1.1)
+  await sleep(300ms)
+  await glide(@last, 1400.0 + F64(@last) * 1.6)
+}
+
+// Eases the card to a step. Only an opening can end in a verdict, which cuts it short.
+fn glide(to: Step, milliseconds: F64) {
   from = @step
-  var glide = Glide { from, to: 0, milliseconds: 1.0 + F64(from) * 1.1 }
-  var last_frame = await Window.next_frame()
-  while not @is_judged {
+  var elapsed = 0.0, last_frame = await Window.next_frame()
+  while elapsed < milliseconds and not @is_judged {
     now = await Window.next_frame()
 
     // A hidden tab gets no frames, so a long gap counts as a short one.
-    glide.elapsed += min(now - last_frame, 100.0)
+    elapsed += min(now - last_frame, 100.0)
     last_frame = now
-    if glide.to > 0 {
-      pull_to(glide.step())
-    } else {
-      @pull = glide.step()
-      if glide.elapsed > glide.milliseconds + 300.0 {
-        glide = Glide { from: 0, to: @last, milliseconds: 1400.0 + F64(@last) * 1.6 }
-      }
-    }
+    eased = (1.0 - (pi * min(elapsed / milliseconds, 1.0)).cos()) / 2.0
+    reached = (F64(from) + F64(to - from) * eased).round().to_int_clamped(0, 720)
+    if to > from { pull_to(reached) } else { @pull = reached }
   }
-}
-
-data Glide { from: Step, to: Step, milliseconds: F64, elapsed: F64 = 0.0 }
-
-fn Glide.step(self) -> Step {
-  eased = (1.0 - (pi * min(@elapsed / @milliseconds, 1.0)).cos()) / 2.0
-  (F64(@from) + F64(@to - @from) * eased).round().to_int_clamped(0, 720)
 }

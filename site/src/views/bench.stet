@@ -75,8 +75,14 @@ view Creases() {
 
 // Each piece is listed under the one whose crease it straddles.
 view Pieces() {
+  // Keeping the branches that are closed lets a new one start open.
+  var closed: List<Text> = []
   live selected = editor.selected.map(support => letter(support.id))
   live all = workshop.design.supports.map(support => letter(support.id))
+
+  fn has_pieces_on(name: Str) -> Bool {
+    workshop.design.supports.any(support => support.seat.owner().map(id => letter(id)) == name)
+  }
 
   fn select(name: Str) {
     if workshop.design.supports.first_where(it => letter(it.id) == name) is some(support) {
@@ -89,7 +95,8 @@ view Pieces() {
     label="Pieces"
     items={standing_on(workshop.design, none)}
     selected={@selected}
-    open={@all}
+    open={@all.filter(name => not @closed.has(name))}
+    on.open={@closed = @all.filter(name => not value.has(name) and has_pieces_on(name))}
     selects_branches={true}
     on.select={select(value)}
   />

@@ -115,3 +115,47 @@ test "work goes on when the browser's storage is full" {
   tab.type("Width", "60")
   expect tab.count(css(".folded")) == 2 and tab.value("Width") == "60"
 }
+
+test "a card takes 16 pieces, and no more" {
+  set_time_limit(120s)
+  tab = open_tab("/")
+  for crease in List.filled(6, "The spine") + ["J's base-side foot"] {
+    tab.click("Add a Box pleat")
+    tab.click(crease)
+  }
+
+  expect tab.count(css(".folded")) == 32 and tab.is_disabled("Add a V-fold")
+  tab.press("v")
+  expect tab.count(css(".crease")) == 0
+}
+
+test "a crease with no room is refused, and another can be chosen" {
+  tab = open_tab("/")
+  tab.click("Blank 90°")
+  tab.click("Add a Box pleat")
+  tab.type("Base side", "8")
+  tab.click("Add a Box pleat")
+  tab.click("A's cover-side foot")
+  expect tab.texts(css(".notice")) == ["There's no room to glue one there. Try another crease."]
+  tab.click("A's base-side foot")
+  expect tab.texts(css(".notice")) == [""] and tab.texts(css("h3")) == ["Box pleat B"]
+}
+
+test "a flip that would take a tab off the card is refused" {
+  tab = open_tab("/")
+  tab.click("Blank 180°")
+  tab.click("Add a V-fold")
+  tab.type("Position", "10")
+  tab.click("Flip")
+  expect tab.texts(css(".notice")) == ["One of A's glue tabs would hang off the paper."]
+  tab.click("Undo")
+  expect tab.value("Position") == "80"
+}
+
+test "a branch of the list can be closed" {
+  tab = open_tab("/")
+  tab.click("A · Wall spine")
+  expect tab.count(css("[role=treeitem]")) == 9
+  tab.press("left")
+  expect tab.count(css("[role=treeitem]")) == 5
+}

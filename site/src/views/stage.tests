@@ -1,5 +1,5 @@
 import test_tabs { BrowserTab, css, open_tab }
-import vectors { vec3 }
+import vectors { vec2, vec3 }
 import ../paper/goal { Opening }
 
 with test_tabs
@@ -94,4 +94,20 @@ test "the keys look around, and a button comes back" {
   expect tab.attribute(css(".scene > .shadow"), "d") != front
   tab.click("Front view")
   expect tab.attribute(css(".scene > .shadow"), "d") == front
+}
+
+fn center(tab: BrowserTab, target: Str) -> Point {
+  [x, y] = ["cx", "cy"].map(name => tab.attribute(css(target), name)?.to_float() else 0.0) else {
+    panic("a circle has two coordinates")
+  }
+
+  vec2(x, y)
+}
+
+test "a ring and a tip are drawn where they are" {
+  tab = open_tab("/")
+  tab.click("Doorstep")
+  tab.click("Add a Box pleat")
+  expect (center(tab, ".ring") - seen(:upright, 40.0, 100.0, 50.0)).length() < 0.01
+  expect (center(tab, ".tip") - seen(:upright, 24.0, 80.0, 38.0)).length() < 0.01
 }

@@ -159,3 +159,33 @@ test "a branch of the list can be closed" {
   tab.press("left")
   expect tab.count(css("[role=treeitem]")) == 5
 }
+
+test "directions on a flat card are as they look from its front" {
+  tab = open_tab("/")
+  tab.click("Gatehouse")
+  tab.click("Add a V-fold")
+  tab.type("Position", "70")
+
+  // The wall's tip is at (0, 70, 50), and the rings are at (∓57, 80, 50) and (0, 80, 56).
+  expect tab.texts(css(".check small"))[1..] == [
+    "From tip A: 57 mm left, 10 mm back",
+    "From tip A: 6 mm up, 10 mm back",
+    "From tip A: 57 mm right, 10 mm back",
+  ]
+}
+
+test "a piece is drawn in its paper, or in orange where it sticks out of the closed card" {
+  tab = open_tab("/")
+  tab.click("Blank 90°")
+  tab.click("Add a Box pleat")
+  tab.click("Block")
+  tab.click("sky paper")
+  front = css(`[data-panel="2"] > :first-child`)
+  expect (tab.attribute(front, "fill") else "").starts_with("hsl(200 ")
+
+  tab.type("Base side", "80")
+  tab.type("Cover side", "40")
+  expect (tab.attribute(front, "fill") else "").starts_with("hsl(27 ")
+  expect tab.attribute(css(".folded:nth-of-type(2)"), "d")
+    == "M40.00 58.00L40.00 102.00L120.00 102.00L120.00 58.00Z"
+}

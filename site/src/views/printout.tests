@@ -54,3 +54,20 @@ test "there's no pattern until a pull succeeds, or after a change" {
   pull(tab)
   expect tab.count(css(".sheet")) == 0 and not tab.is_disabled("Printable pattern")
 }
+
+test "a piece's cuts and folds are drawn where they belong" {
+  tab = open_tab("/")
+  tab.click("Blank 90°")
+  tab.click("Add a Box pleat")
+  tab.click("Block")
+  pull(tab)
+  tab.click("Printable pattern")
+
+  // The piece is 44 wide. From y = 14 down it has a tab of 6, a top of 24, a front of 24 and a tab.
+  folds = tab.attribute(css(`[aria-label="Sheet 2"] > :nth-child(1 of .fold)`), "d")
+  expect folds == "M0.00 68.00L44.00 68.00M44.00 44.00L0.00 44.00"
+  cuts = tab.attribute(css(`[aria-label="Sheet 2"] > :nth-child(2 of .cut)`), "d")
+  expect cuts
+    == "M44.00 68.00L44.00 44.00M0.00 44.00L0.00 68.00"
+      + "M0.00 68.00L4.00 74.00M4.00 74.00L40.00 74.00M40.00 74.00L44.00 68.00"
+}

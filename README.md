@@ -21,7 +21,7 @@ Designs are saved in the browser. Press `?` for the guide and the keys.
 |-|-|-|
 | Panels stay rigid. | A panel is one flat outline, placed by axes that are checked on every call to be square and of unit length. Such axes keep the distance between any two points that are within 500 mm of the closed card's corner. | That the page draws each panel by its axes. |
 | Glued edges stay joined at every angle shown. | Checked on every call: no pose is returned unless the ends of every glue line and ridge meet within 0.001 mm. For a box pleat, it's also proved that the formula that lifts one half leaves the other half just the right length, at any angle. | That this check never fails, which for V-folds rests on random designs of up to 16 pieces. |
-| Every piece holds on to something. | A piece's crease was there before it. A piece is glued only if both tabs are found to lie wholly on earlier paper, and clear of other tabs. | The polygon clipping that finds this, and that a tab is where its glue line is. |
+| Every piece holds on to something. | A piece's crease was there before it. A piece is glued only if both tabs are found to lie wholly on earlier paper, and clear of the other tabs on that face. | The polygon clipping that finds this, and that a tab is where its glue line is. |
 | A collision freezes the motion. | The card is tried at every quarter of a degree. A pull stops at the first step where a collision is found, never passes one, and stops for nothing else. | Finding the collisions, which is compared with a plainer method, and coloring the panels. |
 | A design fails if anything sticks out of the closed card. | A design succeeds exactly when it has a piece, no collision is found at any step, every corner of every panel is inside the closed card, and each ring has a tip within 5 mm. | Where the corners and the tips are. |
 | Every numbered tab has exactly one matching place. | Only a success has a pattern. It has two tabs for each piece, numbered from 1, and each number is on exactly one place, on one of the pattern's parts. | That a place has its tab's shape and faces it, that parts fit their sheets without overlapping, and that the sheets show them all. |

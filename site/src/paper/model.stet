@@ -83,12 +83,8 @@ pub fn Model.glue(edit self, support: Support) fails Misfit {
     fail Misfit.tabs_overlap(support.id, other.support.id)
   }
 
-  spec earlier = @pieces
-  prove is_glued(earlier, piece)
+  prove is_glued(@pieces, piece)
   @pieces.push(piece)
-  prove every i in 0..=earlier.size { identical(@pieces[..i], earlier[..i]) }
-  prove every i in 0..earlier.size { is_glued(@pieces[..i], @pieces[i]) }
-  prove is_glued(@pieces[..earlier.size], @pieces[earlier.size])
 }
 
 pub fn Model.panel_count(self) -> Int { panel_of(@pieces.size, :base) }

@@ -64,7 +64,8 @@ test "paper that has come apart is noticed" {
   expect not holds_together(model, frames)
 }
 
-test "the random designs have several layers" {
+test "the random designs have several layers, and can fill a card" {
   model = random_model(1)
+  expect [0, 1, 2, 3, 4, 5].any(n => random_model(u32(n * 8), 16).pieces.size == 16)
   expect model.pieces.size == 6 and model.pieces.count(piece => piece.base_half.host > 3) >= 1
 }

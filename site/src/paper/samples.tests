@@ -21,7 +21,7 @@ pub fn glued(supports: [Support]) -> Model {
 // Tries many supports of every sort on the newest creases, and keeps the first few that fit.
 pub fn random_model(seed: u32, size: Int = 6) -> Model {
   var rng = random.new(seed), model = Model()
-  for _ in 0..300 {
+  for _ in 0..max(300, size * size * size) {
     if model.pieces.size == size { break }
     seats = model.seats()
     seat = seats[seats.size - 1 - rng.below(min(seats.size, 7))]

@@ -78,7 +78,9 @@ view Sheet(pattern: Pattern, sheet: Int, looks: List<Art>, is_colored: Bool) {
         }
       }
     }
-    for mark in pattern.places key mark.number {
+
+    // The places on the back come last, so that none is hidden under a white one.
+    for mark in pattern.places.sorted_by(place => place.is_on_back) key mark.number {
       if @panels.has(mark.panel) { <Numbered mark={mark} is_tab={false}/> }
     }
     for mark in pattern.tabs key mark.number {

@@ -16,7 +16,14 @@ pub table Opening | degrees: Int {
 
 pub data Goal { opening: Opening, targets: List<Place> = [] }
 
+// The closed card in README.md's own figures, so that a slip in the code or a constant shows.
+pub spec fn is_in_closed_card(point: Point) -> Bool {
+  -0.000001 <= point.x <= 110.000001 and -0.000001 <= point.y <= 160.000001
+}
+
 pub fn is_on_page(point: Point) -> Bool {
+  claim result == is_in_closed_card(point)
+
   -leeway <= point.x <= page_width + leeway and -leeway <= point.y <= page_length + leeway
 }
 
@@ -50,5 +57,7 @@ pub fn nearest(tips: [Place], target: Place) -> Approach? {
 }
 
 pub fn is_reached(tips: [Place], target: Place) -> Bool {
+  claim result == any tip in tips { (tip - target).length() <= 5.000001 }
+
   tips.any(tip => (tip - target).length() <= reach + leeway)
 }

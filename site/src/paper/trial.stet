@@ -1,7 +1,7 @@
 // A trial pulls the card open from shut, a quarter of a degree at a time.
 import ./collision { Crossing, crossings }
 import ./frame { Place }
-import ./goal { Goal, Opening, is_on_page, is_reached, overhangs }
+import ./goal { Goal, Opening, is_in_closed_card, is_on_page, is_reached, overhangs }
 import ./model { Model }
 import ./pose { Pose }
 
@@ -58,6 +58,19 @@ pub fn Trial.is_success(self) -> Bool {
   spec hides = every panel in 0..@model.panel_count() { @model.outline(panel).all(is_on_page) }
   spec reaches = every target in @goal.targets { is_reached(@final_tips(), target) }
   claim result == (@model.pieces.size > 0 and opens and hides and reaches)
+
+  // Whatever `hides` looks at, nobody is told that a card works when a corner of it would show.
+  claim if result {
+    every piece in @model.pieces {
+      piece.base_half.outline.all(is_in_closed_card)
+        and piece.cover_half.outline.all(is_in_closed_card)
+    }
+  }
+
+  prove every i, piece in @model.pieces {
+    identical(@model.outline(2 * i + 2), piece.base_half.outline[..])
+      and identical(@model.outline(2 * i + 3), piece.cover_half.outline[..])
+  }
 
   tips = @final_tips()
   not @model.pieces.is_empty()

@@ -28,6 +28,23 @@ test "a design fails if anything sticks out of the closed card" {
   expect overhangs(glued([peak(0, :spine, 86, 100)])) == [2, 3]
 }
 
+test "a design fails if it sticks out of either end" {
+  // The tip falls 86.6 from the apex, which is 87 and then 86 from that end.
+  (is_flipped, inside, outside) = each((false, 87, 86), (true, 73, 74))
+  (hidden, showing) = (peak(0, :spine, inside, 100), peak(0, :spine, outside, 100))
+  free = Goal { opening: :flat }
+  expect Trial(glued([Support { ..hidden, is_flipped }]), free).is_success()
+  expect not Trial(glued([Support { ..showing, is_flipped }]), free).is_success()
+  expect overhangs(glued([Support { ..showing, is_flipped }])) == [2, 3]
+}
+
+test "a piece can stick out past the spine" {
+  // B's apex is 8.66 from the spine, and its tip falls back by half its height.
+  under = peak(0, :spine, 100, 60)
+  expect overhangs(glued([under, peak(1, :on(0, :base_foot), 10, 17, width: 12)])) == []
+  expect overhangs(glued([under, peak(1, :on(0, :base_foot), 10, 18, width: 12)])) == [4, 5]
+}
+
 test "crossed steps jam at once, and can't be pulled further" {
   trial = Trial(glued([box(0, :spine, 80, 20, 50), box(1, :spine, 80, 40, 20)]), step_goal)
   expect trial.jam == 1 and trial.pulled_to(360) == 1 and trial.pulled_to(0) == 0

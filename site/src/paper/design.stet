@@ -24,6 +24,11 @@ pub fn Design.new() -> Design { Design { supports: [] } }
 
 // Leaves out any support whose letter is taken or whose crease is missing.
 pub fn Design.of(supports: [Support]) -> Design {
+  claim every kept in result.supports { supports.has(kept) }
+  claim if every i in 0..supports.size { can_follow(supports[..i], supports[i]) } {
+    result.supports == supports
+  }
+
   var design = Design()
   for next in supports { _ = design.add(next) }
   design
@@ -51,6 +56,11 @@ pub fn Design.add(edit self, next: Support) -> Bool {
 
 // Replaces the support that has the same letter and seat, if there is one.
 pub fn Design.replace(edit self, changed: Support) {
+  claim @supports.size == old @supports.size
+  claim every i, was in old @supports {
+    @supports[i] == if was.id == changed.id and was.seat == changed.seat { changed } else { was }
+  }
+
   at = @supports.find_where(other => other.id == changed.id and other.seat == changed.seat)
     else return
   @supports[at] = changed

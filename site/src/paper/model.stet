@@ -28,6 +28,11 @@ pub type Model { pub readonly pieces: List<Piece> }
   // Each piece is glued wholly onto paper that was there before it, and clear of the other tabs.
   claim every i in 0..@pieces.size { is_glued(@pieces[..i], @pieces[i]) }
 
+  // Nothing is glued to the outside of the card.
+  claim every piece in @pieces {
+    piece.base_half.host != cover and piece.cover_half.host != base
+  }
+
 spec fn is_glued(earlier: [Piece], piece: Piece) -> Bool {
   opaque
 
@@ -64,6 +69,9 @@ pub fn side_of(panel: Int) -> Side {
 pub fn Model.new() -> Model { Model { pieces: [] } }
 
 pub fn Model.of(design: Design) -> Model fails Misfit {
+  // It has the design's pieces, in their order, and no others.
+  claim if succeeds { result.pieces.map(piece => piece.support) == design.supports }
+
   var model = Model()
   for support in design.supports { model.glue(support) }
   model
@@ -71,6 +79,18 @@ pub fn Model.of(design: Design) -> Model fails Misfit {
 
 pub fn Model.glue(edit self, support: Support) fails Misfit {
   claim if fails { identical(self, old self) }
+
+  // A support is refused only if it has no crease to straddle, or its tabs have no room.
+  claim succeeds
+    == (old @crease(support.seat) is some(under)
+      and straddles(support, under)
+      and is_glued(old @pieces, Piece(support, under)))
+
+  // The earlier pieces are left alone, and the new one is cut for the crease that it names.
+  claim if succeeds {
+    old @crease(support.seat) is some(under)
+      and identical(@pieces, old @pieces + [Piece(support, under)])
+  }
 
   crease = @crease(support.seat) else fail Misfit.off_crease(support.id)
   if not straddles(support, crease) { fail Misfit.off_crease(support.id) }
@@ -100,6 +120,8 @@ pub fn Model.owner(self, panel: Int) -> read Piece? {
 pub fn Model.index_of(self, id: Id) -> Size? { @pieces.find_where(piece => piece.support.id == id) }
 
 pub fn Model.crease(self, seat: Seat) -> Crease? {
+  claim if result is some(found) { found.below != cover and found.above != base }
+
   :on(id, fold) = seat else return spine
   index = try @index_of(id)
   @pieces[index].crease(fold, panel_of(index, :base))

@@ -38,6 +38,8 @@ pub type Trial { pub readonly model: Model, pub readonly goal: Goal, pub readonl
   claim every step in 0..(@jam else last_step(@goal.opening) + 1) { is_clear(@model, step) }
 
 pub fn Trial.new(model: Model, goal: Goal) -> Trial {
+  claim identical(result.model, model) and identical(result.goal, goal)
+
   Trial { model, goal, jam: first_jam(model, last_step(goal.opening)) }
 }
 

@@ -28,6 +28,10 @@ pub type Model { pub readonly pieces: List<Piece> }
   // Each piece is glued wholly onto paper that was there before it, and clear of the other tabs.
   claim every i in 0..@pieces.size { is_glued(@pieces[..i], @pieces[i]) }
 
+  claim every piece in @pieces {
+    piece.base_half.side == :base and piece.cover_half.side == :cover
+  }
+
   // Nothing is glued to the outside of the card.
   claim every piece in @pieces {
     piece.base_half.host != cover and piece.cover_half.host != base

@@ -1,7 +1,8 @@
 // The printable pattern: what to cut, where to fold, and which tab goes where.
-import ./flat { Line, Polygon, Segment, edges }
+import ./flat { Line, Point, Polygon, Segment, edges }
 import ./layout { Placement, arrange, prints_top_face }
 import ./model { Model, cover, side_of, spine }
+import ./piece { Half }
 import ./trial { Trial }
 
 // A glue tab, or the place that one is glued to. `panel` is the one that it's printed with.
@@ -24,19 +25,57 @@ pub type Pattern {
   claim @places.size == @tabs.size
   claim every place in @places { 0 <= place.panel < @parts.size }
 
+  // Gluing the tabs in their order never calls for a part that isn't in the card yet.
+  claim every i, place in @places { place.number == i + 1 and place.panel < i + 2 }
+
+spec fn Pattern.marks(self, number: Int, half: Half) -> Bool {
+  are_marks_of(half, @tabs[number - 1], @places[number - 1], @parts)
+}
+
+// A half's place is printed with the panel that the half is glued to, on the face that it's glued
+// to, and covers just the spot where the tab lies in the closed card.
+spec fn are_marks_of(half: Half, tab: Mark, place: Mark, parts: [Part]) -> Bool {
+  opaque
+
+  is_inside_a_piece = half.host >= 2 and (half.host % 2 == 0) == (half.side == :base)
+
+  is_printed_at(tab.outline, half.tab, parts[tab.panel].placement)
+    and place.panel == half.host
+    and is_printed_at(place.outline, half.tab, parts[half.host].placement)
+    and not tab.is_on_back
+    and place.is_on_back == is_inside_a_piece
+}
+
+spec fn is_printed_at(printed: [Point], shape: [Point], placement: Placement) -> Bool {
+  printed.size == shape.size
+    and every i, corner in shape { identical(printed[i], placement.point(corner)) }
+}
+
 // Only a design that succeeds has a pattern.
 pub fn Pattern.of(trial: Trial) -> Pattern? {
   claim (result is not none) == trial.is_success()
   claim if result is some(pattern) { pattern.tabs.size == 2 * trial.model.pieces.size }
+  claim if result is some(pattern) {
+    every i, piece in trial.model.pieces {
+      pattern.marks(2 * i + 1, piece.base_half) and pattern.marks(2 * i + 2, piece.cover_half)
+    }
+  }
 
   if trial.is_success() { draft(trial.model) } else { none }
 }
 
 fn draft(model: Model) -> Pattern {
+  claim result.tabs.size == 2 * model.pieces.size
+  claim every panel in 2..model.panel_count() { result.marks(panel - 1, model.half(panel)) }
+
   placements = arrange(model)
   parts = List.filled_by(model.panel_count(), panel => part(model, panel, placements[panel]))
   var tabs = List<Mark>(), places = List<Mark>()
   for panel in 2..model.panel_count() {
+    invariant every done in 2..panel {
+      are_marks_of(model.half(done), tabs[done - 2], places[done - 2], parts)
+    }
+
     (half, number) = (model.half(panel), panel - 1)
     tabs.push(Mark { number, panel, outline: placements[panel].polygon(half.tab) })
 
@@ -57,6 +96,8 @@ pub fn Pattern.sheet_count(self) -> Int {
 }
 
 fn part(model: Model, panel: Int, placement: Placement) -> Part {
+  claim identical(result.placement, placement)
+
   var sides = edges(model.outline(panel))
   var hinges: List<Line> = [spine.line]
   if model.owner(panel) is some(piece) {

@@ -45,6 +45,7 @@ pub data Piece {
 pub fn Piece.new(support: Support, crease: Crease) -> Piece {
   claim result.support == support
   claim result.base_half.host == crease.below and result.cover_half.host == crease.above
+  claim result.base_half.side == :base and result.cover_half.side == :cover
 
   match support.cut.kind {
     :pleat => pleat(support, crease)

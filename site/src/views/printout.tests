@@ -71,3 +71,72 @@ test "a piece's cuts and folds are drawn where they belong" {
     == "M44.00 68.00L44.00 44.00M0.00 44.00L0.00 68.00"
       + "M0.00 68.00L4.00 74.00M4.00 74.00L40.00 74.00M40.00 74.00L44.00 68.00"
 }
+
+test "every sheet has a bar that prints 50 mm long" {
+  tab = open_tab("/")
+  tab.click("Doorstep")
+  tab.click("Show me")
+  pull(tab)
+  tab.click("Printable pattern")
+  tab.set_printing(true)
+  expect tab.texts(css(".sheet .scale")) == ["50 mm", "50 mm"]
+
+  // A sheet is less than 194 by 263 mm, which is A4's width and Letter's height inside the margins.
+  for sheet in tab.bounding_boxes(css(".sheet")) {
+    expect (millimeters(sheet.width), millimeters(sheet.height)) == (192.0, 252.0)
+  }
+
+  bars = tab.bounding_boxes(css(".sheet > .heading + .cut"))
+  expect bars.map(bar => millimeters(bar.width)) == [50.0, 50.0]
+}
+
+// CSS has 96 pixels to an inch.
+fn millimeters(pixels: F64) -> F64 { (pixels * 25.4 / 96.0).round_to(1) }
+
+test "a place on the back of a piece is drawn as one, and the instructions say so" {
+  tab = open_tab("/")
+  tab.click("Blank 180°")
+  tab.click("Add a V-fold")
+  pull(tab)
+  tab.click("Printable pattern")
+  expect tab.count(css(".back")) == 0 and not tab.has_text(css(".instructions"), "on the back")
+
+  tab.click("Close")
+  tab.click("Add a V-fold")
+  tab.click("A's inside fold")
+  pull(tab)
+  tab.click("Printable pattern")
+  expect numbers(tab, ".place.back text") == [3, 4]
+  expect numbers(tab, ".place:not(.back) text") == [1, 2] and tab.count(css(".tab.back")) == 0
+  expect tab.has_text(css(".instructions"), "on the back")
+  expect tab.texts(css(".instructions li")) == [
+    "Wall A: tab 1 onto the base, and tab 2 onto the cover.",
+    "Wall B: tab 3 onto the back of A, and tab 4 onto the back of A.",
+  ]
+}
+
+// The number on the nth mark of a sheet, where that's written, and the mark's outline.
+fn mark(tab: BrowserTab, sheet: Int, nth: Int) -> Text {
+  group = `[aria-label="Sheet ` + "{sheet}" + `"] > g:nth-of-type(` + "{nth})"
+  number = css("{group} > text:first-of-type")
+  [x, y] = ["x", "y"].map(name => tab.attribute(number, name) else "") else { panic("no two") }
+  "{tab.texts(number).join("")} at {x} {y}: {tab.attribute(css("{group} > path"), "d") else ""}"
+}
+
+test "each tab and each place is drawn where it belongs, with its own number in it" {
+  tab = open_tab("/")
+  tab.click("Blank 90°")
+  tab.click("Add a Box pleat")
+  tab.click("Block")
+  tab.type("Base side", "30")
+  pull(tab)
+  tab.click("Printable pattern")
+
+  // The spine is at y = 128, and the piece runs from x = 73 to 117. The base is below the spine.
+  expect mark(tab, 1, 1) == "1 at 95 155: M73.00 158.00L77.00 152.00L113.00 152.00L117.00 158.00Z"
+  expect mark(tab, 1, 2) == "2 at 95 107: M73.00 104.00L77.00 110.00L113.00 110.00L117.00 104.00Z"
+
+  // From y = 14 down, the piece has a tab of 6, a top of 30, a front of 24 and a tab.
+  expect mark(tab, 2, 1) == "1 at 22 77: M0.00 74.00L4.00 80.00L40.00 80.00L44.00 74.00Z"
+  expect mark(tab, 2, 2) == "2 at 22 17: M0.00 20.00L4.00 14.00L40.00 14.00L44.00 20.00Z"
+}

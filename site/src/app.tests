@@ -1,4 +1,7 @@
+import json
 import test_tabs { BrowserTab, css, open_tab, wait }
+import ./paper/design { Design }
+import ./paper/samples { clipped_tip }
 
 with test_tabs
 
@@ -41,6 +44,25 @@ test "a collision freezes the card, and colors the panels that met" {
   expect tab.value("Opening") == "319"
   tab.type("Opening", "710")
   expect tab.value("Opening") == "319"
+}
+
+test "a collision between two steps freezes the card where it happens" {
+  tab = open_tab("/")
+  tab.click("Blank 180°")
+  saved = json.encode(Design.of(clipped_tip()))
+  tab.store(:local, "one-pull.designs", `{"designs":{"blank_flat":` + saved + "}}")
+  tab.type("Opening", "566")
+  expect tab.count(css(".impact")) == 0 and tab.count(css(".banner")) == 0
+
+  tab.type("Opening", "720")
+  expect tab.value("Opening") == "567" and tab.is_disabled("Printable pattern")
+  expect tab.texts(css(".banner p")) == ["Jammed at 142°. B hits A."]
+  expect tab.count(css(".impact")) == 2
+  for panel in [2, 4, 5] { expect hue(tab, panel) == "354" }
+  expect hue(tab, 3) != "354"
+
+  tab.click("Lay it open")
+  expect tab.count(css(".impact")) == 0 and hue(tab, 2) == "354"
 }
 
 test "taking hold of the slider, or of another card, stops a pull" {

@@ -1,7 +1,8 @@
 import ./paper/goal { is_reached, overhangs, reach }
 import ./paper/model { Model }
 import ./paper/pose { Pose }
-import ./paper/trial { Trial, crossings_at }
+import ./paper/sweep { crossings_at }
+import ./paper/trial { Jam, Trial }
 
 test "every challenge can be met, and none is met to begin with" {
   card = each(Card.all.filter(it => it.is_challenge()))
@@ -24,6 +25,6 @@ test "the snag looks right until it's pulled" {
   (model, goal) = (Model.of(first_design(:snag)), Card.snag.goal())
   tips = Pose(model, 180.0).tips(model)
   expect goal.targets.all(target => is_reached(tips, target))
-  expect overhangs(model).is_empty() and crossings_at(model, 720).is_empty()
-  expect Trial(model, goal).jam == 319
+  expect overhangs(model).is_empty() and crossings_at(model, 180.0).is_empty()
+  expect Trial(model, goal).jam == Jam { step: 319, degrees: 79.75 }
 }

@@ -1,5 +1,6 @@
 // Finds the panels that pass through each other. Paper has no thickness here, so panels that only
 // touch, or lie flat against each other, don't collide.
+import ./bounds { Bounds, Direction }
 import ./frame { Frame, Place }
 import ./model { Model }
 
@@ -12,45 +13,123 @@ const graze = 1e-4
 // Two panels, and a stretch of the line along which they cut each other.
 pub data Crossing { first: Int, second: Int, from: Place, to: Place }
 
-data Sheet { corners: List<Place>, normal: Place, level: F64 }
+data Sheet { corners: List<Place>, normal: Place, level: F64, bounds: Bounds }
 
-// A stretch of a line, with how far along the line each of its ends is.
-data Span { start: F64, end: F64, from: Place, to: Place }
+// The sides of a plane that a sheet has paper on.
+data Sides { is_above: Bool, is_below: Bool }
+
+// Where an edge of a sheet meets a line, and how far along the line that is.
+data End { edge: Int, at: Place, along: F64 }
+
+// A stretch of a line.
+data Span { from: End, to: End }
+
+// A stretch of paper on the line where two planes meet, by the edges that it runs between.
+data Stretch { is_first: Bool, from: Int, to: Int }
+
+// How two panels stand to each other.
+type Standing =
+  | apart(Direction)
+  | first_beside(Sides)
+  | second_beside(Sides)
+  | in_order(List<Stretch>)
+
+// The panels in one pose, with how every two of them stand, and where any cut each other.
+pub type Survey {
+  sheets: List<Sheet>,
+  standings: List<Standing>,
+  pub readonly crossings: List<Crossing>,
+}
 
 pub fn crossings(model: Model, frames: [Frame]) -> List<Crossing> {
+  Survey(model, frames).crossings
+}
+
+pub fn Survey.new(model: Model, frames: [Frame]) -> Survey {
   sheets = List.filled_by(frames.size, panel => {
     frame = frames[panel]
     corners = model.outline(panel).map(point => frame.place(point))
-    Sheet { corners, normal: frame.normal(), level: frame.normal().dot(frame.origin) }
+    normal = frame.normal()
+    Sheet { corners, normal, level: normal.dot(frame.origin), bounds: Bounds.of(corners) }
   })
 
-  var found = List<Crossing>()
+  var standings = List<Standing>(), found = List<Crossing>()
   for second, b in sheets {
     for first, a in sheets[..second] {
-      if not (a.reaches_through(b) and b.reaches_through(a)) { continue }
+      if plain_miss(a, b) is some(standing) {
+        standings.push(standing)
+        continue
+      }
+
       way = a.normal.cross(b.normal).normalize_or_zero()
-      for span in shared(a.spans_through(b, way), b.spans_through(a, way)) {
-        if span.end - span.start > graze {
-          found.push(Crossing { first, second, from: span.from, to: span.to })
+      (these, those) = (a.spans_through(b, way), b.spans_through(a, way))
+      standings.push(:in_order(order(these, those)))
+      for span in shared(these, those) {
+        if span.to.along - span.from.along > graze {
+          found.push(Crossing { first, second, from: span.from.at, to: span.to.at })
         }
       }
     }
   }
 
-  found
+  Survey { sheets, standings, crossings: found }
 }
 
-// Whether this sheet has paper on both sides of the other's plane.
-fn Sheet.reaches_through(self, other: Sheet) -> Bool {
-  var is_above = false, is_below = false
-  for corner in @corners {
-    height = other.normal.dot(corner) - other.level
-    if height > touching { is_above = true }
-    if height < -touching { is_below = true }
+// This is none if the sheets are near each other, and each reaches through the other's plane.
+fn plain_miss(a: Sheet, b: Sheet) -> Standing? {
+  if a.bounds.gap_to(b.bounds) is some(direction) { return :apart(direction) }
+  of_first = a.sides_of(b)
+  if not of_first.are_both() { return :first_beside(of_first) }
+  of_second = b.sides_of(a)
+  if not of_second.are_both() { return :second_beside(of_second) }
+  none
+}
+
+fn order(these: [Span], those: [Span]) -> List<Stretch> {
+  var spans = these.map(span => (span, true)) + those.map(span => (span, false))
+  spans.sort_with((a, b) => a.0.from.along < b.0.from.along)
+  spans.map(((span, is_first)) => Stretch { is_first, from: span.from.edge, to: span.to.edge })
+}
+
+// Whether every two panels miss each other in the same way in two nearby poses. If two don't, one
+// may have gone through the other in between.
+pub fn Survey.misses_as(self, next: Survey) -> Bool {
+  var pair = 0
+  for second in 0..@sheets.size {
+    for first in 0..second {
+      is_alike = @standings[pair] == next.standings[pair]
+        or share_a_miss(@sheets[first], @sheets[second], next.sheets[first], next.sheets[second])
+      if not is_alike { return false }
+      pair += 1
+    }
   }
 
-  is_above and is_below
+  true
 }
+
+// A standing gives just the first way in which two sheets miss, and there may be others.
+fn share_a_miss(a: Sheet, b: Sheet, next_a: Sheet, next_b: Sheet) -> Bool {
+  a.bounds.joined(next_a.bounds).gap_to(b.bounds.joined(next_b.bounds)) is not none
+    or not a.sides_of(b).joined(next_a.sides_of(next_b)).are_both()
+    or not b.sides_of(a).joined(next_b.sides_of(next_a)).are_both()
+}
+
+fn Sheet.sides_of(self, other: Sheet) -> Sides {
+  var sides = Sides { is_above: false, is_below: false }
+  for corner in @corners {
+    height = other.normal.dot(corner) - other.level
+    if height > touching { sides.is_above = true }
+    if height < -touching { sides.is_below = true }
+  }
+
+  sides
+}
+
+fn Sides.joined(self, other: Sides) -> Sides {
+  Sides { is_above: @is_above or other.is_above, is_below: @is_below or other.is_below }
+}
+
+fn Sides.are_both(self) -> Bool { @is_above and @is_below }
 
 // Where this sheet goes right through the other's plane. Cutting just above it and just below it
 // leaves out any edge that only rests on it.
@@ -62,30 +141,28 @@ fn Sheet.spans_through(self, other: Sheet, way: Place) -> List<Span> {
 }
 
 fn Sheet.cut(self, normal: Place, level: F64, way: Place) -> List<Span> {
-  var ends = List<Place>()
-  for i, from in @corners {
-    to = @corners[(i + 1) % @corners.size]
+  var ends = List<End>()
+  for edge, from in @corners {
+    to = @corners[(edge + 1) % @corners.size]
     (a, b) = (normal.dot(from) - level, normal.dot(to) - level)
-    if (a >= 0.0) != (b >= 0.0) { ends.push(from.mix(to, a / (a - b))) }
+    if (a >= 0.0) != (b >= 0.0) {
+      at = from.mix(to, a / (a - b))
+      ends.push(End { edge, at, along: at.dot(way) })
+    }
   }
 
   // Along the line, the outline's crossings lead into the paper and out of it by turns.
-  ends.sort_with((a, b) => a.dot(way) < b.dot(way))
-  List.filled_by(ends.size / 2, i => {
-    (from, to) = (ends[2 * i], ends[2 * i + 1])
-    Span { start: from.dot(way), end: to.dot(way), from, to }
-  })
+  ends.sort_with((a, b) => a.along < b.along)
+  List.filled_by(ends.size / 2, i => Span { from: ends[2 * i], to: ends[2 * i + 1] })
 }
 
 fn shared(these: [Span], those: [Span]) -> List<Span> {
   var both = List<Span>()
   for a in these {
     for b in those {
-      later = if a.start > b.start { a } else { b }
-      sooner = if a.end < b.end { a } else { b }
-      if later.start < sooner.end {
-        both.push(Span { start: later.start, end: sooner.end, from: later.from, to: sooner.to })
-      }
+      from = if a.from.along > b.from.along { a.from } else { b.from }
+      to = if a.to.along < b.to.along { a.to } else { b.to }
+      if from.along < to.along { both.push(Span { from, to }) }
     }
   }
 

@@ -5,7 +5,8 @@ import ./model { Misfit, Model, panel_of }
 import ./piece { Crease }
 import ./pose { Pose }
 import ./support { Color, Cut, Dial, Seat, Sizes, Support }
-import ./trial { crossings_at, last_step }
+import ./sweep { crossings_at }
+import ./trial { degrees, last_step }
 
 // Why a design can't be glued, or none if it can.
 pub fn misfit(design: Design) -> Misfit? {
@@ -102,7 +103,7 @@ fn is_newest_sound(model: Model, opening: Opening) -> Bool {
   last = last_step(opening)
   overhangs(model).all(panel => panel < first)
     and [1, last / 4, last / 2, last * 3 / 4, last].all(step => {
-      crossings_at(model, step).all(crossing => crossing.second < first)
+      crossings_at(model, degrees(step)).all(crossing => crossing.second < first)
     })
 }
 

@@ -1,41 +1,64 @@
-// A trial pulls the card open from shut, a quarter of a degree at a time.
-import ./collision { Crossing, crossings }
+// A trial pulls the card open from shut, a quarter of a degree at a time, and looks in between
+// wherever two panels seem to have changed places.
 import ./frame { Place }
 import ./goal { Goal, Opening, is_in_closed_card, is_on_page, is_reached, overhangs }
 import ./model { Model }
 import ./pose { Pose }
+import ./sweep { Glimpse, collision_between, is_clear }
 
 pub const steps_per_degree = 4
 
-// How far the card is open. The page shows no angle between two steps.
+// How far the card is open. The page shows no angle between two steps, unless it's frozen there.
 pub type Step = Int where 0 <= it <= 180 * steps_per_degree
 
 pub fn degrees(step: Step) -> F64 { F64(step) / F64(steps_per_degree) }
 pub fn last_step(opening: Opening) -> Step { opening.degrees * steps_per_degree }
 
-pub fn crossings_at(model: Model, step: Step) -> List<Crossing> {
-  crossings(model, Pose(model, degrees(step)).frames)
+// The step that a pull doesn't get past, and the angle at which it freezes. That's the step's own,
+// unless the collision is over by then.
+pub data Jam { step: Step, degrees: F64 }
+
+// No collision is found at this step, or on the way to it from the one before.
+spec fn gets_past(model: Model, step: Step) -> Bool {
+  (before, now) = (Glimpse(model, degrees(max(step - 1, 0))), Glimpse(model, degrees(step)))
+  is_clear(model, degrees(step)) and collision_between(model, before, now) is none
 }
 
-fn is_clear(model: Model, step: Step) -> Bool { crossings_at(model, step).is_empty() }
+// Panels do collide at the jam's angle, which is within the last quarter of a degree.
+spec fn is_real(model: Model, jam: Jam) -> Bool {
+  not is_clear(model, jam.degrees)
+    and not gets_past(model, jam.step)
+    and degrees(max(jam.step - 1, 0)) <= jam.degrees <= degrees(jam.step)
+}
 
-fn first_jam(model: Model, last: Step) -> Step? {
-  claim if result is some(jam) { jam <= last and not is_clear(model, jam) }
-  claim every step in 0..(result else last + 1) { is_clear(model, step) }
+fn first_jam(model: Model, last: Step) -> Jam? {
+  claim if result is some(jam) { jam.step <= last and is_real(model, jam) }
+  claim every step in 0..(result?.step else last + 1) { gets_past(model, step) }
 
+  var before = Glimpse(model, degrees(0))
   for step in 0..=last {
-    if not is_clear(model, step) { return step }
+    invariant identical(before, Glimpse(model, degrees(max(step - 1, 0))))
+
+    now = Glimpse(model, degrees(step))
+    proof steps_go_forward(step)
+    if not now.is_clear() { return Jam { step, degrees: now.degrees } }
+    if collision_between(model, before, now) is some(angle) { return Jam { step, degrees: angle } }
+    before = now
   }
 
   none
 }
 
-pub type Trial { pub readonly model: Model, pub readonly goal: Goal, pub readonly jam: Step? }
-  // The card jams at the first step where panels collide, and only then.
+proof fn steps_go_forward(step: Step) {
+  claim 0.0 <= degrees(max(step - 1, 0)) <= degrees(step) <= 180.0
+}
+
+pub type Trial { pub readonly model: Model, pub readonly goal: Goal, pub readonly jam: Jam? }
+  // The card jams at the first step where a collision is found, and only then.
   claim if @jam is some(jam) {
-    jam <= last_step(@goal.opening) and not is_clear(@model, jam)
+    jam.step <= last_step(@goal.opening) and is_real(@model, jam)
   }
-  claim every step in 0..(@jam else last_step(@goal.opening) + 1) { is_clear(@model, step) }
+  claim every step in 0..(@jam?.step else last_step(@goal.opening) + 1) { gets_past(@model, step) }
 
 pub fn Trial.new(model: Model, goal: Goal) -> Trial {
   claim identical(result.model, model) and identical(result.goal, goal)
@@ -47,16 +70,26 @@ pub fn Trial.new(model: Model, goal: Goal) -> Trial {
 pub fn Trial.pulled_to(self, wanted: Step) -> Step {
   // It stops short only at its full opening, or at a collision.
   claim result <= wanted and result <= last_step(@goal.opening)
-  claim result == wanted or result == last_step(@goal.opening) or not is_clear(@model, result)
+  claim result == wanted
+    or result == last_step(@goal.opening)
+    or not is_clear(@model, @angle_at(result))
 
-  // Paper never passes through paper on the way.
-  claim every step in 0..result { is_clear(@model, step) }
+  // Paper is never found to pass through paper on the way.
+  claim every step in 0..result { gets_past(@model, step) }
 
-  min(wanted, @jam else last_step(@goal.opening))
+  // If paper goes through paper at the angle that's shown, the card is frozen there.
+  claim is_clear(@model, @angle_at(result)) == (@jam?.step != result)
+
+  min(wanted, @jam?.step else last_step(@goal.opening))
+}
+
+// The angle that the card shows at a step.
+pub fn Trial.angle_at(self, step: Step) -> F64 {
+  if @jam is some(jam) and jam.step == step { jam.degrees } else { degrees(step) }
 }
 
 pub fn Trial.is_success(self) -> Bool {
-  spec opens = every step in 0..=last_step(@goal.opening) { is_clear(@model, step) }
+  spec opens = every step in 0..=last_step(@goal.opening) { gets_past(@model, step) }
   spec hides = every panel in 0..@model.panel_count() { @model.outline(panel).all(is_on_page) }
   spec reaches = every target in @goal.targets { is_reached(@final_tips(), target) }
   claim result == (@model.pieces.size > 0 and opens and hides and reaches)

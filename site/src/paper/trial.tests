@@ -1,6 +1,6 @@
 import vectors { vec3 }
 import ./goal { nearest }
-import ./samples { box, glued, peak }
+import ./samples { box, clipped_tip, glued, peak, random_model }
 import ./support { Support }
 
 const step_goal = Goal { opening: :upright, targets: [vec3(20.0, 80.0, 50.0)] }
@@ -47,7 +47,8 @@ test "a piece can stick out past the spine" {
 
 test "crossed steps jam at once, and can't be pulled further" {
   trial = Trial(glued([box(0, :spine, 80, 20, 50), box(1, :spine, 80, 40, 20)]), step_goal)
-  expect trial.jam == 1 and trial.pulled_to(360) == 1 and trial.pulled_to(0) == 0
+  expect trial.jam == Jam { step: 1, degrees: 0.25 }
+  expect trial.pulled_to(360) == 1 and trial.pulled_to(0) == 0
   expect not trial.is_success()
 }
 
@@ -69,5 +70,44 @@ test "a jam can come partway, and stops the card there" {
   trial = Trial(glued([near.turned(:width, 20), far.turned(:width, 20)]), Goal { opening: :flat })
 
   // By hand, the ridges meet halfway when cos(angle / 2) = (sin 40° / 2 - 1/4) / (3/4), at 169.07°.
-  expect trial.jam == 677 and trial.pulled_to(720) == 677 and trial.pulled_to(676) == 676
+  expect trial.jam == Jam { step: 677, degrees: 169.25 }
+  expect trial.pulled_to(720) == 677 and trial.pulled_to(676) == 676
+}
+
+test "a collision that's over before the next step jams the card too" {
+  model = glued(clipped_tip())
+  expect is_clear(model, 141.5) and is_clear(model, 141.75)
+
+  trial = Trial(model, Goal { opening: :flat })
+  expect trial.pulled_to(720) == 567 and not trial.is_success()
+  expect 141.51 < trial.angle_at(567) < 141.63 and trial.angle_at(566) == 141.5
+}
+
+// These came from trying 180,000 designs at every hundredth of a degree. In the first, one barb of
+// a fir leaves as the next arrives, and in the second a corner goes in and comes back the same way.
+test "the briefest collisions that are known are found" {
+  (seed, size, step) = each(
+    (54474, 2, 715),
+    (28976, 4, 684),
+    (5260, 3, 584),
+    (5844, 2, 532),
+    (28288, 3, 720),
+    (32129, 4, 720),
+    (46207, 3, 674),
+    (76961, 4, 426),
+    (116718, 2, 485),
+    (122942, 4, 600),
+    (173056, 3, 355),
+  )
+  model = random_model(u32(seed), size)
+  expect is_clear(model, degrees(step - 1)) and is_clear(model, degrees(step))
+  expect Trial(model, Goal { opening: :flat }).jam?.step == step
+}
+
+test "a pull passes no collision that a finer look would find" (seed: u32, offset: u8) {
+  model = random_model(seed, 3)
+  trial = Trial(model, Goal { opening: :flat })
+  for step in 1..trial.pulled_to(720) {
+    expect is_clear(model, degrees(step) - F64(offset) / 1024.0)
+  }
 }

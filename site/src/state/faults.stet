@@ -1,12 +1,12 @@
 // The panels that are at fault, which every view colors alike.
 import ../paper/collision { Crossing }
 import ../paper/goal { overhangs }
-import ../paper/trial { crossings_at }
+import ../paper/sweep { crossings_at }
 import ./motion
 import ./workshop
 
 pub live jam_crossings: List<Crossing> = if motion.verdict?.jam is some(jam) {
-  crossings_at(workshop.model, jam)
+  crossings_at(workshop.model, jam.degrees)
 } else {
   []
 }

@@ -2,6 +2,7 @@
 import math { pi }
 import ../paper/collision { crossings }
 import ../paper/pose { Pose }
+import ../paper/sweep { crossings_at }
 import ../paper/trial { Step, Trial, degrees, last_step }
 import ./workshop
 
@@ -25,20 +26,26 @@ pub live step: Step = if (@trial, @pull) is (some(trial), some(pull)) {
 }
 
 pub live is_pulled = @pull is not none
-pub live is_frozen = @is_pulled and @trial?.jam == @step
+pub live is_frozen = @is_pulled and @trial?.jam?.step == @step
 pub live is_fully_open = @step == @last and not play.running
+
+live angle = if @is_pulled and @trial is some(trial) {
+  trial.angle_at(@step)
+} else {
+  degrees(@step)
+}
 
 // Paper has no thickness here, so a card that's shut or flat is drawn a hair from that, where its
 // layers still have an order.
-pub live pose = Pose(workshop.model, degrees(@step).clamp(0.05, 179.95))
+pub live pose = Pose(workshop.model, @angle.clamp(0.05, 179.95))
 pub live open_pose = Pose(workshop.model, degrees(@last))
 pub live open_tips = @open_pose.tips(workshop.model)
 
 // Where paper cuts through paper, at the angle that's shown.
-pub live cuts = if @step == @last {
+pub live cuts = if @is_frozen {
+  crossings_at(workshop.model, @angle)
+} else if @step == @last {
   crossings(workshop.model, @open_pose.frames)
-} else if @is_frozen {
-  crossings(workshop.model, @pose.frames)
 } else {
   []
 }

@@ -13,7 +13,7 @@ pub view Outcome() {
       if trial.jam is some(jam) {
         <div class="banner jam">
           <p>
-            <strong>"Jammed at {wording.angle(jam)}."</strong>
+            <strong>"Jammed at {wording.angle(jam.step)}."</strong>
             " {wording.collisions(trial.model, faults.jam_crossings)}."
           </p>
           if motion.is_pulled {

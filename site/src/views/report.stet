@@ -46,7 +46,7 @@ view MotionCheck() {
 
   if motion.verdict?.jam is some(jam) {
     hits = wording.collisions(workshop.model, faults.jam_crossings)
-    <Check standing={:failed} title={title} detail="{hits} at {wording.angle(jam)}"/>
+    <Check standing={:failed} title={title} detail="{hits} at {wording.angle(jam.step)}"/>
   } else if not motion.cuts.is_empty() {
     <Check
       standing={:failed}

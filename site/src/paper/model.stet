@@ -32,6 +32,12 @@ pub type Model { pub readonly pieces: List<Piece> }
     piece.base_half.side == :base and piece.cover_half.side == :cover
   }
 
+  // Each piece is cut from its support, for the crease that the support names.
+  claim every piece in @pieces {
+    crease_among(@pieces, piece.support.seat) is some(under)
+      and identical(piece, Piece(piece.support, under))
+  }
+
   // Nothing is glued to the outside of the card.
   claim every piece in @pieces {
     piece.base_half.host != cover and piece.cover_half.host != base
@@ -121,14 +127,22 @@ pub fn Model.owner(self, panel: Int) -> read Piece? {
   if panel <= cover { none } else { @pieces[panel / 2 - 1] }
 }
 
-pub fn Model.index_of(self, id: Id) -> Size? { @pieces.find_where(piece => piece.support.id == id) }
+pub fn Model.index_of(self, id: Id) -> Size? { index_among(@pieces, id) }
 
 pub fn Model.crease(self, seat: Seat) -> Crease? {
   claim if result is some(found) { found.below != cover and found.above != base }
 
+  crease_among(@pieces, seat)
+}
+
+fn index_among(pieces: [Piece], id: Id) -> Size? {
+  pieces.find_where(piece => piece.support.id == id)
+}
+
+fn crease_among(pieces: [Piece], seat: Seat) -> Crease? {
   :on(id, fold) = seat else return spine
-  index = try @index_of(id)
-  @pieces[index].crease(fold, panel_of(index, :base))
+  index = try index_among(pieces, id)
+  pieces[index].crease(fold, panel_of(index, :base))
 }
 
 pub fn Model.seats(self) -> List<Seat> {

@@ -10,6 +10,10 @@ const tab_depth = 6.0
 
 pub type Side = base | cover
 
+pub fn Side.opposite(self) -> Side {
+  if self == :base { :cover } else { :base }
+}
+
 // A valley between two panels, which open on the line's `out` side. Panels are known by number.
 pub data Crease { line: Line, length: F64, below: Int, above: Int }
 

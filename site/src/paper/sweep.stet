@@ -1,5 +1,5 @@
 // Looks for a collision that begins and ends between two angles, as when a tip clips an edge.
-import ./collision { Crossing, Survey, crossings }
+import ./collision { Crossing, Survey }
 import ./model { Model }
 import ./pose { Pose }
 
@@ -7,16 +7,16 @@ import ./pose { Pose }
 const finest = 0.001
 
 pub fn crossings_at(model: Model, degrees: F64) -> List<Crossing> {
-  crossings(model, Pose(model, degrees).frames)
+  Glimpse(model, degrees).survey.crossings
 }
 
-pub fn is_clear(model: Model, degrees: F64) -> Bool { crossings_at(model, degrees).is_empty() }
+pub fn is_clear(model: Model, degrees: F64) -> Bool { Glimpse(model, degrees).is_clear() }
 
 // The panels of a card that's open at some angle.
-pub data Glimpse { degrees: F64, survey: Survey }
+pub data Glimpse { degrees: F64, survey: Survey } where 0.0 <= degrees <= 180.0
 
 pub fn Glimpse.new(model: Model, degrees: F64) -> Glimpse {
-  claim identical(result.degrees, degrees) and result.is_clear() == is_clear(model, degrees)
+  claim identical(result.degrees, degrees)
 
   Glimpse { degrees, survey: Survey(model, Pose(model, degrees).frames) }
 }
@@ -25,7 +25,6 @@ pub fn Glimpse.is_clear(self) -> Bool { @survey.crossings.is_empty() }
 
 // Halves the way for as long as some two panels seem to have changed places on it.
 pub fn collision_between(model: Model, before: Glimpse, after: Glimpse) -> F64? {
-  require 0.0 <= before.degrees <= after.degrees <= 180.0
   claim if result is some(found) {
     before.degrees <= found <= after.degrees and not is_clear(model, found)
   }

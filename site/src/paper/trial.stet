@@ -20,6 +20,8 @@ pub data Jam { step: Step, degrees: F64 }
 
 // No collision is found at this step, or on the way to it from the one before.
 spec fn gets_past(model: Model, step: Step) -> Bool {
+  opaque
+
   (before, now) = (Glimpse(model, degrees(max(step - 1, 0))), Glimpse(model, degrees(step)))
   is_clear(model, degrees(step)) and collision_between(model, before, now) is none
 }
@@ -37,16 +39,30 @@ fn first_jam(model: Model, last: Step) -> Jam? {
 
   var before = Glimpse(model, degrees(0))
   for step in 0..=last {
-    invariant identical(before, Glimpse(model, degrees(max(step - 1, 0))))
+    invariant is_glimpse(before, model, max(step - 1, 0))
+    invariant every done in 0..step { gets_past(model, done) }
 
     now = Glimpse(model, degrees(step))
-    proof steps_go_forward(step)
-    if not now.is_clear() { return Jam { step, degrees: now.degrees } }
-    if collision_between(model, before, now) is some(angle) { return Jam { step, degrees: angle } }
+    if jam_at(model, step, before, now) is some(jam) { return jam }
     before = now
   }
 
   none
+}
+
+// The two glimpses are passed in so that each is worked out just once.
+fn jam_at(model: Model, step: Step, before: Glimpse, now: Glimpse) -> Jam? {
+  proved require is_glimpse(before, model, max(step - 1, 0)), is_glimpse(now, model, step)
+  claim (result is none) == gets_past(model, step)
+  claim if result is some(jam) { jam.step == step and is_real(model, jam) }
+
+  proof steps_go_forward(step)
+  if not now.is_clear() { return Jam { step, degrees: now.degrees } }
+  Jam { step, degrees: try collision_between(model, before, now) }
+}
+
+spec fn is_glimpse(glimpse: Glimpse, model: Model, step: Step) -> Bool {
+  Glimpse(model, degrees(step)) returns _ and identical(glimpse, Glimpse(model, degrees(step)))
 }
 
 proof fn steps_go_forward(step: Step) {

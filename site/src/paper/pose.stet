@@ -55,7 +55,6 @@ fn unchecked(model: Model, opening: Angle) -> Pose {
   var pose = Pose { frames: [on_table, cover_frame], folds: [], opening }
   for index, piece in model.pieces {
     invariant pose.frames.size == 2 * index + 2 and pose.folds.size == index
-    invariant identical(pose.opening, opening)
     invariant identical(pose.frames[0], on_table) and identical(pose.frames[1], cover_frame)
     invariant every i in 0..index { follows(model, opening, pose.frames, pose.folds, i) }
 

@@ -39,8 +39,8 @@ fn first_jam(model: Model, last: Step) -> Jam? {
 
   var before = Glimpse(model, degrees(0))
   for step in 0..=last {
+    // Each glimpse serves twice, at the end of one step and at the start of the next.
     invariant is_glimpse(before, model, max(step - 1, 0))
-    invariant every done in 0..step { gets_past(model, done) }
 
     now = Glimpse(model, degrees(step))
     if jam_at(model, step, before, now) is some(jam) { return jam }

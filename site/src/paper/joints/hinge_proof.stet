@@ -164,8 +164,6 @@ proof fn stays_unit(x: Place, y: Place, lean: F64) {
   require is_small(x, 1.02), is_small(y, 1.01), (y.dot(y) - 1.0).abs() <= 1.1e-9
   require lean.abs() <= 4.6e-9, x.dot(y).abs() <= 4.6e-9
   claim ((y - x * lean).dot(y - x * lean) - 1.0).abs() <= 2e-9
-
-  prove (lean * x.dot(y)).abs() <= 1e-15
 }
 
 spec fn rough_axis(host: Frame, hinge: Line, cos: F64, sin: F64, along: F64, out: F64) -> Place {

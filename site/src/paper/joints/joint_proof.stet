@@ -85,9 +85,7 @@ proof fn swings_to_landing(
   spec way = travel(bars, spot, side, landing(bars, angle))
   claim is_near(swung, by_line(crease, way), 1e-9) and is_small(way, 440.0)
 
-  (out, reach) = (foot.offset(spot.point), spot.scale * bars.panel)
-  drop = -2.0 * reach * angle.sin_half * angle.sin_half
-  drops(out, reach, angle)
+  out = foot.offset(spot.point)
   spreads(foot.out.x, crease.along.x, crease.out.x, out, bars, spot, side, angle)
   spreads(foot.out.y, crease.along.y, crease.out.y, out, bars, spot, side, angle)
   rises(out, bars, spot, side, angle)
@@ -318,7 +316,7 @@ proof fn is_close(a: Place, b: Place) {
   require is_small(a, 2e5), is_small(b, 2e5), is_near(a, b, 5.2e-4)
   claim (a - b).length() <= 0.001 and (b - a).length() <= 0.001
 
-  is_brief(a - b)
+  is_brief(a - b)  // The prover takes a gap and its opposite for two different numbers.
   is_brief(b - a)
 }
 

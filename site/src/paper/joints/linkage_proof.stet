@@ -419,7 +419,7 @@ pub proof fn meet(bars: Bars, crease: Angle, root: F64, this: Angle, that: Angle
 
   under = denominator(bars, crease, root)
   lands(bars, crease, root, this)
-  lands(bars.swapped(), crease, root, that)
+  lands(bars.swapped(), crease, root, that)  // The other half is the same, with its bars swapped.
   prove denominator(bars.swapped(), crease, root) == under
   is_large(bars, crease, root)
   numerators_meet(bars, crease, root)

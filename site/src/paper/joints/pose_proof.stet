@@ -103,7 +103,6 @@ pub proof fn joins(model: Model, pose: Pose, index: Int) {
 
   (piece, frames, folds) = (model.pieces[index], pose.frames, pose.folds[index])
   if model.crease(piece.support.seat) is some(crease) and is_cut_for(piece, crease.line) {
-    prove follows(model, pose.opening, frames, pose.folds, index)
     under = angle_of_seat(model, pose.opening, pose.folds, index)
     base = Leaf {
       host: frames[piece.base_half.host],
@@ -145,7 +144,6 @@ proof fn opens_crease(model: Model, pose: Pose, index: Int, crease: Crease) {
       under,
     )
 
-  prove piece.base_half.host == crease.below and piece.cover_half.host == crease.above
   prove follows(model, pose.opening, pose.frames, pose.folds, index)
   if piece.support.seat is :on(_, _) {
     prove follows(model, pose.opening, pose.frames, pose.folds, owner_of(model, index))

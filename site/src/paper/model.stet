@@ -46,9 +46,17 @@ pub type Model { pub readonly pieces: List<Piece> }
 spec fn is_glued(earlier: [Piece], piece: Piece) -> Bool {
   opaque
 
-  is_on_paper(earlier, piece.base_half)
-    and is_on_paper(earlier, piece.cover_half)
-    and not earlier.any(other => tabs_overlap(other, piece))
+  has_room(earlier, piece.base_half) and has_room(earlier, piece.cover_half)
+}
+
+// This says again what the three functions below work out, so that a slip in them shows.
+spec fn has_room(earlier: [Piece], half: Half) -> Bool {
+  0 <= half.host < 2 * earlier.size + 2
+    and covers(outline_of(earlier, half.host), half.tab)
+    and every piece in earlier {
+      other = piece.half(half.side)
+      other.host != half.host or not overlaps(other.tab, half.tab)
+    }
 }
 
 fn is_on_paper(earlier: [Piece], half: Half) -> Bool {

@@ -50,3 +50,9 @@ test "tabs may be back to back, on the two faces of a panel" {
   model.glue(box(2, :on(0, :inside), 15, 22, 22))
   expect overlaps(model.pieces[1].cover_half.tab, model.pieces[2].base_half.tab)
 }
+
+test "tabs can't overlap on a piece, any more than on a page" {
+  var model = glued([box(0, :spine, 80, 40, 40), box(1, :on(0, :base_foot), 15, 20, 22)])
+  expect model.glue(box(2, :on(0, :base_foot), 15, 30, 24)) fails Misfit.tabs_overlap(2, 1)
+  model.glue(box(2, :on(0, :base_foot), 15, 30, 28))
+}

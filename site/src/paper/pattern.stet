@@ -92,6 +92,9 @@ fn draft(model: Model) -> Pattern {
 }
 
 pub fn Pattern.sheet_count(self) -> Int {
+  // No part is left off the end.
+  claim every printed in @parts { printed.placement.sheet < result }
+
   (@parts.map(part => part.placement.sheet).max() else 0) + 1
 }
 

@@ -33,6 +33,33 @@ test "a gable is cut and not folded" {
   expect length(draft(glued([house])).parts[2].folds) == 50.0 + 2.0 * 7.0
 }
 
+test "even the lowest battlements are cut and not folded" {
+  // A width of 35 has three teeth and four level stretches, each 5 long.
+  rampart = Support { ..box(0, :spine, 80, 20, 50, width: 35), cut: :rampart }.turned(:height, 3)
+  for part in draft(glued([rampart])).parts[2..] { expect length(part.folds) == 35.0 + 4.0 * 5.0 }
+}
+
+test "a V-fold is folded along its glue lines and its ridge, and nowhere else" (seed: u32) {
+  model = random_model(seed)
+  for i, part in draft(model).parts[2..] {
+    support = model.pieces[i / 2].support
+    if support.cut.kind == :v_fold {
+      expect length(part.folds) == F64(support.sizes.width + support.sizes.height)
+    }
+  }
+}
+
+test "no two places overlap on the same face of a part" (seed: u32) {
+  places = draft(random_model(seed)).places
+  for i, a in places {
+    for b in places[..i] {
+      expect a.panel != b.panel
+        or a.is_on_back != b.is_on_back
+        or not overlaps(a.outline, b.outline)
+    }
+  }
+}
+
 test "a place is on the back only inside a piece" {
   model = glued([
     box(0, :spine, 80, 40, 40), box(1, :on(0, :base_foot), 15, 20, 22),

@@ -1,7 +1,6 @@
-import json
 import test_tabs { BrowserTab, css, open_tab, wait }
-import ./paper/design { Design }
-import ./paper/samples { clipped_tip }
+import ./paper/samples { clipped_tip, peak }
+import ./views/helpers { open_design }
 
 with test_tabs
 
@@ -47,10 +46,7 @@ test "a collision freezes the card, and colors the panels that met" {
 }
 
 test "a collision between two steps freezes the card where it happens" {
-  tab = open_tab("/")
-  tab.click("Blank 180°")
-  saved = json.encode(Design.of(clipped_tip()))
-  tab.store(:local, "one-pull.designs", `{"designs":{"blank_flat":` + saved + "}}")
+  tab = open_design(:blank_flat, clipped_tip())
   tab.type("Opening", "566")
   expect tab.count(css(".impact")) == 0 and tab.count(css(".banner")) == 0
 
@@ -63,6 +59,14 @@ test "a collision between two steps freezes the card where it happens" {
 
   tab.click("Lay it open")
   expect tab.count(css(".impact")) == 0 and hue(tab, 2) == "354"
+}
+
+test "the cover is red on the outside too, when a piece goes through it" {
+  past_the_spine = peak(1, :on(0, :base_foot), 10, 40, width: 12)
+  tab = open_design(:blank_flat, [peak(0, :spine, 100, 60), past_the_spine])
+  tab.type("Opening", "700")
+  expect tab.texts(css(".banner p")) == ["Jammed at 0.25°. B hits the cover."]
+  expect hue(tab, 1) == "354"
 }
 
 test "taking hold of the slider, or of another card, stops a pull" {
@@ -120,6 +124,28 @@ test "a challenge that's met is ticked for good, and leads to the next" {
   tab.type("Opening", "720")
   tab.reload()
   expect tab.texts(css("[role=tab]:has(.solved)")) == ["Doorstep"]
+}
+
+test "a pull that opens but misses a ring doesn't tick its challenge" {
+  tab = open_tab("/")
+  tab.click("Doorstep")
+  tab.click("Add a Box pleat")
+  tab.type("Opening", "0")
+  tab.type("Opening", "360")
+  expect tab.texts(css(".banner p")) == ["It opens, but 1 ring has no tip."]
+  expect tab.count(css(".solved")) == 0 and tab.is_disabled("Printable pattern")
+}
+
+test "one card's verdict isn't carried over to the next" {
+  tab = open_tab("/")
+  tab.click("Doorstep")
+  tab.click("Show me")
+  tab.type("Opening", "0")
+  tab.type("Opening", "360")
+  expect tab.texts(css(".banner p")) == ["It rises!"]
+  tab.click("The snag")
+  expect tab.count(css(".banner")) == 0 and tab.count(css(".jammed")) == 0
+  expect tab.texts(css(".check small")) == ["Pull to find out"]
 }
 
 test "the keys do what the guide says" {

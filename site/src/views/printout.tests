@@ -1,4 +1,6 @@
 import test_tabs { BrowserTab, css, open_tab }
+import ../paper/samples { box }
+import ./helpers { open_design }
 
 with test_tabs
 
@@ -31,6 +33,10 @@ test "the instructions say where each tab goes, and the sheets print at full siz
     "House C: tab 5 onto A, and tab 6 onto the cover.",
   ]
   expect numbers(tab, `[aria-label="Sheet 1"] .place text`) == [1, 2, 3, 6]
+  expect tab.texts(css(".tab .letter")) == ["A", "A", "B", "B", "C", "C"]
+
+  // Only the spine is dotted, as the instructions say.
+  expect tab.count(css(`[aria-label="Sheet 1"] .valley`)) == 2 and tab.count(css(".valley")) == 2
 
   // A's first tab is 100 mm long, and CSS has 96 pixels to an inch.
   tab.set_printing(true)
@@ -139,4 +145,39 @@ test "each tab and each place is drawn where it belongs, with its own number in 
   // From y = 14 down, the piece has a tab of 6, a top of 30, a front of 24 and a tab.
   expect mark(tab, 2, 1) == "1 at 22 77: M0.00 74.00L4.00 80.00L40.00 80.00L44.00 74.00Z"
   expect mark(tab, 2, 2) == "2 at 22 17: M0.00 20.00L4.00 14.00L40.00 14.00L44.00 20.00Z"
+}
+
+test "where two places are back to back, both numbers can be read" {
+  // Tab 3 goes on the back of A's front, and tab 6 on the same spot of its printed face.
+  tab = open_design(:blank_upright, [
+    box(0, :spine, 80, 40, 40), box(1, :on(0, :inside), 15, 24, 22),
+    box(2, :on(0, :base_foot), 15, 20, 22),
+  ])
+  pull(tab)
+  tab.click("Printable pattern")
+
+  // The one on the back is drawn last, or the white one would hide it.
+  places = `[aria-label="Sheet 2"] .place`
+  expect tab.texts(css(places)) == ["6", "3", "4"]
+  outlines = tab.bounding_boxes(css("{places} path"))
+  digits = tab.bounding_boxes(css("{places} text"))
+  expect outlines[0].overlaps(outlines[1]) and not digits[0].overlaps(digits[1])
+  for i, outline in outlines {
+    (x, y) = (digits[i].x + digits[i].width / 2.0, digits[i].y + digits[i].height / 2.0)
+    expect outline.x < x < outline.x + outline.width and outline.y < y < outline.y + outline.height
+  }
+}
+
+test "every sheet of a long pattern is shown" {
+  // With their tabs these are 122, 108, 94, 80, 66 and 52 long, so they go two to a sheet.
+  tab = open_design(:blank_upright, [
+    box(0, :spine, 80, 55, 55, width: 150), box(1, :spine, 80, 48, 48, width: 150),
+    box(2, :spine, 80, 41, 41, width: 150), box(3, :spine, 80, 34, 34, width: 150),
+    box(4, :spine, 80, 27, 27, width: 150), box(5, :spine, 80, 20, 20, width: 150),
+  ])
+  pull(tab)
+  tab.click("Printable pattern")
+  expect tab.texts(css(".heading")) == List.filled_by(4, i => "Blank 90° · sheet {i + 1} of 4")
+  expect numbers(tab, ".sheet .tab text") == List.filled_by(12, i => i + 1)
+  expect numbers(tab, ".sheet .place text") == List.filled_by(12, i => i + 1)
 }

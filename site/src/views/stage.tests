@@ -1,6 +1,8 @@
 import test_tabs { BrowserTab, css, open_tab }
 import vectors { vec2, vec3 }
 import ../paper/goal { Opening }
+import ../paper/samples { box, clipped_tip }
+import ./helpers { open_design }
 
 with test_tabs
 
@@ -33,6 +35,50 @@ test "a panel is drawn where its sizes put it" {
     .map(((y, z)) => seen(:upright, 50.0, y, z))
     .map(at => "{at.x.to_fixed(2)} {at.y.to_fixed(2)}")
   expect tab.attribute(css(`[data-panel="2"] > path:first-of-type`), "d") == "M{corners.join("L")}Z"
+}
+
+// Expects a panel's paper and its edges to be drawn through these corners.
+fn expect_drawn(tab: BrowserTab, opening: Opening, panel: Int, corners: [(F64, F64, F64)]) {
+  points = corners
+    .map(((x, y, z)) => seen(opening, x, y, z))
+    .map(at => "{at.x.to_fixed(2)} {at.y.to_fixed(2)}")
+  edges = List.filled_by(points.size, i => "M{points[i]}L{points[(i + 1) % points.size]}")
+  group = `[data-panel="` + "{panel}" + `"]`
+  expect tab.attribute(css("{group} > path:first-of-type"), "d") == "M{points.join("L")}Z"
+  expect tab.attribute(css("{group} > .edges"), "d") == edges.join("")
+}
+
+test "two layers are drawn rigid and joined, at the very angle that the slider gives" {
+  tab = open_design(:blank_upright, [
+    box(0, :spine, 80, 20, 50), box(1, :on(0, :base_foot), 15, 25, 10),
+  ])
+  for step in [1, 141, 359] {
+    tab.type("Opening", "{step}")
+    angle = (F64(step) / 4.0).to_radians()
+
+    // Each panel is parallel to a page. Its ends are so far along the base, and so far up the
+    // cover.
+    sections = [
+      (2, (20.0, 0.0), (20.0, 50.0)), (3, (0.0, 50.0), (20.0, 50.0)),
+      (4, (45.0, 0.0), (45.0, 10.0)), (5, (20.0, 10.0), (45.0, 10.0)),
+    ]
+    for (panel, foot, ridge) in sections {
+      corners = [(foot, 65.0), (foot, 95.0), (ridge, 95.0), (ridge, 65.0)].map(
+        ((end, y)) => (end.0 + end.1 * angle.cos(), y, end.1 * angle.sin())
+      )
+      expect_drawn(tab, :upright, panel, corners)
+    }
+  }
+}
+
+test "a card that jams between two steps is drawn at the angle of its jam" {
+  tab = open_design(:blank_flat, clipped_tip())
+  tab.type("Opening", "700")
+
+  // The tip is clear again by halfway from 141.5° to 141.75°, so it's found a quarter of the way.
+  angle = F64(141.5625).to_radians()
+  (x, z) = (110.0 * angle.cos(), 110.0 * angle.sin())
+  expect_drawn(tab, :flat, 1, [(0.0, 0.0, 0.0), (x, 0.0, z), (x, 160.0, z), (0.0, 160.0, 0.0)])
 }
 
 test "dragging a handle sizes the piece, as one step to undo" {

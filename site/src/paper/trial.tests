@@ -95,6 +95,7 @@ test "the briefest collisions that are known are found" {
     (32129, 4, 720),
     (46207, 3, 674),
     (76961, 4, 426),
+    (98083, 3, 635),
     (116718, 2, 485),
     (122942, 4, 600),
     (173056, 3, 355),

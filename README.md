@@ -23,7 +23,7 @@ Designs are saved in the browser. Press `?` for the guide and the keys.
 | Glued edges stay joined at every angle shown. | Checked on every call: no pose is returned unless the ends of every glue line and ridge meet within 0.001 mm. It's also proved without that check, at any angle and for both kinds of support, that a *well cut* piece's frames keep its glue lines that close, and its ridge too unless it's on an inside fold. Well cut means that it's within 500 mm of the card's corner, and its glue lines and ridge lie at the angles and distances that its linkage supposes. A pleat within that distance is proved well cut, if its crease's axes are square. | That V-folds are well cut, which is tried for every combination of their three angles on the spine, and on random designs of up to 16 pieces. Those designs are also all that shows that creases' axes are square, that a ridge on an inside fold passes the check, that an outline's corners are on its glue line and ridge, and that no other check on a pose ever fails. |
 | Every piece holds on to something. | A piece's crease was there before it. A support is glued exactly when it straddles its crease, and both tabs are found to lie wholly on earlier paper and clear of the other tabs on that face. Nothing is glued to the outside of the card. | The polygon clipping that finds this, what counts as straddling, and that a tab is where its glue line is. |
 | What's judged is what was designed. | A model has its design's pieces, in their order, and no others. Each is cut from its support for the crease that it names. A trial judges the model and the goal that it was given. | The shape that's cut, and that the page passes the design and the card that it shows. |
-| A collision freezes the motion. | The card is tried at every quarter of a degree, and the way to each step is searched. A pull stops at the first step where either finds a collision, never passes one, and stops for nothing else. It freezes at an angle where a collision is found, and none is found at any angle that it shows before that. | Finding the collisions at one angle, which is compared with a plainer method. That the search between two steps misses none, which is compared with finer steps. Coloring the panels. |
+| A collision freezes the motion. | The card is tried at every quarter of a degree, and the way to each step is searched. A pull stops at the first step where either finds a collision, never passes one, and stops for nothing else. It freezes at an angle where a collision is found, and none is found at any step before that. | Finding the collisions at one angle, which is compared with a plainer method. That the search between two steps misses none, which is compared with finer steps. Coloring the panels. |
 | A design fails if anything sticks out of the closed card. | A design succeeds exactly when it has a piece, no collision is found at any step or on the way to one, every corner of every panel is inside all four edges of the 110 by 160 mm card, and each ring has a tip within 5 mm. The last two allow a millionth of a millimeter for rounding. | Where the corners and the tips are. |
 | Every numbered tab has exactly one matching place. | Only a success has a pattern. It has two tabs for each piece, numbered from 1, and each number is on exactly one place. That place is on the part that the tab is glued to, which is an earlier one. Its outline is the tab's own in the closed card, laid out as that part is, and it's marked as on the back exactly when it's inside a piece. The count of sheets leaves no part off the end. | That parts are laid out at full size and the right way up, so that a place faces its tab. That they fit their sheets without overlapping, which lines are cuts and which folds, and that the sheets show them all. |
 

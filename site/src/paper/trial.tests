@@ -112,3 +112,21 @@ test "a pull passes no collision that a finer look would find" (seed: u32, offse
     expect is_clear(model, degrees(step) - F64(offset) / 1024.0)
   }
 }
+
+// The second piece hangs inside the first, with its lower half flat on the base.
+test "a piece can't stand on a page through paper that lies flat there" {
+  lining = box(1, :on(0, :inside), 30, 40, 40, width: 60)
+  gabled = Support { ..lining, cut: :house }.turned(:cover_side, 10).turned(:height, 6)
+  (flat, standing) =
+    each((lining, box(2, :spine, 80, 20, 20)), (gabled, box(2, :spine, 80, 27, 10)))
+  (outer, free) = (box(0, :spine, 80, 40, 40, width: 60), Goal { opening: :upright })
+  expect Trial(glued([outer, flat]), free).is_success()
+  expect Trial(glued([outer, flat, standing]), free).jam == Jam { step: 1, degrees: 0.25 }
+}
+
+// The second piece's glue lines are on the pages, and its slack takes it out through them.
+test "a piece can't go through a page at its own glue line" {
+  bulging = box(1, :on(0, :inside), 30, 40, 40, width: 60).turned(:rise, 10)
+  model = glued([box(0, :spine, 80, 40, 40, width: 60), bulging])
+  expect Trial(model, Goal { opening: :upright }).jam == Jam { step: 1, degrees: 0.25 }
+}

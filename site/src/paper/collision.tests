@@ -1,7 +1,7 @@
 import vectors { vec2 }
 import ./flat { Point, edges }
 import ./pose { Pose }
-import ./samples { box, glued, random_model }
+import ./samples { box, glued, lined_up_pleats, random_model }
 import ./support { Support }
 
 fn pairs(model: Model, degrees: F64) -> List<(Int, Int)> {
@@ -97,4 +97,42 @@ test "every piercing is found, and every crossing is on both panels" (seed: u32,
 
 test "a corner that has only just gone through the base is found" {
   expect pairs(random_model(874746642), 2.25).has((0, 8))
+}
+
+// At a right angle, every panel of a plain pleat is level or upright.
+fn has_panels_in_one_plane(frames: [Frame]) -> Bool {
+  for i, a in frames {
+    for b in frames[..i] {
+      is_parallel = a.normal().dot(b.normal()).abs() > 0.5
+      if is_parallel and a.normal().dot(a.origin - b.origin).abs() < 0.5 { return true }
+    }
+  }
+
+  false
+}
+
+// Whether the rest can be glued within 2 mm of their sizes, with air between all their panels.
+fn can_be_eased_apart(model: Model, rest: [Support]) -> Bool {
+  next = rest.first() else return true
+  for base in -2..=2 {
+    for cover in -2..=2 {
+      var eased = model
+      nudged = next.turned(:base_side, next.sizes.base_side + base)
+      eased.glue(nudged.turned(:cover_side, next.sizes.cover_side + cover)) catch _ { continue }
+      frames = Pose(eased, 90.0).frames
+      is_airy = not has_panels_in_one_plane(frames) and crossings(eased, frames).is_empty()
+      if is_airy and can_be_eased_apart(eased, rest[1..]) { return true }
+    }
+  }
+
+  false
+}
+
+// Real paper has to be on one side or the other of what it lies on.
+test "pleats that touch are clear exactly when they can be eased apart" (seed: u32) {
+  set_time_limit(120s)
+  for variant in 0..10 {
+    supports = lined_up_pleats(seed +% u32(variant), 3)
+    expect pairs(glued(supports), 90.0).is_empty() == can_be_eased_apart(Model(), supports)
+  }
 }

@@ -48,3 +48,19 @@ pub fn random_model(seed: u32, size: Int = 6) -> Model {
 
   model
 }
+
+// Plain pleats, one behind another, whose sides are 20 or 40 so that their panels often line up.
+pub fn lined_up_pleats(seed: u32, size: Int) -> List<Support> {
+  var rng = random.new(seed), model = Model()
+  for _ in 0..300 {
+    if model.pieces.size == size { break }
+    seat = model.seats()[rng.below(model.seats().size)]
+    (base, cover) = (20 + 20 * rng.below(2), 20 + 20 * rng.below(2))
+    plain = box(model.pieces.size, seat, if seat == :spine { 80 } else { 15 }, base, cover)
+    cut = [Cut.block, :block, :rampart][rng.below(3)]
+    support = Support { ..plain, cut, is_flipped: rng.below(2) == 0 }.turned(:height, 10)
+    model.glue(support) catch _ {}
+  }
+
+  model.pieces.map(piece => piece.support)
+}

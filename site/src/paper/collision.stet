@@ -1,8 +1,10 @@
 // Finds the panels that pass through each other. Paper has no thickness here, so panels that only
-// touch, or lie flat against each other, don't collide.
+// touch, or lie flat against each other, don't collide unless they're tangled at a crease.
 import ./bounds { Bounds, Direction }
 import ./frame { Frame, Place }
 import ./model { Model }
+import ./seam { meetings }
+import ./tangle { tangles }
 
 // A point that's nearer than this to a plane, in millimeters, lies on it.
 const touching = 1e-6
@@ -13,16 +15,29 @@ const graze = 1e-4
 // Two panels, and a stretch of the line along which they cut each other.
 pub data Crossing { first: Int, second: Int, from: Place, to: Place }
 
-data Sheet { corners: List<Place>, normal: Place, level: F64, bounds: Bounds }
+pub type Sheet { corners: List<Place>, normal: Place, level: F64, bounds: Bounds }
 
 // The sides of a plane that a sheet has paper on.
 data Sides { is_above: Bool, is_below: Bool }
 
 // Where an edge of a sheet meets a line, and how far along the line that is.
-data End { edge: Int, at: Place, along: F64 }
+pub data End { edge: Int, at: Place, along: F64 }
 
 // A stretch of a line.
-data Span { from: End, to: End }
+pub data Span { from: End, to: End }
+
+// The stretch of a line between two places, which are on no edge in particular.
+pub fn Span.between(a: Place, b: Place, way: Place) -> Span {
+  (one, other) =
+    (End { edge: 0, at: a, along: a.dot(way) }, End { edge: 0, at: b, along: b.dot(way) })
+  if one.along < other.along {
+    Span { from: one, to: other }
+  } else {
+    Span { from: other, to: one }
+  }
+}
+
+pub fn Span.is_graze(self) -> Bool { @to.along - @from.along <= graze }
 
 // A stretch of paper on the line where two planes meet, by the edges that it runs between.
 data Stretch { is_first: Bool, from: Int, to: Int }
@@ -62,16 +77,18 @@ pub fn Survey.new(model: Model, frames: [Frame]) -> Survey {
       }
 
       way = a.normal.cross(b.normal).normalize_or_zero()
-      (these, those) = (a.spans_through(b, way), b.spans_through(a, way))
+      these = a.spans_through(b.normal, b.level, way)
+      those = b.spans_through(a.normal, a.level, way)
       standings.push(:in_order(order(these, those)))
       for span in shared(these, those) {
-        if span.to.along - span.from.along > graze {
+        if not span.is_graze() {
           found.push(Crossing { first, second, from: span.from.at, to: span.to.at })
         }
       }
     }
   }
 
+  found.append(tangles(meetings(model, frames, sheets), frames))
   Survey { sheets, standings, crossings: found }
 }
 
@@ -131,13 +148,18 @@ fn Sides.joined(self, other: Sides) -> Sides {
 
 fn Sides.are_both(self) -> Bool { @is_above and @is_below }
 
-// Where this sheet goes right through the other's plane. Cutting just above it and just below it
-// leaves out any edge that only rests on it.
-fn Sheet.spans_through(self, other: Sheet, way: Place) -> List<Span> {
-  shared(
-    @cut(other.normal, other.level + touching, way),
-    @cut(other.normal, other.level - touching, way),
-  )
+pub fn Sheet.distance_to(self, place: Place) -> F64 { (@normal.dot(place) - @level).abs() }
+
+// Where a line in this sheet's plane has its paper on both sides.
+pub fn Sheet.spans_along(self, origin: Place, way: Place) -> List<Span> {
+  across = way.cross(@normal)
+  @spans_through(across, across.dot(origin), way)
+}
+
+// Where this sheet goes right through a plane. Cutting just above it and just below it leaves out
+// any edge that only rests on it.
+fn Sheet.spans_through(self, normal: Place, level: F64, way: Place) -> List<Span> {
+  shared(@cut(normal, level + touching, way), @cut(normal, level - touching, way))
 }
 
 fn Sheet.cut(self, normal: Place, level: F64, way: Place) -> List<Span> {
@@ -156,7 +178,7 @@ fn Sheet.cut(self, normal: Place, level: F64, way: Place) -> List<Span> {
   List.filled_by(ends.size / 2, i => Span { from: ends[2 * i], to: ends[2 * i + 1] })
 }
 
-fn shared(these: [Span], those: [Span]) -> List<Span> {
+pub fn shared(these: [Span], those: [Span]) -> List<Span> {
   var both = List<Span>()
   for a in these {
     for b in those {

@@ -99,6 +99,25 @@ test "a corner that has only just gone through the base is found" {
   expect pairs(random_model(874746642), 2.25).has((0, 8))
 }
 
+test "a piece that stands through a lining hits the lining, whichever was glued first" {
+  (outer, standing) = (box(0, :spine, 80, 40, 40, width: 60), box(2, :spine, 80, 20, 20))
+  lining = box(1, :on(0, :inside), 30, 40, 40, width: 60)
+  expect pairs(glued([outer, lining, standing]), 90.0) == [(4, 6), (5, 7)]
+  expect pairs(glued([outer, standing, lining]), 90.0).sorted() == [(4, 6), (5, 7)]
+}
+
+test "a trim can't get out through a ridge that it's nested in" {
+  // The third piece doubles back, and lies against both halves of the first. It has two teeth.
+  under = [box(0, :spine, 80, 20, 40), box(1, :on(0, :inside), 15, 20, 20)]
+  nested = Support { ..box(2, :on(1, :inside), 15, 20, 20), is_flipped: true }
+  expect pairs(glued(under + [nested]), 90.0) == []
+  expect pairs(glued(under + [Support { ..nested, cut: :rampart }]), 90.0) == [(2, 7), (2, 7)]
+}
+
+test "layers that only come close, in a card that's all but shut, don't collide" {
+  expect pairs(random_model(23531, 5), each(0.0005, 0.001, 0.002, 0.01)) == []
+}
+
 // At a right angle, every panel of a plain pleat is level or upright.
 fn has_panels_in_one_plane(frames: [Frame]) -> Bool {
   for i, a in frames {

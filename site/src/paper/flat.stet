@@ -61,6 +61,10 @@ pub fn clip(polygon: [Point], line: Line) -> Polygon {
   kept
 }
 
+pub fn Segment.lies_on(self, line: Line) -> Bool {
+  line.offset(@from).abs() < 1e-6 and line.offset(@to).abs() < 1e-6
+}
+
 pub fn Segment.clip(self, line: Line) -> Segment? {
   (a, b) = (line.offset(@from), line.offset(@to))
   if a >= 0.0 and b >= 0.0 { return self }

@@ -114,7 +114,7 @@ fn part(model: Model, panel: Int, placement: Placement) -> Part {
   var part = Part { placement, cuts: [], folds: [] }
   for side in sides {
     printed = Segment { from: placement.point(side.from), to: placement.point(side.to) }
-    if hinges.any(hinge => lies_on(hinge, side)) {
+    if hinges.any(hinge => side.lies_on(hinge)) {
       part.folds.push(printed)
     } else {
       part.cuts.push(printed)
@@ -122,8 +122,4 @@ fn part(model: Model, panel: Int, placement: Placement) -> Part {
   }
 
   part
-}
-
-fn lies_on(line: Line, segment: Segment) -> Bool {
-  line.offset(segment.from).abs() < 1e-6 and line.offset(segment.to).abs() < 1e-6
 }

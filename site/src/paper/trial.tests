@@ -91,8 +91,6 @@ test "the briefest collisions that are known are found" {
     (28976, 4, 684),
     (5260, 3, 584),
     (5844, 2, 532),
-    (28288, 3, 720),
-    (32129, 4, 720),
     (46207, 3, 674),
     (76961, 4, 426),
     (98083, 3, 635),
@@ -103,6 +101,13 @@ test "the briefest collisions that are known are found" {
   model = random_model(u32(seed), size)
   expect is_clear(model, degrees(step - 1)) and is_clear(model, degrees(step))
   expect Trial(model, Goal { opening: :flat }).jam?.step == step
+}
+
+test "a collision that begins in the last step is still there when the card is flat" {
+  (seed, size) = each((28288, 3), (32129, 4))
+  model = random_model(u32(seed), size)
+  expect is_clear(model, 179.75)
+  expect Trial(model, Goal { opening: :flat }).jam == Jam { step: 720, degrees: 180.0 }
 }
 
 test "a pull passes no collision that a finer look would find" (seed: u32, offset: u8) {

@@ -168,6 +168,21 @@ test "where two places are back to back, both numbers can be read" {
   }
 }
 
+test "a number on the back doesn't hide the one on the front" {
+  // The place for tab 3 is 8 mm along from the one for tab 6, which is on the other face.
+  tab = open_design(:blank_upright, [
+    box(0, :spine, 80, 40, 40, width: 50),
+    box(1, :on(0, :inside), 33, 24, 22),
+    box(2, :on(0, :base_foot), 25, 20, 22),
+  ])
+  pull(tab)
+  tab.click("Printable pattern")
+  numbers_on_a = css(`[aria-label="Sheet 2"] .place text`)
+  expect tab.texts(numbers_on_a) == ["6", "3", "4"]
+  digits = tab.bounding_boxes(numbers_on_a)
+  expect not digits[0].overlaps(digits[1])
+}
+
 test "every sheet of a long pattern is shown" {
   // With their tabs these are 122, 108, 94, 80, 66 and 52 long, so they go two to a sheet.
   tab = open_design(:blank_upright, [

@@ -2,6 +2,7 @@ import vectors { vec2 }
 import ./flat { Point, covers, middle, overlaps, rectangle, signed_area }
 import ./goal { Goal }
 import ./layout { heading_height, sheet_height, sheet_width }
+import ./numbering { Label, Numbering }
 import ./samples { box, glued, peak, random_model }
 import ./support { Support }
 
@@ -131,6 +132,26 @@ test "a piece's halves are printed joined at the ridge" (seed: u32) {
     expect lower.sheet == upper.sheet
     for end in [piece.ridge.origin, piece.ridge.at(piece.ridge_length, 0.0)] {
       expect (lower.point(end) - upper.point(end)).length() < 1e-6
+    }
+  }
+}
+
+// A bold digit is 0.56 of its type's size in width, and 0.72 in height.
+fn ink(number: Int, label: Label) -> Polygon {
+  (width, height) = (0.56 * label.size * F64("{number}".size), 0.72 * label.size)
+  rectangle(label.spot.x - width / 2.0, label.spot.y - height / 2.0, width, height)
+}
+
+test "every number can be read, in its own mark and clear of all the others" (seed: u32) {
+  pattern = draft(random_model(seed, if seed % 8 == 0 { 16 } else { 6 }))
+  numbering = Numbering.of(pattern)
+  (marks, labels) = (pattern.places + pattern.tabs, numbering.places + numbering.tabs)
+  for i, a in marks {
+    expect 2.0 <= labels[i].size <= 4.0
+    expect covers(a.outline, rectangle(labels[i].spot.x, labels[i].spot.y, 0.1, 0.1))
+    for j, b in marks[..i] {
+      expect pattern.parts[a.panel].placement.sheet != pattern.parts[b.panel].placement.sheet
+        or not overlaps(ink(a.number, labels[i]), ink(b.number, labels[j]))
     }
   }
 }

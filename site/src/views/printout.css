@@ -44,7 +44,6 @@ h2 { flex: 1; margin: 0; white-space: nowrap; }
   stroke: #fff;
   stroke-width: 0.6;
   paint-order: stroke;
-  font-size: 4px;
   font-weight: 700;
   text-anchor: middle;
   dominant-baseline: central;

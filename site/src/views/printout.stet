@@ -4,9 +4,9 @@ import widgets/dialog
 import ../drawing/art { Art }
 import ../drawing/path
 import ../drawing/scene { Fill }
-import ../paper/flat { middle }
 import ../paper/layout { Placement, sheet_height, sheet_width }
 import ../paper/model { Model, cover, panel_of }
+import ../paper/numbering { Label, Numbering }
 import ../paper/pattern { Mark, Pattern }
 import ../paper/support { letter }
 import ../paper/trial { Trial }
@@ -58,6 +58,7 @@ view Sheet(pattern: Pattern, sheet: Int, looks: List<Art>, is_colored: Bool) {
   live panels = List
     .filled_by(pattern.parts.size, i => i)
     .filter(i => pattern.parts[i].placement.sheet == sheet)
+  live numbering = Numbering.of(pattern)
 
   <svg
     class="sheet"
@@ -81,10 +82,14 @@ view Sheet(pattern: Pattern, sheet: Int, looks: List<Art>, is_colored: Bool) {
 
     // The places on the back come last, so that none is hidden under a white one.
     for mark in pattern.places.sorted_by(place => place.is_on_back) key mark.number {
-      if @panels.has(mark.panel) { <Numbered mark={mark} is_tab={false}/> }
+      if @panels.has(mark.panel) {
+        <Numbered mark={mark} label={@numbering.places[mark.number - 1]} is_tab={false}/>
+      }
     }
     for mark in pattern.tabs key mark.number {
-      if @panels.has(mark.panel) { <Numbered mark={mark} is_tab={true}/> }
+      if @panels.has(mark.panel) {
+        <Numbered mark={mark} label={@numbering.tabs[mark.number - 1]} is_tab={true}/>
+      }
     }
     for panel in @panels {
       <path class="cut" d={path.of_segments(pattern.parts[panel].cuts)}/>
@@ -109,14 +114,12 @@ fn fills(model: Model, panel: Int, placement: Placement, look: Art) -> List<Fill
   })
 }
 
-// A place on the back has its number off center, since there may be one on the front as well.
-view Numbered(mark: Mark, is_tab: Bool) {
-  center = middle(mark.outline)
-  at = if mark.is_on_back { center.mix(middle(mark.outline[..2]), 0.65) } else { center }
+view Numbered(mark: Mark, label: Label, is_tab: Bool) {
+  at = label.spot
 
   <g class={if is_tab { "tab" } else { "place" }} class.back={mark.is_on_back}>
     <path d={path.of_polygons([mark.outline])}/>
-    <text x={at.x} y={at.y}>"{mark.number}"</text>
+    <text x={at.x} y={at.y} style.font-size="{label.size}px">"{mark.number}"</text>
     if is_tab {
       <text class="letter" x={at.x + 3.8} y={at.y}>
         {wording.panel_name(workshop.model, mark.panel)}

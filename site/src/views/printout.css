@@ -31,8 +31,8 @@ h2 { flex: 1; margin: 0; white-space: nowrap; }
 .heading { fill: #222; font-size: 4.2px; font-weight: 600; }
 .scale { fill: #222; font-size: 3px; text-anchor: middle; }
 .cut { fill: none; stroke: #111; stroke-width: 0.3; stroke-linecap: round; }
-.fold { fill: none; stroke: #111; stroke-width: 0.25; stroke-dasharray: 2 1.4; }
-.fold.valley { stroke-width: 0.4; stroke-dasharray: 0.01 1.4; stroke-linecap: round; }
+.fold { fill: none; stroke: #111; stroke-width: 0.25; }
+.fold.valley { stroke-width: 0.4; stroke-linecap: round; }
 
 .tab path { fill: #dcdcdc; }
 .place path { fill: #fff; stroke: #7fb2e6; stroke-width: 0.25; }

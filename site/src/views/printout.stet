@@ -15,6 +15,12 @@ import ../state/workshop
 import ../wording
 import ./papers { Painted }
 
+// The lengths of the marks in a line, and of the gaps between them, in millimeters.
+data Dashes { mark: F64, gap: F64 }
+
+const dashed = Dashes { mark: 2.0, gap: 1.4 }
+const dotted = Dashes { mark: 0.01, gap: 1.4 }
+
 var is_open = false
 
 pub live pattern: Pattern? = if motion.verdict is some(trial) { Pattern.of(trial) } else { none }
@@ -92,10 +98,12 @@ view Sheet(pattern: Pattern, sheet: Int, looks: List<Art>, is_colored: Bool) {
       }
     }
     for panel in @panels {
+      dashes = if panel <= cover { dotted } else { dashed }
       <path class="cut" d={path.of_segments(pattern.parts[panel].cuts)}/>
       <path
         class="fold"
         class.valley={panel <= cover}
+        stroke-dasharray="{dashes.mark} {dashes.gap}"
         d={path.of_segments(pattern.parts[panel].folds)}
       />
     }

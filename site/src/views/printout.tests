@@ -1,5 +1,6 @@
 import test_tabs { BrowserTab, css, open_tab }
 import ../paper/samples { box }
+import ../paper/support { Support }
 import ./helpers { open_design }
 
 with test_tabs
@@ -76,6 +77,26 @@ test "a piece's cuts and folds are drawn where they belong" {
   expect cuts
     == "M44.00 68.00L44.00 44.00M0.00 44.00L0.00 68.00"
       + "M0.00 68.00L4.00 74.00M4.00 74.00L40.00 74.00M40.00 74.00L44.00 68.00"
+}
+
+// The lengths of a dash and of a gap, in the first line of folds on a sheet.
+fn dashes_on(tab: BrowserTab, sheet: Int) -> List<F64> {
+  folds = css(`[aria-label="Sheet ` + "{sheet}" + `"] > :nth-child(1 of .fold)`)
+  lengths = tab.attribute(folds, "stroke-dasharray") else ""
+  lengths.split(' ').list().filter_map(length => length.to_float())
+}
+
+test "the hinges beside a narrow house's gable are dashed, and the spine is dotted" {
+  tab = open_design(:blank_upright, [
+    Support { ..box(0, :spine, 80, 20, 20, width: 12), cut: :house },
+  ])
+  pull(tab)
+  tab.click("Printable pattern")
+  expect dashes_on(tab, 1) == [0.01, 1.4]
+
+  // Each hinge is 1.68 mm long, and has to show a whole gap.
+  dashes = dashes_on(tab, 2)
+  expect dashes.size == 2 and dashes.all(length => length >= 0.5) and dashes.sum() < 1.68
 }
 
 test "every sheet has a bar that prints 50 mm long" {

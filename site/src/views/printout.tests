@@ -1,6 +1,7 @@
 import test_tabs { BrowserTab, css, open_tab }
-import ../paper/samples { box }
-import ../paper/support { Support }
+import ../paper/goal { Goal }
+import ../paper/samples { box, glued, peak }
+import ../paper/support { Cut, Support }
 import ./helpers { open_design }
 
 with test_tabs
@@ -97,6 +98,24 @@ test "the hinges beside a narrow house's gable are dashed, and the spine is dott
   // Each hinge is 1.68 mm long, and has to show a whole gap.
   dashes = dashes_on(tab, 2)
   expect dashes.size == 2 and dashes.all(length => length >= 0.5) and dashes.sum() < 1.68
+}
+
+test "no fold is printed solid, in any cut at any width" {
+  (cut, is_flipped) = (each(Cut.all), each(false, true))
+  for width in 12..=150 {
+    plain = if cut.kind == :pleat { box(0, :spine, 80, 20, 20) } else { peak(0, :spine, 80, 15) }
+    model = glued([Support { ..plain, cut, is_flipped }.turned(:width, width)])
+    drafted = Pattern.of(Trial(model, Goal { opening: :upright })) else panic("it should rise")
+    folds = drafted.parts[2].folds + drafted.parts[3].folds
+    for fold in folds {
+      expect (fold.to - fold.from).length() > dashed.mark + dashed.gap
+
+      // Both halves draw the ridge. If they went opposite ways, each could fill the other's gaps.
+      expect not folds.any(
+        other => (other.from - fold.to).length() + (other.to - fold.from).length() < 0.01
+      )
+    }
+  }
 }
 
 test "every sheet has a bar that prints 50 mm long" {

@@ -18,7 +18,8 @@ import ./papers { Painted }
 // The lengths of the marks in a line, and of the gaps between them, in millimeters.
 data Dashes { mark: F64, gap: F64 }
 
-const dashed = Dashes { mark: 2.0, gap: 1.4 }
+// The shortest fold, beside the gable of the narrowest house, has room for a dash and a gap.
+const dashed = Dashes { mark: 1.0, gap: 0.6 }
 const dotted = Dashes { mark: 0.01, gap: 1.4 }
 
 var is_open = false

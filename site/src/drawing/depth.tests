@@ -1,7 +1,8 @@
+import vectors { vec3 }
 import ../paper/flat { overlaps, rectangle, signed_area }
 import ../paper/goal { Opening }
 import ../paper/pose { Pose }
-import ../paper/samples { random_model }
+import ../paper/samples { box, glued, random_model }
 import ./camera { Camera }
 
 // How far along a ray it meets a fragment, if it does.
@@ -32,4 +33,24 @@ test "along any ray, the last fragment drawn is the nearest" (seed: u32, turn: u
     area = fragments.filter(it => it.panel == panel).sum(it => signed_area(it.outline))
     expect area.is_near(signed_area(outline), 1e-6)
   }
+}
+
+// Whether one panel is drawn after another, on a card that's open at a right angle.
+fn is_drawn_over(model: Model, eye: Place, upper: Int, lower: Int) -> Bool {
+  panels = back_to_front(model, Pose(model, 90.0).frames, eye).map(fragment => fragment.panel)
+  (panels.find(upper) else panic("no upper")) > (panels.find(lower) else panic("no lower"))
+}
+
+test "paper that lies flat on a panel is hidden from the panel's other side" {
+  // Panel 5 lines the cover.
+  lined = glued([box(0, :spine, 80, 40, 40), box(1, :on(0, :inside), 15, 40, 40)])
+  expect is_drawn_over(lined, vec3(300.0, -300.0, 300.0), 5, 1)
+  expect is_drawn_over(lined, vec3(-300.0, -300.0, 300.0), 1, 5)
+
+  // Panel 6 hangs inside the first step, and rests on panel 5, which is the top of the second.
+  resting = glued([
+    box(0, :spine, 80, 40, 40), box(1, :spine, 80, 30, 20), box(2, :on(0, :inside), 15, 20, 20),
+  ])
+  expect is_drawn_over(resting, vec3(25.0, -300.0, 35.0), 6, 5)
+  expect is_drawn_over(resting, vec3(25.0, -300.0, 5.0), 5, 6)
 }

@@ -1,8 +1,10 @@
 import vectors { vec3 }
 import ../paper/flat { overlaps, rectangle, signed_area }
 import ../paper/goal { Opening }
+import ../paper/model { base, cover }
 import ../paper/pose { Pose }
-import ../paper/samples { box, glued, random_model }
+import ../paper/samples { box, glued, lined_up_pleats, random_model }
+import ../paper/sweep { is_clear }
 import ./camera { Camera }
 
 // How far along a ray it meets a fragment, if it does.
@@ -35,10 +37,10 @@ test "along any ray, the last fragment drawn is the nearest" (seed: u32, turn: u
   }
 }
 
-// Whether one panel is drawn after another, on a card that's open at a right angle.
+// Whether one panel's nearest fragment is drawn after another's, in a card that's open at 90°.
 fn is_drawn_over(model: Model, eye: Place, upper: Int, lower: Int) -> Bool {
   panels = back_to_front(model, Pose(model, 90.0).frames, eye).map(fragment => fragment.panel)
-  (panels.find(upper) else panic("no upper")) > (panels.find(lower) else panic("no lower"))
+  panels.has(lower) and panels.last_where(panel => panel == upper or panel == lower) == upper
 }
 
 test "paper that lies flat on a panel is hidden from the panel's other side" {
@@ -53,4 +55,28 @@ test "paper that lies flat on a panel is hidden from the panel's other side" {
   ])
   expect is_drawn_over(resting, vec3(25.0, -300.0, 35.0), 6, 5)
   expect is_drawn_over(resting, vec3(25.0, -300.0, 5.0), 5, 6)
+}
+
+test "the cover hides a piece from outside, and no page hides one from inside" (
+  seed: u32,
+  turn: u8,
+  yaw: u8,
+) {
+  (model, degrees) = (glued(lined_up_pleats(seed, 3)), 20.0 + F64(turn % 150))
+  if not is_clear(model, degrees) { return }
+  frames = Pose(model, degrees).frames
+  eye = Camera { ..Camera.facing(Opening.flat), yaw: F64(yaw) * 1.41 + 0.3 }.lens().eye
+  is_outside = frames[cover].normal().dot(eye) > 0.0
+  fragments = back_to_front(model, frames, eye)
+
+  for panel in 2..model.panel_count() {
+    // This is just above the glue line, where there's never a notch.
+    spot = model.half(panel).foot.at(13.3, 2.1)
+    way = (frames[panel].place(spot) - eye).normalize_or_zero()
+    met = fragments
+      .filter(it => hit(it, frames[it.panel], eye, way) is not none)
+      .map(it => it.panel)
+    expect (met.last() == cover) == (is_outside and met.has(cover))
+    expect met.last() != base
+  }
 }

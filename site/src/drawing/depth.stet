@@ -1,9 +1,9 @@
 // SVG has no depth buffer, so panels are drawn from back to front. Where no such order exists, a
 // panel is split along another's plane, as in a binary space partition.
 import vectors { vec2 }
-import ../paper/flat { Line, Point, Polygon, Segment, clip }
+import ../paper/flat { Line, Point, Polygon, Segment, clip, middle }
 import ../paper/frame { Frame, Place }
-import ../paper/model { Model }
+import ../paper/model { Model, base, cover }
 
 const touching = 1e-7
 
@@ -28,11 +28,17 @@ pub fn Fragment.trim_segment(self, segment: Segment) -> Segment? {
 pub fn back_to_front(model: Model, frames: [Frame], eye: Place) -> List<Fragment> {
   whole = List.filled_by(frames.size, panel => Fragment { panel, outline: model.outline(panel) })
   var ordered = List<Fragment>()
-  partition(whole, frames, eye, edit ordered)
+  partition(whole, model, frames, eye, edit ordered)
   ordered
 }
 
-fn partition(fragments: [Fragment], frames: [Frame], eye: Place, edit ordered: List<Fragment>) {
+fn partition(
+  fragments: [Fragment],
+  model: Model,
+  frames: [Frame],
+  eye: Place,
+  edit ordered: List<Fragment>,
+) {
   divider = fragments.first() else return
   plane = frames[divider.panel]
   toward_eye = plane.normal() * F64(1).copysign(plane.normal().dot(eye - plane.origin))
@@ -43,9 +49,14 @@ fn partition(fragments: [Fragment], frames: [Frame], eye: Place, edit ordered: L
     frame = frames[fragment.panel]
     slope = vec2(toward_eye.dot(frame.x), toward_eye.dot(frame.y))
     level = toward_eye.dot(frame.origin - plane.origin)
-    if fragment.outline.all(corner => slope.dot(corner) + level > -touching) {
+    is_near = fragment.outline.all(corner => slope.dot(corner) + level > -touching)
+    is_far = fragment.outline.all(corner => slope.dot(corner) + level < touching)
+    if is_near and is_far {
+      leans = toward_eye.dot(side_of(model, frames, fragment.panel, divider.panel))
+      if leans < -touching { far.push(fragment) } else { near.push(fragment) }
+    } else if is_near {
       near.push(fragment)
-    } else if fragment.outline.all(corner => slope.dot(corner) + level < touching) {
+    } else if is_far {
       far.push(fragment)
     } else {
       out = slope.normalize_or_zero()
@@ -55,9 +66,18 @@ fn partition(fragments: [Fragment], frames: [Frame], eye: Place, edit ordered: L
     }
   }
 
-  partition(far, frames, eye, edit ordered)
+  partition(far, model, frames, eye, edit ordered)
   ordered.push(divider)
-  partition(near, frames, eye, edit ordered)
+  partition(near, model, frames, eye, edit ordered)
+}
+
+// A way that leads out of `under`, on the side where `panel` lies flat on it. That's the inside of
+// a page, and otherwise the side that the other half of the panel's piece is on.
+fn side_of(model: Model, frames: [Frame], panel: Int, under: Int) -> Place {
+  if under == base { return frames[base].normal() }
+  if under == cover { return -frames[cover].normal() }
+  other_half = if panel % 2 == 0 { panel + 1 } else { panel - 1 }
+  frames[other_half].place(middle(model.outline(other_half))) - frames[under].origin
 }
 
 fn Fragment.beyond(self, line: Line, margin: F64) -> Fragment {

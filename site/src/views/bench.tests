@@ -189,3 +189,25 @@ test "a piece is drawn in its paper, or in orange where it sticks out of the clo
   expect tab.attribute(css(".folded:nth-of-type(2)"), "d")
     == "M40.00 58.00L40.00 102.00L120.00 102.00L120.00 58.00Z"
 }
+
+test "a design that Show me replaced can be brought back after other cards are used" {
+  tab = open_tab("/")
+  tab.click("Doorstep")
+  tab.click("Add a Box pleat")
+  tab.type("Width", "61")
+  tab.click("Show me")
+
+  if each(false, true) {
+    tab.click("Lone pine")
+    tab.click("Doorstep")
+  } else {
+    other = open_tab("/")
+    other.click("Lone pine")
+    other.click("Add a V-fold")
+  }
+
+  expect tab.is_enabled("Undo")
+  tab.click("Undo")
+  tab.click("A · House spine")
+  expect tab.value("Width") == "61"
+}

@@ -1,4 +1,4 @@
-import test_tabs { css, open_tab }
+import test_tabs { BrowserTab, css, open_tab }
 
 with test_tabs
 
@@ -210,4 +210,77 @@ test "a design that Show me replaced can be brought back after other cards are u
   tab.click("Undo")
   tab.click("A · House spine")
   expect tab.value("Width") == "61"
+}
+
+type Move = recolor | start_over | undo | redo | switch_card
+type Moves = List<(Bool, Move)> where it.size <= 12
+
+// What one browser tab can go back and forward to, on one card.
+data Stacks { past: List<Text> = [], future: List<Text> = [] }
+
+// The color of the card's only piece, or "" if it has none.
+fn color_on(tab: BrowserTab) -> Text {
+  if tab.count(css(".folded")) == 0 { return "" }
+  tab.click(css("[role=treeitem]"))
+  tab.name_of(css(`.swatch[aria-pressed="true"]`))
+}
+
+test "each tab can undo its work on a card, until the other changes that card" (moves: Moves) {
+  set_time_limit(120s)
+  cards = ["Blank 90°", "Blank 180°"]
+  tabs = [open_tab("/"), open_tab("/")]
+  for tab in tabs { tab.click(cards[0]) }
+  var colors: List<Text> = ["", ""], showing = [0, 0]
+  var stacks = List.filled(2, List.filled(2, Stacks {}))
+
+  for (is_second, move) in moves {
+    who = if is_second { 1 } else { 0 }
+    (tab, card) = (tabs[who], showing[who])
+    was = copy colors[card]
+    edit mine = stacks[who][card]
+    match move {
+      :recolor | :start_over => {
+        colors[card] = change_color(tab, was, starts_over: move == :start_over)
+        mine = Stacks { past: mine.past + [was] }
+      }
+      :undo => if mine.past.pop() is some(earlier) {
+        tab.click("Undo")
+        mine.future.push(was)
+        colors[card] = earlier
+      }
+      :redo => if mine.future.pop() is some(later) {
+        tab.click("Redo")
+        mine.past.push(was)
+        colors[card] = later
+      }
+      :switch_card => {
+        showing[who] = 1 - card
+        tab.click(cards[1 - card])
+      }
+    }
+
+    if colors[card] != was { stacks[1 - who][card] = Stacks {} }
+    for i, shown in tabs {
+      expect color_on(shown) == colors[showing[i]]
+      expect shown.is_disabled("Undo") == stacks[i][showing[i]].past.is_empty()
+      expect shown.is_disabled("Redo") == stacks[i][showing[i]].future.is_empty()
+    }
+  }
+}
+
+// Makes one change to a card whose piece has this color, and returns the color after it.
+fn change_color(tab: BrowserTab, color: Str, starts_over: Bool = false) -> Text {
+  if color.is_empty() {
+    tab.click("Add a Box pleat")
+    return "sand paper"
+  }
+
+  if starts_over {
+    tab.click("Start over")
+    return ""
+  }
+
+  next = if color == "sky paper" { "gold paper" } else { "sky paper" }
+  tab.click(next)
+  next
 }

@@ -13,11 +13,16 @@ import ./motion
 data Portfolio { designs: Map<Text, Design> = Map() }
 Portfolio is Json
 
-live portfolio = storage.slot("one-pull.designs", Portfolio {}, on.outside_change: start_afresh())
+live portfolio = storage.slot("one-pull.designs", Portfolio {}, on.outside_change: catch_up())
 live last_opened = storage.slot<Text>("one-pull.card", "")
 
 pub var card = Card.from_name(@last_opened.value) else Card.showpiece
-var history = undo.History<Design>.new()
+
+// A card's history, and the design that it leads to.
+data Trail { history: undo.History<Design>, latest: Design }
+
+// These are by the names of their cards, as the designs are.
+var trails = Map<Text, Trail>()
 
 // While this is true, changes are all part of one drag, and make one step to undo.
 var is_in_gesture = false
@@ -30,8 +35,8 @@ pub live design = match @portfolio.value.designs.get(@card.name) {
 }
 
 pub live model = Model.of(@design) catch _ { panic("a card's first design can't be glued") }
-pub live can_undo = @history.can_undo()
-pub live can_redo = @history.can_redo()
+pub live can_undo = @trails.get(@card.name)?.history.can_undo() else false
+pub live can_redo = @trails.get(@card.name)?.history.can_redo() else false
 
 pub fn open(chosen: Card) {
   @card = chosen
@@ -40,8 +45,14 @@ pub fn open(chosen: Card) {
   editor.put_down()
 }
 
+// Undo mustn't erase what another tab has done to a card.
+fn catch_up() {
+  designs = copy @portfolio.value.designs
+  @trails.retain((name, trail) => designs.get(name) == trail.latest)
+  start_afresh()
+}
+
 fn start_afresh() {
-  @history.clear()
   end_gesture()
   motion.forget_trial()
 }
@@ -54,7 +65,12 @@ pub fn change(changed: Design) {
 
 pub fn change_in_gesture(changed: Design) {
   if changed == @design { return }
-  if not @is_in_gesture { @history.record(@design) }
+  if not @is_in_gesture {
+    before = copy @design
+    @trails.get_or_insert(@card.name, Trail { history: undo.History<Design>.new(), latest: before })
+      .history.record(before)
+  }
+
   keep(changed)
   @is_in_gesture = true
 }
@@ -63,16 +79,17 @@ pub fn end_gesture() { @is_in_gesture = false }
 
 pub fn undo() {
   var earlier = copy @design
-  if @history.undo(edit earlier) { keep(earlier) }
+  if edit @trails.get(@card.name) is some(trail) and trail.history.undo(edit earlier) { keep(earlier) }
 }
 
 pub fn redo() {
   var later = copy @design
-  if @history.redo(edit later) { keep(later) }
+  if edit @trails.get(@card.name) is some(trail) and trail.history.redo(edit later) { keep(later) }
 }
 
 fn keep(changed: Design) {
   name: Text = @card.name
+  if edit @trails.get(name) is some(trail) { trail.latest = changed }
   @portfolio.change(it => it.designs[name] = copy changed)
   end_gesture()
   motion.forget_trial()

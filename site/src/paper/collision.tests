@@ -130,11 +130,11 @@ fn has_panels_in_one_plane(frames: [Frame]) -> Bool {
   false
 }
 
-// Whether the rest can be glued within 2 mm of their sizes, with air between all their panels.
+// Whether the rest can be glued within 1 mm of their sizes, with air between all their panels.
 fn can_be_eased_apart(model: Model, rest: [Support]) -> Bool {
   next = rest.first() else return true
-  for base in -2..=2 {
-    for cover in -2..=2 {
+  for base in -1..=1 {
+    for cover in -1..=1 {
       var eased = model
       nudged = next.turned(:base_side, next.sizes.base_side + base)
       eased.glue(nudged.turned(:cover_side, next.sizes.cover_side + cover)) catch _ { continue }

@@ -1,3 +1,4 @@
+import random
 import test_tabs { BrowserTab, css, open_tab }
 
 with test_tabs
@@ -213,7 +214,6 @@ test "a design that Show me replaced can be brought back after other cards are u
 }
 
 type Move = recolor | start_over | undo | redo | switch_card
-type Moves = List<(Bool, Move)> where it.size <= 12
 
 // What one browser tab can go back and forward to, on one card.
 data Stacks { past: List<Text> = [], future: List<Text> = [] }
@@ -225,7 +225,7 @@ fn color_on(tab: BrowserTab) -> Text {
   tab.name_of(css(`.swatch[aria-pressed="true"]`))
 }
 
-test "each tab can undo its work on a card, until the other changes that card" (moves: Moves) {
+test "each tab can undo its work on a card, until the other changes that card" {
   set_time_limit(120s)
   cards = ["Blank 90°", "Blank 180°"]
   tabs = [open_tab("/"), open_tab("/")]
@@ -233,8 +233,9 @@ test "each tab can undo its work on a card, until the other changes that card" (
   var colors: List<Text> = ["", ""], showing = [0, 0]
   var stacks = List.filled(2, List.filled(2, Stacks {}))
 
-  for (is_second, move) in moves {
-    who = if is_second { 1 } else { 0 }
+  var rng = random.new(u32(each(0..3)))
+  for _ in 0..40 {
+    (who, move) = (rng.below(2), Move.all[rng.below(Move.all.size)])
     (tab, card) = (tabs[who], showing[who])
     was = copy colors[card]
     edit mine = stacks[who][card]

@@ -188,3 +188,13 @@ test "clicking and typing at random breaks nothing" {
   tab.run_random_steps(80)
   expect tab.count(css(".scene")) == 1
 }
+
+test "a card that's a hair from open doesn't read as open" {
+  tab = open_tab("/")
+  tab.click("Doorstep")
+  tab.type("Opening", "0")
+  tab.type("Opening", "359")
+  expect tab.texts(css(".angle")) == ["89°"] and tab.count(css(".banner")) == 0
+  tab.type("Opening", "360")
+  expect tab.texts(css(".angle")) == ["90°"] and tab.count(css(".banner")) == 1
+}

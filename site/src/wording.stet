@@ -4,7 +4,7 @@ import ./paper/frame { Place }
 import ./paper/goal { Opening }
 import ./paper/model { Misfit, Model, base }
 import ./paper/support { Seat, letter }
-import ./paper/trial { Step, degrees }
+import ./paper/trial { Step, degrees, last_step }
 
 // A page of the card, or the letter of the piece that a panel is half of.
 pub fn panel_name(model: Model, panel: Int) -> Text {
@@ -68,3 +68,10 @@ expect listed([]) == ""
   and listed(["A", "B", "A", "C"]) == "A, B and C"
 
 expect angle(0) == "0°" and angle(1) == "0.25°" and angle(319) == "80°"
+
+test "only a card that's shut or fully open reads as that" {
+  last = last_step(each(Opening.all))
+  for step in 1..last {
+    expect angle(step) != angle(0) and angle(step) != angle(last)
+  }
+}

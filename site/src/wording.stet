@@ -48,9 +48,12 @@ pub fn misfit(misfit: Misfit) -> Text {
   }
 }
 
-// A jam in the first degree would read as "0°", as if the card were shut.
+// This is to the nearest degree, except where the card would then seem to be shut or fully open.
 pub fn angle(step: Step) -> Text {
-  if 0.0 < degrees(step) < 1.0 { "{degrees(step)}°" } else { "{degrees(step).to_fixed(0)}°" }
+  exact = degrees(step)
+  if 0.0 < exact < 1.0 { return "{exact}°" }
+  is_nearly_open = Opening.all.any(opening => exact.ceil() == F64(opening.degrees))
+  "{(if is_nearly_open { exact.floor() } else { exact }).to_fixed(0)}°"
 }
 
 // How to move a tip by `offset`, as it looks from the front of the card.

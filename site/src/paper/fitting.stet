@@ -21,6 +21,16 @@ pub data Turn { design: Design, stopped_by: Misfit? }
 pub fn turn(design: Design, support: Support, dial: Dial, value: Int) -> Turn {
   claim result.design == design or misfit(result.design) is none
 
+  // No piece is lost, and no other piece or other dial is changed.
+  claim result.design.supports.size == design.supports.size
+  claim every i, was in design.supports {
+    now = result.design.supports[i]
+    now == was
+      or (was.id == support.id and now.id == was.id and every other: Dial {
+        other == dial or now.sizes.get(other) == support.sizes.get(other)
+      })
+  }
+
   from = support.sizes.get(dial)
   to = support.turned(dial, value).sizes.get(dial)
   var stopped_by: Misfit? = none

@@ -101,6 +101,12 @@ pub fn Trial.pulled_to(self, wanted: Step) -> Step {
 
 // The angle that the card shows at a step.
 pub fn Trial.angle_at(self, step: Step) -> F64 {
+  claim if @jam?.step == step {
+    degrees(max(step - 1, 0)) <= result <= degrees(step)
+  } else {
+    result == F64(step) / 4.0
+  }
+
   if @jam is some(jam) and jam.step == step { jam.degrees } else { degrees(step) }
 }
 

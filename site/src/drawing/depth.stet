@@ -52,7 +52,7 @@ fn partition(
     is_near = fragment.outline.all(corner => slope.dot(corner) + level > -touching)
     is_far = fragment.outline.all(corner => slope.dot(corner) + level < touching)
     if is_near and is_far {
-      leans = toward_eye.dot(side_of(model, frames, fragment.panel, divider.panel))
+      leans = toward_eye.dot(way_off(model, frames, fragment.panel, divider.panel))
       if leans < -touching { far.push(fragment) } else { near.push(fragment) }
     } else if is_near {
       near.push(fragment)
@@ -73,7 +73,7 @@ fn partition(
 
 // A way that leads out of `under`, on the side where `panel` lies flat on it. That's the inside of
 // a page, and otherwise the side that the other half of the panel's piece is on.
-fn side_of(model: Model, frames: [Frame], panel: Int, under: Int) -> Place {
+fn way_off(model: Model, frames: [Frame], panel: Int, under: Int) -> Place {
   if under == base { return frames[base].normal() }
   if under == cover { return -frames[cover].normal() }
   other_half = if panel % 2 == 0 { panel + 1 } else { panel - 1 }

@@ -67,8 +67,8 @@ pub fn change_in_gesture(changed: Design) {
   if changed == @design { return }
   if not @is_in_gesture {
     before = copy @design
-    @trails.get_or_insert(@card.name, Trail { history: undo.History<Design>.new(), latest: before })
-      .history.record(before)
+    fresh = Trail { history: undo.History<Design>.new(), latest: before }
+    @trails.get_or_insert(@card.name, fresh).history.record(before)
   }
 
   keep(changed)
@@ -79,7 +79,9 @@ pub fn end_gesture() { @is_in_gesture = false }
 
 pub fn undo() {
   var earlier = copy @design
-  if edit @trails.get(@card.name) is some(trail) and trail.history.undo(edit earlier) { keep(earlier) }
+  if edit @trails.get(@card.name) is some(trail) and trail.history.undo(edit earlier) {
+    keep(earlier)
+  }
 }
 
 pub fn redo() {

@@ -13,27 +13,27 @@ It's a web page of HTML and SVG, written in Stet. Stet's pages are experimental,
 - Press **Pull**, or drag the cover by its gold grip. A collision freezes the card and turns the panels that met red. Panels that stick out of the closed card are orange.
 - When a pull succeeds, open the **pattern**. It prints at full size on A4 or Letter.
 
-Designs are saved in the browser. Press `?` for the guide and the keys.
+Designs are saved in the browser. Each card keeps its undo history until the page is reloaded, or another tab changes that card. Press `?` for the guide and the keys.
 
 ## The rules, and how far they're checked
 
 | Rule | Proved | Only tested |
 |-|-|-|
-| Panels stay rigid. | A panel is one flat outline, placed by axes that are checked on every call to be square and of unit length. Such axes keep the distance between any two points that are within 500 mm of the closed card's corner. | That the page draws each panel by its axes. |
+| Panels stay rigid. | A panel is one flat outline, placed by axes that are checked on every call to be square and of unit length. For any two points within 500 mm of the closed card's corner, such axes keep the square of their distance to 0.001 mm², and so the distance to 0.04 mm. | That the page draws each panel by its axes. |
 | Glued edges stay joined at every angle shown. | Checked on every call: no pose is returned unless the ends of every glue line and ridge meet within 0.001 mm. It's also proved without that check, at any angle and for both kinds of support, that a *well cut* piece's frames keep its glue lines that close, and its ridge too unless it's on an inside fold. Well cut means that it's within 500 mm of the card's corner, and its glue lines and ridge lie at the angles and distances that its linkage supposes. A pleat within that distance is proved well cut, if its crease's axes are square. | That V-folds are well cut, which is tried for every combination of their three angles on the spine, and on random designs of up to 16 pieces. Those designs are also all that shows that creases' axes are square, that a ridge on an inside fold passes the check, that an outline's corners are on its glue line and ridge, and that no other check on a pose ever fails. |
 | Every piece holds on to something. | A piece's crease was there before it. A support is glued exactly when it straddles its crease, and both tabs are found to lie wholly on earlier paper and clear of the other tabs on that face. Nothing is glued to the outside of the card. | The polygon clipping that finds this, what counts as straddling, and that a tab is where its glue line is. |
 | What's judged is what was designed. | A model has its design's pieces, in their order, and no others. Each is cut from its support for the crease that it names. A trial judges the model and the goal that it was given. | The shape that's cut, and that the page passes the design and the card that it shows. |
-| A collision freezes the motion. | The card is tried at every quarter of a degree, and the way to each step is searched. A pull stops at the first step where either finds a collision, never passes one, and stops for nothing else. It freezes at an angle where a collision is found, and none is found at any step before that. | Finding the collisions at one angle, which is compared with a plainer method. That the search between two steps misses none, which is compared with finer steps. Coloring the panels. |
+| A collision freezes the motion. | The card is tried at every quarter of a degree, and the way to each step is searched. A pull stops at the first step where either finds a collision, never passes one, and stops for nothing else. It freezes at an angle where a collision is found, and none is found at any step before that. | Finding the collisions at one angle, so the proofs would still hold if none were ever found. Panels that cut each other are compared with a plainer method, and pleats that only touch with the same pleats eased apart. That the search between two steps misses none, which is compared with finer steps. Coloring the panels. |
 | A design fails if anything sticks out of the closed card. | A design succeeds exactly when it has a piece, no collision is found at any step or on the way to one, every corner of every panel is inside all four edges of the 110 by 160 mm card, and each ring has a tip within 5 mm. The last two allow a millionth of a millimeter for rounding. | Where the corners and the tips are. |
-| Every numbered tab has exactly one matching place. | Only a success has a pattern. It has two tabs for each piece, numbered from 1, and each number is on exactly one place. That place is on the part that the tab is glued to, which is an earlier one. Its outline is the tab's own in the closed card, laid out as that part is, and it's marked as on the back exactly when it's inside a piece. The count of sheets leaves no part off the end. | That parts are laid out at full size and the right way up, so that a place faces its tab. That they fit their sheets without overlapping, which lines are cuts and which folds, and that the sheets show them all. |
+| Every numbered tab has exactly one matching place. | Only a success has a pattern. It has two tabs for each piece, numbered from 1, and each number is on exactly one place. That place is on the part that the tab is glued to, which is an earlier one. Its outline is the tab's own in the closed card, laid out as that part is, and it's marked as on the back exactly when it's inside a piece. The count of sheets leaves no part off the end. | That parts are laid out at full size and the right way up, so that a place faces its tab. That they fit their sheets without overlapping, which lines are cuts and which folds, that every fold is long enough to show as dashed, that no number covers another, and that the sheets show them all. |
 
-The proofs are about calls that return, and none says what a view draws. Page tests cover the controls, saving, undo and printing. They read back the figures and drawings, including half-open cards, the places on a piece's back and the 50 mm bar. Nothing tests the printed dashes and dots, or the page breaks between sheets.
+The proofs are about calls that return, and none says what a view draws. Page tests cover the controls, saving, undo and printing. They read back the figures and drawings, including half-open cards, the places on a piece's back and the 50 mm bar. Nothing tests the dotted edge of a place on the back, or the page breaks between sheets.
 
 ## What I decided
 
 - The card's pages are 110 by 160 mm, and it holds up to 16 pieces. Each card opens to either 90° or 180°.
 - Every piece has one marked tip, and any tip may take any ring.
-- Paper has no thickness, so panels may touch or lie flat on each other. No pattern has been tried in real paper.
+- Paper has no thickness, so panels may touch or lie flat on each other. But a panel has to stay on one side of what it lies on, and paper can't get through it at a crease. That's worked out for two panels at a time, so a stack of three that has no possible order could pass. No pattern has been tried in real paper.
 - Between two steps, a pull looks closer wherever two panels seem to have changed places, down to a thousandth of a degree. It would miss a briefer collision, or a graze that turns back within the step and leaves the panels as they stood. On 180,000 random designs of two to four pieces, it missed none that steps of a hundredth of a degree found.
 - While you work, the card is laid fully open, even if it couldn't get there. A jam on the way shows only when you pull.
 - A change that would take a tab off its paper, or onto another tab, stops short and says why.
@@ -44,6 +44,7 @@ The proofs are about calls that return, and none says what a view draws. Page te
 It's in site/src.
 
 - **paper/** has the rules and their claims, with no page in them. Start at piece.stet and linkage.stet. Every point is kept where it lies in the closed card, so that opening it only ever turns a panel about its glue line.
+- **paper/collision.stet** finds the panels that cut each other, and seam.stet and tangle.stet find those that cross at a crease.
 - **paper/joints/** has only the proof that edges stay joined, and none of it runs on the page. It goes from the formula (linkage), through one hinge and one ridge (hinge, joint), to how a piece is cut (piece) and a whole pose (pose).
 - **drawing/** turns a pose into SVG paths, from back to front.
 - **state/** has the vars, and **views/** has the markup.

@@ -147,7 +147,8 @@ fn can_be_eased_apart(model: Model, rest: [Support]) -> Bool {
   false
 }
 
-// Real paper has to be on one side or the other of what it lies on.
+// Real paper has to be on one side or the other of what it lies on. A millimeter is room enough
+// for three pieces, but not for four.
 test "pleats that touch are clear exactly when they can be eased apart" (seed: u32) {
   set_time_limit(120s)
   for variant in 0..10 {

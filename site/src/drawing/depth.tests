@@ -1,4 +1,4 @@
-import vectors { vec3 }
+import vectors { vec2, vec3 }
 import ../paper/flat { overlaps, rectangle, signed_area }
 import ../paper/goal { Opening }
 import ../paper/model { base, cover }
@@ -7,15 +7,28 @@ import ../paper/samples { box, glued, lined_up_pleats, random_model }
 import ../paper/sweep { is_clear }
 import ./camera { Camera }
 
+// Whether there's paper within a few millionths of a millimeter of a point.
+fn has_paper_at(outline: [Point], point: Point) -> Bool {
+  overlaps(outline.map(corner => (corner - point) * 1000.0), rectangle(0.0, 0.0, 0.002, 0.002))
+}
+
 // How far along a ray it meets a fragment, if it does.
 fn hit(fragment: Fragment, frame: Frame, eye: Place, way: Place) -> F64? {
   along = (frame.origin - eye).dot(frame.normal()) / way.dot(frame.normal())
   offset = eye + way * along - frame.origin
-  dot = rectangle(offset.dot(frame.x), offset.dot(frame.y), 0.002, 0.002)
-  if along > 0.0 and overlaps(fragment.outline, dot) { along } else { none }
+  point = vec2(offset.dot(frame.x), offset.dot(frame.y))
+  if along > 0.0 and has_paper_at(fragment.outline, point) { along } else { none }
 }
 
 test "along any ray, the last fragment drawn is the nearest" (seed: u32, turn: u8, yaw: u8) {
+  expect_nearest_drawn_last(seed, turn, yaw)
+}
+
+test "a ray that skims a panel misses the piece that's glued to its far side" {
+  expect_nearest_drawn_last(2, 43, 110)
+}
+
+fn expect_nearest_drawn_last(seed: u32, turn: u8, yaw: u8) {
   model = random_model(seed)
   pose = Pose(model, 20.0 + F64(turn % 150))
   eye = Camera { ..Camera.facing(Opening.flat), yaw: F64(yaw) * 1.41 + 0.3 }.lens().eye
@@ -28,7 +41,7 @@ test "along any ray, the last fragment drawn is the nearest" (seed: u32, turn: u
     hits = fragments.filter_map(it => hit(it, pose.frames[it.panel], eye, way))
 
     // The spot may be in a notch, but otherwise the ray has to meet some paper.
-    expect hits.size > 0 or not overlaps(outline, rectangle(spot.x, spot.y, 0.002, 0.002))
+    expect hits.size > 0 or not has_paper_at(outline, spot)
     expect hits.all(along => along > hits[hits.size - 1] - 0.5)
 
     // No paper is lost in the splitting.

@@ -1,7 +1,9 @@
 import icons { Icon }
+import widgets/dialog
 import widgets/tabs
 import widgets/toasts
 import ./cards { Card }
+import ./state/editor
 import ./state/motion
 import ./state/progress
 import ./state/workshop
@@ -10,6 +12,20 @@ import ./views/help
 import ./views/printout { Printout }
 import ./views/report { Report }
 import ./views/stage { Stage }
+
+// Nothing on the page replaces someone's own design unless they've just agreed to it.
+claim before editor.replace_all(_) { cards.is_own returned false or dialog.confirm returned true }
+
+// Every other change is to one piece, or is a step of Undo or Redo.
+claim never uses workshop.keep except [
+  editor.replace_all,
+  editor.place,
+  editor.turn,
+  editor.restyle,
+  editor.remove,
+  workshop.undo,
+  workshop.redo,
+]
 
 // The castle opens by itself, to show what the page is for.
 task greet {

@@ -57,6 +57,11 @@ pub table solution(card: Card) -> Design? {
   else       => none
 }
 
+// Whether a design is someone's own work, which no button could bring back.
+pub fn is_own(card: Card, design: Design) -> Bool {
+  not design.supports.is_empty() and design != first_design(card) and solution(card) != design
+}
+
 pub fn Card.goal(self) -> Goal {
   targets: List<Place> = rings(self).map(((x, y, z)) => vec3(F64(x), F64(y), F64(z)))
   Goal { opening: @opening, targets }

@@ -28,3 +28,11 @@ test "the snag looks right until it's pulled" {
   expect overhangs(model).is_empty() and crossings_at(model, 180.0).is_empty()
   expect Trial(model, goal).jam == Jam { step: 319, degrees: 79.75 }
 }
+
+test "a design is my own unless it's empty, or this card came with it" {
+  card = each(Card.all)
+  expect not is_own(card, Design()) and not is_own(card, first_design(card))
+  expect is_own(card, designs.castle()) == (card is not :showpiece | :citadel)
+  expect is_own(card, designs.hillside()) == (card != :snag)
+  expect is_own(card, designs.castle().without(8))
+}

@@ -9,7 +9,7 @@ import ../state/workshop
 
 type Action = pull | add_pleat | add_v_fold | remove | put_down | undo | redo | help
 
-const commands: List<shortcuts.Command<Action>> = [
+live commands: List<shortcuts.Command<Action>> = [
   shortcuts.Command { id: :pull, label: "Pull the card open", keys: "p" },
   shortcuts.Command { id: :add_pleat, label: "Add a box pleat", keys: "b" },
   shortcuts.Command { id: :add_v_fold, label: "Add a V-fold", keys: "v" },
@@ -24,7 +24,7 @@ var listener = shortcuts.Listener()
 var is_open = false
 
 pub fn press(event: KeyEvent) {
-  chosen = @listener.press(event, commands) else return
+  chosen = @listener.press(event, @commands) else return
   match chosen {
     :pull => motion.play()
     :add_pleat => editor.start_placing(:pleat)
@@ -66,7 +66,7 @@ pub view Help() {
       <p>
         "A design succeeds if it opens without a jam, hides inside the closed card, and brings a tip within {reach.to_fixed(0)} mm of the middle of every ring. Panels that collide turn red, and those that stick out turn orange."
       </p>
-      <shortcuts.Sheet commands={commands}/>
+      <shortcuts.Sheet commands={@commands}/>
       <footer><button class="primary" on.click={@is_open = false}>"Got it"</button></footer>
     </dialog.Dialog>
   }

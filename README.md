@@ -12,6 +12,7 @@ It's a web page of HTML and SVG, written in Stet. Stet's pages are experimental,
 - Add a **box pleat** or a **V-fold**, and choose its crease. Size it by its handles or its sliders. Drag the table to look around, and scroll or pinch to zoom.
 - Press **Pull**, or drag the cover by its gold grip. A collision freezes the card and turns the panels that met red. Panels that stick out of the closed card are orange.
 - When a pull succeeds, open the **pattern**. It prints at full size on A4 or Letter.
+- **Show me** and **Start over** ask before they replace your own design, which is one that has a piece and is neither the card's first design nor its answer. If another tab changes that card meanwhile, the question goes and nothing is replaced.
 
 Designs are saved in the browser. Each card keeps its undo history until the page is reloaded, or another tab changes that card. Press `?` for the guide and the keys.
 
@@ -26,6 +27,7 @@ Designs are saved in the browser. Each card keeps its undo history until the pag
 | A collision freezes the motion. | The card is tried at every quarter of a degree, and the way to each step is searched. A pull stops at the first step where either finds a collision, never passes one, and stops for nothing else. It freezes at an angle where a collision is found, and none is found at any step before that. | Finding the collisions at one angle, so the proofs would still hold if none were ever found. Panels that cut each other are compared with a plainer method, and pleats that only touch with the same pleats eased apart. That the search between two steps misses none, which is compared with finer steps. Coloring the panels. |
 | A design fails if anything sticks out of the closed card. | A design succeeds exactly when it has a piece, no collision is found at any step or on the way to one, every corner of every panel is inside all four edges of the 110 by 160 mm card, and each ring has a tip within 5 mm. The last two allow a millionth of a millimeter for rounding. | Where the corners and the tips are. |
 | Every numbered tab has exactly one matching place. | Only a success has a pattern. It has two tabs for each piece, numbered from 1, and each number is on exactly one place. That place is on the part that the tab is glued to, which is an earlier one. Its outline is the tab's own in the closed card, laid out as that part is, and it's marked as on the back exactly when it's inside a piece. The count of sheets leaves no part off the end. | That parts are laid out at full size and the right way up, so that a place faces its tab. That they fit their sheets without overlapping, which lines are cuts and which folds, that every fold is long enough to show as dashed, that no number covers another, and that the sheets show them all. |
+| Show me and Start over never replace your own design unless you agree. | The function that replaces a whole design is only called after a design was found not to be your own, or a question was answered yes. Only that, Undo, Redo and the changes to one piece can save a design. | Which designs are your own, that the one that's asked about is the one on the card, what the dialog says, and what its keys and other tabs do. |
 
 The proofs are about calls that return, and none says what a view draws. Page tests cover the controls, saving, undo and printing. They read back the figures and drawings, including half-open cards, the places on a piece's back and the 50 mm bar. Nothing tests the dotted edge of a place on the back, or the page breaks between sheets.
 

@@ -62,6 +62,7 @@ view Page() {
       </tabs.Panel>
     </main>
     <Printout/>
+    <dialog.ConfirmDialog/>
     <toasts.ToastList/>
   </div>
 }

@@ -1,5 +1,6 @@
 // Puts what the rules find into words.
 import ./paper/collision { Crossing }
+import ./paper/design { Design }
 import ./paper/frame { Place }
 import ./paper/goal { Opening }
 import ./paper/model { Misfit, Model, base }
@@ -46,6 +47,11 @@ pub fn misfit(misfit: Misfit) -> Text {
     :off_paper(id) => "One of {letter(id)}'s glue tabs would hang off the paper."
     :tabs_overlap(id, other) => "The glue tabs of {letter(other)} and {letter(id)} would overlap."
   }
+}
+
+pub fn loss(card_title: Str, design: Design) -> Text {
+  pieces = design.supports.size.with_noun("piece", "pieces")
+  "Your design on {card_title}, with its {pieces}, will be lost. Undo can bring it back, but not after a reload."
 }
 
 // This is to the nearest degree, except where the card would then seem to be shut or fully open.

@@ -1,6 +1,7 @@
 // The piece that's in hand, and the things that can be done to it.
+import widgets/dialog
 import widgets/toasts
-import ../cards { usual_cut }
+import ../cards { is_own, usual_cut }
 import ../paper/design { Design }
 import ../paper/fitting
 import ../paper/support { Dial, Id, Kind, Seat, Support, letter }
@@ -94,7 +95,35 @@ pub fn remove() {
   }
 }
 
-pub fn replace_all(design: Design) {
+// Puts another design on the card, but asks first if that would lose someone's own.
+pub action offer(replacement: Design) {
+  skip if running
+
+  seen = copy workshop.design
+  if is_own(workshop.card, seen) {
+    agreed = await dialog.confirm(
+      "Replace your design?",
+      detail: wording.loss(workshop.card.title, seen),
+      accept: "Replace it",
+      decline: "Keep mine",
+      is_destructive: true,
+    )
+    if not agreed { return }
+  }
+
+  // Another tab may have saved a design that this one hasn't heard of yet.
+  workshop.read_again()
+  if workshop.design == seen { replace_all(replacement) }
+}
+
+// The question is about one design, so it goes when another tab changes that.
+task withdraw_offer {
+  restart on workshop.design
+
+  offer.stop()
+}
+
+fn replace_all(design: Design) {
   workshop.change(design)
   put_down()
 }

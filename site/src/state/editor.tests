@@ -67,3 +67,51 @@ test "the question goes if another tab changes that card" {
   other.click("Undo")
   expect not is_asking(tab) and tab.value("Height") == "50"
 }
+
+test "the question stays while another tab works on another card" {
+  tab = with_a_v_fold()
+  tab.click("Start over")
+  other = open_tab("/")
+  other.click("Doorstep")
+  other.click("Add a Box pleat")
+
+  tab.click("Replace it")
+  expect tab.count(css(".folded")) == 0 and other.count(css(".folded")) == 2
+  tab.press("ctrl+z")
+  expect tab.count(css(".folded")) == 2
+}
+
+test "a design that this tab hasn't heard of is never replaced" {
+  tab = open_tab("/")
+  tab.click("Doorstep")
+  tab.click("Add a Box pleat")
+  saved = tab.stored(:local, "one-pull.designs") else panic("nothing was saved")
+  newer = saved.replace(`"position":80`, `"position":70`)
+
+  is_asked = each(true, false)
+  tab.click(if is_asked { "Show me" } else { "Undo" })
+  tab.store(:local, "one-pull.designs", newer, is_heard: false)
+  tab.click(if is_asked { "Replace it" } else { "Show me" })
+  expect sizes_of_house(tab) == ["70", "24", "24"]
+}
+
+test "the question says what will be lost, and no key gets past it" {
+  tab = open_tab("/")
+  tab.click("The snag")
+  tab.click("A · Fir spine")
+  tab.type("Height", "59")
+  tab.click("Show me")
+  expect tab.is_visible(
+    "Your design on The snag, with its 2 pieces, will be lost. Undo can bring it back, but not after a reload."
+  )
+
+  // The focus goes from the buttons to the dialog itself, and round again.
+  tab.click(css("dialog h2"))
+  for _ in 0..4 {
+    for key in ["delete", "ctrl+z", "b", "p", "?", "tab"] { tab.press(key) }
+  }
+
+  tab.click("Keep mine")
+  expect tab.value("Height") == "59" and tab.texts(css(".angle")) == ["180°"]
+  expect tab.count(css("dialog, .crease")) == 0
+}

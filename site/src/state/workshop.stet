@@ -45,6 +45,8 @@ pub fn open(chosen: Card) {
   editor.put_down()
 }
 
+pub fn read_again() { @portfolio.read_again() }
+
 // Undo mustn't erase what another tab has done to a card.
 fn catch_up() {
   designs = copy @portfolio.value.designs

@@ -134,7 +134,7 @@ view History() {
     <button
       class="small ghost end"
       disabled={workshop.design == first_design(workshop.card)}
-      on.click={editor.replace_all(first_design(workshop.card))}
+      on.click={editor.offer(first_design(workshop.card))}
     >
       "Start over"
     </button>
@@ -142,7 +142,7 @@ view History() {
       <button
         class="small ghost"
         disabled={workshop.design == answer}
-        on.click={editor.replace_all(answer)}
+        on.click={editor.offer(answer)}
       >
         "Show me"
       </button>

@@ -197,6 +197,7 @@ test "a design that Show me replaced can be brought back after other cards are u
   tab.click("Add a Box pleat")
   tab.type("Width", "61")
   tab.click("Show me")
+  tab.click("Replace it")
 
   if each(false, true) {
     tab.click("Lone pine")
@@ -278,6 +279,7 @@ fn change_color(tab: BrowserTab, color: Str, starts_over: Bool = false) -> Text 
 
   if starts_over {
     tab.click("Start over")
+    tab.click("Replace it")
     return ""
   }
 

@@ -1,3 +1,4 @@
+import random
 import test_tabs { BrowserTab, css, open_blank_tab }
 
 with test_tabs
@@ -60,3 +61,32 @@ test "if no card can be told from another, each says that it has started over" {
   tab.reload()
   expect look_at(tab, "Doorstep") == (1, false) and look_at(tab, "Blank 180°") == (0, true)
 }
+
+// Puts a scrap of JSON in place of a stretch of the text.
+fn spoiled(text: Str, seed: u32) -> Text {
+  scraps = ["", "x", "-1", "null", ",", ":", `"`, `\`, "\{", "}", "[", "]", "}}"]
+  var rng = random.new(seed)
+  from = rng.below(text.size)
+  to = min(from + [0, 1, 5, text.size][rng.below(4)], text.size)
+  text[..from] + scraps[rng.below(scraps.size)] + text[to..]
+}
+
+test "no damage to one card's design costs the card that's saved before it, or the one after" {
+  set_time_limit(120s)
+  (before, after) = (open_saved(""), open_saved(""))
+  before.click("Doorstep")
+  after.click("Blank 90°")
+  for seed in 0..40 {
+    damaged = spoiled(v_fold, u32(seed))
+    before.store(:local, "one-pull.designs", both(pleat, damaged + `,"blank_upright":` + pleat))
+    before.click("A · House spine")
+    before.click("gold paper")
+    expect before.count(css(".folded")) == 2 and after.count(css(".folded")) == 2
+    expect not before.is_visible(started_over) and not after.is_visible(started_over)
+
+    // Text that isn't JSON can only be kept inside a string.
+    expect stored(before).contains(damaged) or stored(before).contains(escaped(damaged))
+  }
+}
+
+fn escaped(text: Str) -> Text { text.replace(`\`, `\\`).replace(`"`, `\"`) }

@@ -16,6 +16,8 @@ It's a web page of HTML and SVG, written in Stet. Stet's pages are experimental,
 
 Designs are saved in the browser. Each card keeps its undo history until the page is reloaded, or another tab changes that card. Press `?` for the guide and the keys.
 
+If a card's saved design can't be read or glued, that card alone starts over, and says so until you change it. Until then the damaged design stays stored. If the saved text isn't even JSON, each design that's still whole after its card's name is kept, and every other card says that it has started over, since any of them may have had one. The broken text is then kept in the field `wreck` of what's saved. A design under a name that no card has is kept, and never shown.
+
 ## The rules, and how far they're checked
 
 | Rule | Proved | Only tested |
@@ -28,6 +30,7 @@ Designs are saved in the browser. Each card keeps its undo history until the pag
 | A design fails if anything sticks out of the closed card. | A design succeeds exactly when it has a piece, no collision is found at any step or on the way to one, every corner of every panel is inside all four edges of the 110 by 160 mm card, and each ring has a tip within 5 mm. The last two allow a millionth of a millimeter for rounding. | Where the corners and the tips are. |
 | Every numbered tab has exactly one matching place. | Only a success has a pattern. It has two tabs for each piece, numbered from 1, and each number is on exactly one place. That place is on the part that the tab is glued to, which is an earlier one. Its outline is the tab's own in the closed card, laid out as that part is, and it's marked as on the back exactly when it's inside a piece. The count of sheets leaves no part off the end. | That parts are laid out at full size and the right way up, so that a place faces its tab. That they fit their sheets without overlapping, which lines are cuts and which folds, that every fold is long enough to show as dashed, that no number covers another, and that the sheets show them all. |
 | Show me and Start over never replace your own design unless you agree. | The function that replaces a whole design is only called after a design was found not to be your own, or a question was answered yes. Only that, Undo, Redo and the changes to one piece can save a design. | Which designs are your own, that the one that's asked about is the one on the card, what the dialog says, and what its keys and other tabs do. |
+| Damage to one card's saved design never costs another's. | Once the saved text has been read, a card gets its design exactly when that was readable and can be glued. Putting a design on one card changes nothing that's held for another, readable or not. | Reading and writing the text, which is tried with a slip at every byte of a design, and cut short at every byte. That the card shows its notice. |
 
 The proofs are about calls that return, and none says what a view draws. Page tests cover the controls, saving, undo and printing. They read back the figures and drawings, including half-open cards, the places on a piece's back and the 50 mm bar. Nothing tests the dotted edge of a place on the back, or the page breaks between sheets.
 

@@ -1,19 +1,21 @@
 // The card that's on the table, and its design. Every change is saved at once, and can be undone.
-import json { Json }
 import storage
 import extra/undo
 import ../cards { Card, first_design }
 import ../paper/design { Design }
-import ../paper/fitting { misfit }
 import ../paper/model { Model }
+import ../portfolio { Portfolio }
 import ./editor
 import ./motion
 
-// The designs that have been worked on, by the names of their cards.
-data Portfolio { designs: Map<Text, Design> = Map() }
-Portfolio is Json
+live portfolio = storage.slot(
+  "one-pull.designs",
+  Portfolio(),
+  from_text: read_portfolio,
+  to_text: Portfolio.to_text,
+  on.outside_change: catch_up(),
+)
 
-live portfolio = storage.slot("one-pull.designs", Portfolio {}, on.outside_change: catch_up())
 live last_opened = storage.slot<Text>("one-pull.card", "")
 
 pub var card = Card.from_name(@last_opened.value) else Card.showpiece
@@ -29,11 +31,9 @@ var is_in_gesture = false
 
 pub live goal = @card.goal()
 
-pub live design = match @portfolio.value.designs.get(@card.name) {
-  some(saved) if misfit(saved) is none => saved
-  else => first_design(@card)
-}
-
+live saved = @portfolio.value.find(@card.name)
+pub live design = if @saved is :sound(found) { found } else { first_design(@card) }
+pub live is_damaged = @saved is :damaged
 pub live model = Model.of(@design) catch _ { panic("a card's first design can't be glued") }
 pub live can_undo = @trails.get(@card.name)?.history.can_undo() else false
 pub live can_redo = @trails.get(@card.name)?.history.can_redo() else false
@@ -45,12 +45,14 @@ pub fn open(chosen: Card) {
   editor.put_down()
 }
 
+fn read_portfolio(text: Str) -> Portfolio? { Portfolio.of(text, Card.all.map(it => it.name)) }
+
 pub fn read_again() { @portfolio.read_again() }
 
 // Undo mustn't erase what another tab has done to a card.
 fn catch_up() {
-  designs = copy @portfolio.value.designs
-  @trails.retain((name, trail) => designs.get(name) == trail.latest)
+  newest = copy @portfolio.value
+  @trails.retain((name, trail) => newest.find(name) == :sound(trail.latest))
   start_afresh()
 }
 
@@ -94,7 +96,7 @@ pub fn redo() {
 fn keep(changed: Design) {
   name: Text = @card.name
   if edit @trails.get(name) is some(trail) { trail.latest = changed }
-  @portfolio.change(it => it.designs[name] = copy changed)
+  @portfolio.change(it => it.put(name, changed))
   end_gesture()
   motion.forget_trial()
 }

@@ -9,6 +9,7 @@
 
 h2 { margin: 0; font-size: 1.5rem; }
 .brief { margin: 0; color: var(--muted-foreground); }
+.damage { margin: 0; padding: 0.4rem 0.7rem; border-inline-start: 5px solid var(--overhang); border-radius: var(--radius); background: var(--muted); }
 
 .checks { display: grid; gap: 0.35rem; margin: 0; padding: 0; list-style: none; }
 .check { display: flex; gap: 0.5rem; margin: 0; }

@@ -17,6 +17,11 @@ type Standing = passed | failed | unknown
 pub view Report() {
   <section class="report" aria-label="The task">
     <h2>{workshop.card.title}</h2>
+    if workshop.is_damaged {
+      <p class="damage" role="alert">
+        "This card's saved design couldn't be read, so it has started over."
+      </p>
+    }
     <p class="brief">{brief(workshop.card)}</p>
     <ul class="checks">
       <MotionCheck/>

@@ -1,5 +1,5 @@
 import test_tabs { BrowserTab, css, open_tab, wait }
-import ./paper/samples { clipped_tip, peak }
+import ./paper/samples { clipped_tip, peak, rampart }
 import ./views/helpers { open_design }
 
 with test_tabs
@@ -108,6 +108,42 @@ test "an empty card opens, but is no success" {
   tab.type("Opening", "0")
   tab.type("Opening", "360")
   expect tab.texts(css(".banner p")) == ["It opens, but there's nothing in it yet."]
+}
+
+const lies_flat = "It opens, but nothing stands up. Give a pleat some slack, or add a V-fold."
+
+fn banner_after_pull(tab: BrowserTab) -> Text {
+  tab.type("Opening", "0")
+  tab.press_in("Opening", "end")
+  tab.texts(css(".banner p")).join("")
+}
+
+test "a pleat that lies flat is no success, and has no pattern" {
+  tab = open_tab("/")
+  tab.click("Blank 180°")
+  tab.click("Add a Box pleat")
+  tab.type("Slack", "0")
+  expect banner_after_pull(tab) == lies_flat and tab.is_disabled("Printable pattern")
+  tab.type("Slack", "1")
+  expect banner_after_pull(tab) == "It rises!" and tab.is_enabled("Printable pattern")
+
+  tab.type("Slack", "0")
+  for side in ["Base side", "Cover side"] { tab.type(side, "60") }
+  expect banner_after_pull(tab) == "It opens, but A sticks out when it's closed."
+}
+
+test "one piece that stands up is enough" {
+  tab = open_design(:blank_flat, [rampart(0, 30, slack: 0), rampart(1, 100, slack: 18)])
+  expect banner_after_pull(tab) == "It rises!"
+  tab.click("Printable pattern")
+  expect tab.texts(css(".tab text:not(.letter)")) == ["1", "2", "3", "4"]
+  tab.close()
+
+  expect banner_after_pull(open_design(:blank_upright, [rampart(0, 80, slack: 0)])) == "It rises!"
+}
+
+test "that nothing stands up is said before a missed ring" {
+  expect banner_after_pull(open_design(:pine, [rampart(0, 80, slack: 0)])) == lies_flat
 }
 
 test "a challenge that's met is ticked for good, and leads to the next" {

@@ -9,6 +9,11 @@ pub fn box(id: Id, seat: Seat, at: Int, base: Int, cover: Int, width: Int = 30) 
   Support { id, seat, cut: :block, sizes }
 }
 
+// The pleat that a blank card starts with, on the spine.
+pub fn rampart(id: Id, at: Int, slack: Int = 0) -> Support {
+  Support { ..box(id, :spine, at, 24, 24, width: 44), cut: :rampart }.turned(:rise, slack)
+}
+
 pub fn peak(id: Id, seat: Seat, at: Int, height: Int, width: Int = 40, sides: Int = 60) -> Support {
   sizes = Sizes { position: at, base_side: sides, cover_side: sides, width, height }
   Support { id, seat, cut: :peak, sizes }
@@ -16,9 +21,9 @@ pub fn peak(id: Id, seat: Seat, at: Int, height: Int, width: Int = 40, sides: In
 
 // The fir's tip goes through the rampart at 141.52°, and is out past its edge by 141.63°.
 pub fn clipped_tip() -> List<Support> {
-  rampart = Support { ..box(0, :spine, 66, 17, 39, width: 39), cut: :rampart }.turned(:height, 8)
+  pleat = Support { ..box(0, :spine, 66, 17, 39, width: 39), cut: :rampart }.turned(:height, 8)
   fir = Support { ..peak(1, :spine, 30, 20, width: 12, sides: 80), cut: :fir }
-  [rampart, fir.turned(:cover_side, 75)].map(support => Support { ..support, is_flipped: true })
+  [pleat, fir.turned(:cover_side, 75)].map(support => Support { ..support, is_flipped: true })
 }
 
 pub fn glued(supports: [Support]) -> Model {

@@ -43,6 +43,13 @@ pub fn overhangs(model: Model) -> List<Int> {
   found
 }
 
+// More than 1 mm from the plane of each page of the open card. The base is where z = 0, and so is
+// a flat card's cover. An upright one's is where x = 0.
+pub spec fn is_off_both_pages(place: Place, opening: Opening) -> Bool {
+  from_cover = if opening == :upright { place.x } else { place.z }
+  place.z.abs() > 1.000001 and from_cover.abs() > 1.000001
+}
+
 // The tip that's nearest to a target, by its piece's position in the model.
 pub data Approach { piece: Size, tip: Place, distance: F64 }
 

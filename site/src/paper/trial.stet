@@ -1,7 +1,9 @@
 // A trial pulls the card open from shut, a quarter of a degree at a time, and looks in between
 // wherever two panels seem to have changed places.
 import ./frame { Place }
-import ./goal { Goal, Opening, is_in_closed_card, is_on_page, is_reached, overhangs }
+import ./goal {
+  Goal, Opening, is_in_closed_card, is_off_both_pages, is_on_page, is_reached, overhangs,
+}
 import ./model { Model }
 import ./pose { Pose }
 import ./sweep { Glimpse, collision_between, is_clear }
@@ -114,7 +116,13 @@ pub fn Trial.is_success(self) -> Bool {
   spec opens = every step in 0..=last_step(@goal.opening) { gets_past(@model, step) }
   spec hides = every panel in 0..@model.panel_count() { @model.outline(panel).all(is_on_page) }
   spec reaches = every target in @goal.targets { is_reached(@final_tips(), target) }
-  claim result == (@model.pieces.size > 0 and opens and hides and reaches)
+  spec stands = any panel in 2..@model.panel_count() {
+    any corner in @model.outline(panel) {
+      is_off_both_pages(@final_pose().frames[panel].place(corner), @goal.opening)
+    }
+  }
+
+  claim result == (@model.pieces.size > 0 and opens and hides and stands and reaches)
 
   // Whatever `hides` looks at, nobody is told that a card works when a corner of it would show.
   claim if result {
@@ -136,4 +144,5 @@ pub fn Trial.is_success(self) -> Bool {
     and @goal.targets.all(target => is_reached(tips, target))
 }
 
-fn Trial.final_tips(self) -> List<Place> { Pose(@model, F64(@goal.opening.degrees)).tips(@model) }
+fn Trial.final_pose(self) -> Pose { Pose(@model, F64(@goal.opening.degrees)) }
+fn Trial.final_tips(self) -> List<Place> { @final_pose().tips(@model) }

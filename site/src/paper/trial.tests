@@ -1,6 +1,6 @@
 import vectors { vec3 }
 import ./goal { nearest }
-import ./samples { box, clipped_tip, glued, peak, random_model }
+import ./samples { box, clipped_tip, glued, lined_up_pleats, peak, random_model }
 import ./support { Support }
 
 const step_goal = Goal { opening: :upright, targets: [vec3(20.0, 80.0, 50.0)] }
@@ -43,6 +43,31 @@ test "a piece can stick out past the spine" {
   under = peak(0, :spine, 100, 60)
   expect overhangs(glued([under, peak(1, :on(0, :base_foot), 10, 17, width: 12)])) == []
   expect overhangs(glued([under, peak(1, :on(0, :base_foot), 10, 18, width: 12)])) == [4, 5]
+}
+
+// How far the open card's highest corner is from the nearer page, going by the pages' own frames.
+fn height(model: Model, opening: Opening) -> F64 {
+  frames = Pose(model, F64(opening.degrees)).frames
+  var highest = 0.0
+  for panel in 2..model.panel_count() {
+    for corner in model.outline(panel) {
+      place = frames[panel].place(corner)
+      gaps = frames[..2].map(page => (place - page.origin).dot(page.normal()).abs())
+      highest = max(highest, min(gaps[0], gaps[1]))
+    }
+  }
+
+  highest
+}
+
+test "a design that opens and hides succeeds just when something stands up" (seed: u32) {
+  model = if seed % 2 == 0 { glued(lined_up_pleats(seed, 2)) } else { random_model(seed, 2) }
+  for opening in Opening.all {
+    trial = Trial(model, Goal { opening })
+    if trial.jam is none and overhangs(model).is_empty() {
+      expect trial.is_success() == (height(model, opening) > 1.0)
+    }
+  }
 }
 
 test "crossed steps jam at once, and can't be pulled further" {

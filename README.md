@@ -27,7 +27,7 @@ If a card's saved design can't be read or glued, that card alone starts over, an
 | Every piece holds on to something. | A piece's crease was there before it. A support is glued exactly when it straddles its crease, and both tabs are found to lie wholly on earlier paper and clear of the other tabs on that face. Nothing is glued to the outside of the card. | The polygon clipping that finds this, what counts as straddling, and that a tab is where its glue line is. |
 | What's judged is what was designed. | A model has its design's pieces, in their order, and no others. Each is cut from its support for the crease that it names. A trial judges the model and the goal that it was given. | The shape that's cut, and that the page passes the design and the card that it shows. |
 | A collision freezes the motion. | The card is tried at every quarter of a degree, and the way to each step is searched. A pull stops at the first step where either finds a collision, never passes one, and stops for nothing else. It freezes at an angle where a collision is found, and none is found at any step before that. | Finding the collisions at one angle, so the proofs would still hold if none were ever found. Panels that cut each other are compared with a plainer method, and pleats that only touch with the same pleats eased apart. That the search between two steps misses none, which is compared with finer steps. Coloring the panels. |
-| A design fails if anything sticks out of the closed card. | A design succeeds exactly when it has a piece, no collision is found at any step or on the way to one, every corner of every panel is inside all four edges of the 110 by 160 mm card, and each ring has a tip within 5 mm. The last two allow a millionth of a millimeter for rounding. | Where the corners and the tips are. |
+| A design fails if anything sticks out of the closed card, or nothing stands up in the open one. | A design succeeds exactly when it has a piece, no collision is found at any step or on the way to one, every corner of every panel is inside all four edges of the 110 by 160 mm card, some corner of a piece is more than 1 mm from the plane of each page when the card is fully open, and each ring has a tip within 5 mm. The last three allow a millionth of a millimeter for rounding. | Where the corners, the tips and the pages' planes are. Which reason the banner gives. |
 | Every numbered tab has exactly one matching place. | Only a success has a pattern. It has two tabs for each piece, numbered from 1, and each number is on exactly one place. That place is on the part that the tab is glued to, which is an earlier one. Its outline is the tab's own in the closed card, laid out as that part is, and it's marked as on the back exactly when it's inside a piece. The count of sheets leaves no part off the end. | That parts are laid out at full size and the right way up, so that a place faces its tab. That they fit their sheets without overlapping, which lines are cuts and which folds, that every fold is long enough to show as dashed, that no number covers another, and that the sheets show them all. |
 | Show me and Start over never replace your own design unless you agree. | The function that replaces a whole design is only called after a design was found not to be your own, or a question was answered yes. Only that, Undo, Redo and the changes to one piece can save a design. | Which designs are your own, that the one that's asked about is the one on the card, what the dialog says, and what its keys and other tabs do. |
 | Damage to one card's saved design never costs another's. | Once the saved text has been read, a card gets its design exactly when that was readable and can be glued. Putting a design on one card changes nothing that's held for another, readable or not. | Reading and writing the text, which is tried with a slip at every byte of a design, and cut short at every byte. That the card shows its notice. |
@@ -37,6 +37,7 @@ The proofs are about calls that return, and none says what a view draws. Page te
 ## What I decided
 
 - The card's pages are 110 by 160 mm, and it holds up to 16 pieces. Each card opens to either 90° or 180°.
+- A pull that fails gives the first reason that applies: a jam, an empty card, sticking out, nothing standing up, or a missed ring.
 - Every piece has one marked tip, and any tip may take any ring.
 - Paper has no thickness, so panels may touch or lie flat on each other. But a panel has to stay on one side of what it lies on, and paper can't get through it at a crease. That's worked out for two panels at a time, so a stack of three that has no possible order could pass. No pattern has been tried in real paper.
 - Between two steps, a pull looks closer wherever two panels seem to have changed places, down to a thousandth of a degree. It would miss a briefer collision, or a graze that turns back within the step and leaves the panels as they stood. On 180,000 random designs of two to four pieces, it missed none that steps of a hundredth of a degree found.

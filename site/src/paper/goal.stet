@@ -1,12 +1,16 @@
-// What a design has to do: stay inside the closed card, and bring its tips to the targets.
+// What a design has to do: stay inside the closed card, stand up in the open one, and bring its
+// tips to the targets.
 import ./flat { Point }
-import ./frame { Place }
-import ./model { Model, page_length, page_width }
+import ./frame { Frame, Place }
+import ./model { Model, cover, page_length, page_width }
 
 // A tip that's within this many millimeters of a target has reached it.
 pub const reach = 5.0
 
-// A corner or a tip that's exactly on a limit mustn't fail by a rounding error.
+// A corner that's no more than this many millimeters from a page's plane is lying on it.
+const flatness = 1.0
+
+// A corner or a tip that's exactly on a limit mustn't pass or fail by a rounding error.
 const leeway = 1e-6
 
 pub table Opening | degrees: Int {
@@ -48,6 +52,28 @@ pub fn overhangs(model: Model) -> List<Int> {
 pub spec fn is_off_both_pages(place: Place, opening: Opening) -> Bool {
   from_cover = if opening == :upright { place.x } else { place.z }
   place.z.abs() > 1.000001 and from_cover.abs() > 1.000001
+}
+
+fn is_raised(place: Place, opening: Opening) -> Bool {
+  claim result == is_off_both_pages(place, opening)
+
+  place.z.abs() > flatness + leeway and (opening == :flat or place.x.abs() > flatness + leeway)
+}
+
+// Whether any piece stands up, given its panels' frames in the fully open card.
+pub fn stands_up(model: Model, frames: [Frame], opening: Opening) -> Bool {
+  require frames.size == model.panel_count()
+  claim result == any panel in 2..model.panel_count() {
+    any corner in model.outline(panel) { is_off_both_pages(frames[panel].place(corner), opening) }
+  }
+
+  for panel in cover + 1..model.panel_count() {
+    if model.outline(panel).any(corner => is_raised(frames[panel].place(corner), opening)) {
+      return true
+    }
+  }
+
+  false
 }
 
 // The tip that's nearest to a target, by its piece's position in the model.

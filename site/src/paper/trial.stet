@@ -2,7 +2,7 @@
 // wherever two panels seem to have changed places.
 import ./frame { Place }
 import ./goal {
-  Goal, Opening, is_in_closed_card, is_off_both_pages, is_on_page, is_reached, overhangs,
+  Goal, Opening, is_in_closed_card, is_off_both_pages, is_on_page, is_reached, overhangs, stands_up,
 }
 import ./model { Model }
 import ./pose { Pose }
@@ -141,6 +141,7 @@ pub fn Trial.is_success(self) -> Bool {
   not @model.pieces.is_empty()
     and @jam is none
     and overhangs(@model).is_empty()
+    and stands_up(@model, @final_pose().frames, @goal.opening)
     and @goal.targets.all(target => is_reached(tips, target))
 }
 

@@ -1,7 +1,7 @@
 import vectors { vec3 }
 import ./goal { nearest }
 import ./samples { box, clipped_tip, glued, lined_up_pleats, peak, random_model }
-import ./support { Support }
+import ./support { Cut, Support }
 
 const step_goal = Goal { opening: :upright, targets: [vec3(20.0, 80.0, 50.0)] }
 
@@ -58,6 +58,13 @@ fn height(model: Model, opening: Opening) -> F64 {
   }
 
   highest
+}
+
+test "a pleat on a flat card succeeds only with slack, whatever its sides and its cut" {
+  (base, cover, cut) = (each(8, 24, 51), each(9, 24, 50), each(Cut.block, :rampart, :house))
+  (taut, free) = (Support { ..box(0, :spine, 80, base, cover), cut }, Goal { opening: :flat })
+  expect not Trial(glued([taut]), free).is_success()
+  expect Trial(glued([taut.turned(:rise, 1)]), free).is_success()
 }
 
 test "a design that opens and hides succeeds just when something stands up" (seed: u32) {

@@ -64,7 +64,7 @@ pub view Help() {
         "Each piece has three creases of its own, at its two feet and inside its fold. Build on those, and the pull passes up through every layer."
       </p>
       <p>
-        "A design succeeds if it opens without a jam, hides inside the closed card, and brings a tip within {reach.to_fixed(0)} mm of the middle of every ring. Panels that collide turn red, and those that stick out turn orange."
+        "A design succeeds if it opens without a jam, hides inside the closed card, has something that stands up, and brings a tip within {reach.to_fixed(0)} mm of the middle of every ring. Panels that collide turn red, and those that stick out turn orange."
       </p>
       <shortcuts.Sheet commands={@commands}/>
       <footer><button class="primary" on.click={@is_open = false}>"Got it"</button></footer>

@@ -1,5 +1,5 @@
 // Says how a pull ended.
-import ../paper/goal { is_reached }
+import ../paper/goal { is_reached, stands_up }
 import ../paper/trial { Trial }
 import ../state/faults
 import ../state/motion
@@ -41,6 +41,10 @@ fn shortfall(trial: Trial) -> Text {
   if trial.model.pieces.is_empty() { return "there's nothing in it yet" }
   if not faults.sticking_out.is_empty() {
     return "{wording.sticking_out(trial.model, faults.sticking_out)} when it's closed"
+  }
+
+  if not stands_up(trial.model, motion.open_pose.frames, trial.goal.opening) {
+    return "nothing stands up. Give a pleat some slack, or add a V-fold"
   }
 
   missed = trial.goal.targets.count(target => not is_reached(motion.open_tips, target))

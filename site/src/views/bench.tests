@@ -287,3 +287,25 @@ fn change_color(tab: BrowserTab, color: Str, starts_over: Bool = false) -> Text 
   tab.click(next)
   next
 }
+
+// Blank 180° has a V-fold, and a crease is being chosen for another.
+fn choosing_a_crease() -> BrowserTab {
+  tab = open_tab("/")
+  tab.click("Blank 180°")
+  for _ in 0..2 { tab.click("Add a V-fold") }
+  tab
+}
+
+// The crease that's picked out on the card. This fails if there are several.
+fn picked_out(tab: BrowserTab) -> Text? {
+  pointed = css(".crease.pointed")
+  if tab.count(pointed) == 0 { none } else { tab.attribute(pointed, "data-seat") }
+}
+
+test "a crease is picked out only until the focus leaves its button" {
+  tab = choosing_a_crease()
+  tab.focus("A's inside fold")
+  expect picked_out(tab) == "A's inside fold"
+  tab.focus("Undo")
+  expect picked_out(tab) is none and tab.count(css(".crease .glow")) == 4
+}

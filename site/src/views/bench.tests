@@ -309,3 +309,29 @@ test "a crease is picked out only until the focus leaves its button" {
   tab.focus("Undo")
   expect picked_out(tab) is none and tab.count(css(".crease .glow")) == 4
 }
+
+test "no crease is ever picked out unless its button has the focus or the pointer" {
+  set_time_limit(120s)
+  tab = choosing_a_crease()
+  buttons = ["The spine", "A's base-side foot", "A's inside fold", "Undo"]
+  var rng = random.new(1), hovered = ""
+  for _ in 0..60 {
+    button = buttons[rng.below(buttons.size)]
+    match rng.below(5) {
+      0 | 1 => if not tab.is_focused(button) {
+        tab.focus(button)
+        expect button == "Undo" or picked_out(tab) == button
+      }
+      2 | 3 => if hovered != button {
+        tab.hover(button)
+        hovered = button
+        expect button == "Undo" or picked_out(tab) == button
+      }
+
+      // This takes A's buttons away, and brings them back.
+      else => for key in ["ctrl+z", "ctrl+shift+z"] { tab.press(key) }
+    }
+
+    if picked_out(tab) is some(crease) { expect crease == hovered or tab.is_focused(crease) }
+  }
+}

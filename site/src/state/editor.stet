@@ -54,7 +54,11 @@ pub fn start_placing(kind: Kind) {
   if workshop.design.supports.is_empty() { place(:spine) }
 }
 
-pub fn point_at(seat: Seat?) { @pointed_at = seat }
+pub fn point_at(seat: Seat) { @pointed_at = seat }
+
+pub fn point_away(seat: Seat) {
+  if @pointed_at == seat { @pointed_at = none }
+}
 
 pub fn place(seat: Seat) {
   kind = @placing else return

@@ -59,13 +59,16 @@ view Creases() {
     "Which crease should it straddle? Pick a glowing one on the card, or one of these."
   </p>
   <div class="creases">
-    for i, seat in workshop.model.seats() key i {
+    // A button that's removed hears no blur, so one that comes back starts afresh.
+    for seat in workshop.model.seats() key wording.seat(seat) {
       <button
         class="small ghost"
         on.click={editor.place(seat)}
         on.pointerenter={editor.point_at(seat)}
         on.focus={editor.point_at(seat)}
-        on.pointerleave={editor.point_at(none)}
+        on.pointerleave={editor.point_away(seat)}
+        on.blur={editor.point_away(seat)}
+        on.mount={editor.point_away(seat)}
       >
         {wording.seat(seat)}
       </button>

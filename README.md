@@ -32,7 +32,7 @@ If a card's saved design can't be read or glued, that card alone starts over, an
 | Show me and Start over never replace your own design unless you agree. | The function that replaces a whole design is only called after a design was found not to be your own, or a question was answered yes. Only that, Undo, Redo and the changes to one piece can save a design. | Which designs are your own, that the one that's asked about is the one on the card, what the dialog says, and what its keys and other tabs do. |
 | Damage to one card's saved design never costs another's. | Once the saved text has been read, a card gets its design exactly when that was readable and can be glued. Putting a design on one card changes nothing that's held for another, readable or not. | Reading and writing the text, which is tried with a slip at every byte of a design, and cut short at every byte. That the card shows its notice. |
 
-The proofs are about calls that return, and none says what a view draws. Page tests cover the controls, saving, undo and printing. They read back the figures and drawings, including half-open cards, the places on a piece's back and the 50 mm bar. Nothing tests the dotted edge of a place on the back, or the page breaks between sheets.
+The proofs are about calls that return, and none says what a view draws. Page tests cover the controls, saving, undo and printing. They read back the figures and drawings, including half-open cards, the crease that's picked out, the 50 mm bar, and the places on a piece's back with their dotted edges. Nothing tests the page breaks between sheets.
 
 ## What I decided
 

@@ -1,4 +1,5 @@
 import test_tabs { BrowserTab, css, open_tab }
+import vectors { vec2 }
 import ../paper/goal { Goal }
 import ../paper/samples { box, glued, peak }
 import ../paper/support { Cut, Support }
@@ -159,6 +160,45 @@ test "a place on the back of a piece is drawn as one, and the instructions say s
     "Wall A: tab 1 onto the base, and tab 2 onto the cover.",
     "Wall B: tab 3 onto the back of A, and tab 4 onto the back of A.",
   ]
+}
+
+// What's drawn along 3 mm of a path on the second sheet, at every tenth of a millimeter, with "#"
+// for ink. The pointer is only over an unfilled path where it has ink, whichever styles drew it.
+fn ink_along(tab: BrowserTab, edge: Str) -> Text {
+  outline = tab.attribute(css(edge), "d") else panic("the path has no outline")
+  corners = outline.split('L').list()[1..3].map(corner => {
+    [x, y] = corner.words().list().filter_map(word => word.to_float()) else { panic("no point") }
+    vec2(x, y)
+  })
+
+  way = (corners[1] - corners[0]).normalize_or_zero()
+  var ink = ""
+  for tenth in 20..50 {
+    at = corners[0] + way * (F64(tenth) / 10.0)
+    tab.point_at(css(`[aria-label="Sheet 2"]`), at.x, at.y)
+    ink.add(if tab.count(css("{edge}:hover")) == 1 { "#" } else { " " })
+  }
+
+  ink
+}
+
+test "a place on the back has a dotted edge, on the screen and in print, so nobody cuts it out" {
+  tab = open_tab("/")
+  tab.click("Blank 180°")
+  for _ in 0..2 { tab.click("Add a V-fold") }
+  tab.click("A's inside fold")
+  pull(tab)
+  tab.click("Printable pattern")
+  expect tab.texts(css(".back")) == ["3", "4"]
+
+  tab.set_printing(each(false, true))
+  for nth in [1, 2] {
+    ink = ink_along(tab, ":nth-child({nth} of .back) > path")
+
+    // There are at least three dots, none is over 0.5 mm long, and the gaps don't close up.
+    dots = ink.words().list()
+    expect dots.size >= 3 and dots.all(dot => dot.size <= 5) and not ink.contains("# #")
+  }
 }
 
 // The number on the nth mark of a sheet, where that's written, and the mark's outline.

@@ -16,7 +16,7 @@ It's a web page of HTML and SVG, written in Stet. Stet's pages are experimental,
 
 Designs are saved in the browser. Each card keeps its undo history until the page is reloaded, or another tab changes that card. Press `?` for the guide and the keys.
 
-If a card's saved design can't be read or glued, that card alone starts over, and says so until you change it. Until then the damaged design stays stored. If the saved text isn't even JSON, each design that's still whole after its card's name is kept, and every other card says that it has started over, since any of them may have had one. The broken text is then kept in the field `wreck` of what's saved. A design under a name that no card has is kept, and never shown.
+If a card's saved design can't be read or glued, that card alone starts over, and says so until you change it. Until then the damaged design stays stored. If the saved text is broken as a whole, each design that's still intact after its card's name is kept, and every other card says that it has started over, since any of them may have had one. The broken text is then kept in the field `wreck` of what's saved. A design under a name that no card has is kept, and never shown.
 
 ## The rules, and how far they're checked
 
@@ -29,7 +29,7 @@ If a card's saved design can't be read or glued, that card alone starts over, an
 | A collision freezes the motion. | The card is tried at every quarter of a degree, and the way to each step is searched. A pull stops at the first step where either finds a collision, never passes one, and stops for nothing else. It freezes at an angle where a collision is found, and none is found at any step before that. | Finding the collisions at one angle, so the proofs would still hold if none were ever found. Panels that cut each other are compared with a plainer method, and pleats that only touch with the same pleats eased apart. That the search between two steps misses none, which is compared with finer steps. Coloring the panels. |
 | A design fails if anything sticks out of the closed card, or nothing stands up in the open one. | A design succeeds exactly when it has a piece, no collision is found at any step or on the way to one, every corner of every panel is inside all four edges of the 110 by 160 mm card, some corner of a piece is more than 1 mm from the plane of each page when the card is fully open, and each ring has a tip within 5 mm. The last three allow a millionth of a millimeter for rounding. | Where the corners, the tips and the pages' planes are. Which reason the banner gives. |
 | Every numbered tab has exactly one matching place. | Only a success has a pattern. It has two tabs for each piece, numbered from 1, and each number is on exactly one place. That place is on the part that the tab is glued to, which is an earlier one. Its outline is the tab's own in the closed card, laid out as that part is, and it's marked as on the back exactly when it's inside a piece. The count of sheets leaves no part off the end. | That parts are laid out at full size and the right way up, so that a place faces its tab. That they fit their sheets without overlapping, which lines are cuts and which folds, that every fold is long enough to show as dashed, that no number covers another, and that the sheets show them all. |
-| Show me and Start over never replace your own design unless you agree. | The function that replaces a whole design is only called after a design was found not to be your own, or a question was answered yes. Only that, Undo, Redo and the changes to one piece can save a design. | Which designs are your own, that the one that's asked about is the one on the card, what the dialog says, and what its keys and other tabs do. |
+| Show me and Start over never replace your own design unless you agree. | The function that replaces a whole design is only called after a design was found not to be your own, or a question was answered yes. The function that saves a design is reached only through that one, Undo, Redo and the four tools that change one piece. | Which designs are your own, that the one that's looked at is the one on the card, that a yes does replace it, what the dialog says, and what its keys and other tabs do. |
 | Damage to one card's saved design never costs another's. | Once the saved text has been read, a card gets its design exactly when that was readable and can be glued. Putting a design on one card changes nothing that's held for another, readable or not. | Reading and writing the text, which is tried with a slip at every byte of a design, and cut short at every byte. That the card shows its notice. |
 
 The proofs are about calls that return, and none says what a view draws. Page tests cover the controls, saving, undo and printing. They read back the figures and drawings, including half-open cards, the crease that's picked out, the 50 mm bar, and the places on a piece's back with their dotted edges. Nothing tests the page breaks between sheets.
@@ -52,6 +52,7 @@ It's in site/src.
 - **paper/** has the rules and their claims, with no page in them. Start at piece.stet and linkage.stet. Every point is kept where it lies in the closed card, so that opening it only ever turns a panel about its glue line.
 - **paper/collision.stet** finds the panels that cut each other, and seam.stet and tangle.stet find those that cross at a crease.
 - **paper/joints/** has only the proof that edges stay joined, and none of it runs on the page. It goes from the formula (linkage), through one hinge and one ridge (hinge, joint), to how a piece is cut (piece) and a whole pose (pose).
+- **portfolio.stet** reads and writes the saved designs.
 - **drawing/** turns a pose into SVG paths, from back to front.
 - **state/** has the vars, and **views/** has the markup.
 

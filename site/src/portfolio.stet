@@ -30,6 +30,7 @@ pub type Found = nothing | damaged | sound(Design)
 pub fn Portfolio.new() -> Portfolio { Portfolio {} }
 
 pub fn Portfolio.of(text: Str, card_names: [Str]) -> Portfolio {
+  // This is the usual case. Reading it as this type also has Stet check its layout against saved/.
   if json.try_decode<Portfolio>(text) is some(whole) and json.encode(whole) == text { return whole }
 
   stored = json.try_decode<Stored>(text) else salvage(text, card_names)

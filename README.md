@@ -8,15 +8,26 @@ It's a web page of HTML and SVG, written in Stet. Stet's pages are experimental,
 
 ## Using it
 
-- Pick a card along the top: a finished castle, six challenges or two blank cards.
+- Pick a card along the top: a finished castle, six challenges or two blank cards. Or open one from **My cards**.
 - Add a **box pleat** or a **V-fold**, and choose its crease. Size it by its handles or its sliders. Drag the table to look around, and scroll or pinch to zoom.
 - Press **Pull**, or drag the cover by its gold grip. A collision freezes the card and turns the panels that met red. Panels that stick out of the closed card are orange.
-- When a pull succeeds, open the **pattern**. It prints at full size on A4 or Letter.
+- The checks say how far pieces stick out, which is the farthest past any one edge, rounded up to whole mm. They also say whether anything stands up. Neither needs a pull.
+- When a pull succeeds, open the **pattern**. It carries the card's name and size, and prints at full size on A4 or Letter. A card up to 116 mm wide and 190 long prints in one piece. A larger one has a sheet for each page, and those are glued inside a folded blank.
 - **Show me** and **Start over** ask before they replace your own design, which is one that has a piece and is neither the card's first design nor its answer. If another tab changes that card meanwhile, the question goes and nothing is replaced.
 
 Designs are saved in the browser. Each card keeps its undo history until the page is reloaded, or another tab changes that card. Press `?` for the guide and the keys.
 
 If a card's saved design can't be read or glued, that card alone starts over, and says so until you change it. Until then the damaged design stays stored. If the saved text is broken as a whole, each design that's still intact after its card's name is kept, and every other card says that it has started over, since any of them may have had one. The broken text is then kept in the field `wreck` of what's saved. A design under a name that no card has is kept, and never shown.
+
+### My cards
+
+- **My cards** lists them, oldest first. **New card** adds an empty one, and **Copy to my cards** adds one that's like the open card, without its rings.
+- A name is trimmed, and then has 1 to 40 characters. Two cards may share one.
+- A card opens to 90° or 180°. It's 60 to 150 whole mm wide, from spine to edge, and 80 to 210 long. A size that's out of range, or would leave a piece unglued, is refused whole. A change of size or opening leaves the pieces as they are, is one step to undo, and needs a new pull.
+- **Start over** removes only the pieces. **Delete** always asks, and can't be undone. Any tab that shows a deleted card goes to Castle.
+- **Save as file** downloads any card, and **Open a file** adds that as a new card of yours. A file that can't be read, breaks a limit or can't be glued adds nothing.
+- A saved card that can't be read or glued is listed as "Unreadable card", and stays stored until you delete it.
+- Adding, changing, deleting or damaging one card never changes another, whichever tab does it.
 
 ## The rules, and how far they're checked
 
@@ -36,7 +47,7 @@ The proofs are about calls that return, and none says what a view draws. Page te
 
 ## What I decided
 
-- The card's pages are 110 by 160 mm, and it holds up to 16 pieces. Each card opens to either 90° or 180°.
+- The nine cards that come with the page are 110 by 160 mm. Any card holds up to 16 pieces, and opens to either 90° or 180°.
 - A pull that fails gives the first reason that applies: a jam, an empty card, sticking out, nothing standing up, or a missed ring.
 - Every piece has one marked tip, and any tip may take any ring.
 - Paper has no thickness, so panels may touch or lie flat on each other. But a panel has to stay on one side of what it lies on, and paper can't get through it at a crease. That's worked out for two panels at a time, so a stack of three that has no possible order could pass. No pattern has been tried in real paper.

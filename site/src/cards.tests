@@ -1,3 +1,4 @@
+import ./paper/card_size { standard }
 import ./paper/goal { is_reached, overhangs, reach }
 import ./paper/model { Model }
 import ./paper/pose { Pose }
@@ -7,8 +8,8 @@ import ./paper/trial { Jam, Trial }
 test "every challenge can be met, and none is met to begin with" {
   card = each(Card.all.filter(it => it.is_challenge()))
   answer = solution(card) else panic("a challenge has no solution")
-  expect Trial(Model.of(answer), card.goal()).is_success()
-  expect not Trial(Model.of(first_design(card)), card.goal()).is_success()
+  expect Trial(Model.of(answer, standard), card.goal()).is_success()
+  expect not Trial(Model.of(first_design(card), standard), card.goal()).is_success()
 }
 
 test "no tip can be in two rings at once" {
@@ -17,12 +18,12 @@ test "no tip can be in two rings at once" {
 }
 
 test "the castle works, and has the nine pieces that its brief says" {
-  model = Model.of(first_design(:showpiece))
+  model = Model.of(first_design(:showpiece), standard)
   expect Trial(model, Card.showpiece.goal()).is_success() and model.pieces.size == 9
 }
 
 test "the snag looks right until it's pulled" {
-  (model, goal) = (Model.of(first_design(:snag)), Card.snag.goal())
+  (model, goal) = (Model.of(first_design(:snag), standard), Card.snag.goal())
   tips = Pose(model, 180.0).tips(model)
   expect goal.targets.all(target => is_reached(tips, target))
   expect overhangs(model).is_empty() and crossings_at(model, 180.0).is_empty()

@@ -1,6 +1,7 @@
 // The designs that have been worked on, by the names of their cards. Each is read by itself, so
 // that damage to one costs no other.
 import json { Json, RawJson }
+import ./paper/card_size { standard }
 import ./paper/design { Design }
 import ./paper/fitting { misfit }
 
@@ -76,7 +77,7 @@ pub fn Portfolio.to_text(self) -> Text {
 
 pub fn Portfolio.find(self, name: Str) -> Found {
   // A design that can be read and glued is found, whatever has become of the others.
-  claim if @designs.get(name) is some(saved) and misfit(saved) is none {
+  claim if @designs.get(name) is some(saved) and misfit(saved, standard) is none {
     result == :sound(saved)
   } else {
     result is not :sound(_)
@@ -87,7 +88,7 @@ pub fn Portfolio.find(self, name: Str) -> Found {
     == not (@designs.has(name) or @originals.has(name) or @wreck is not none)
 
   if @designs.get(name) is some(saved) {
-    return if misfit(saved) is none { :sound(saved) } else { :damaged }
+    return if misfit(saved, standard) is none { :sound(saved) } else { :damaged }
   }
 
   if @originals.has(name) or @wreck is not none { :damaged } else { :nothing }

@@ -1,9 +1,10 @@
 // What's printed on the paper: stones, windows, roofs and snow, and the card's own scenery.
 import math { pi }
 import vectors { vec2 }
+import ../paper/card_size { CardSize }
 import ../paper/flat { Point, Polygon, covers, intersection, rectangle }
 import ../paper/goal { Opening }
-import ../paper/model { Model, base, page_length, page_width, side_of }
+import ../paper/model { Model, base, side_of }
 import ../paper/piece { Half, Piece }
 import ../paper/silhouette { eaves, scaled }
 import ./paint { Paint, hsl, paper, roof }
@@ -19,13 +20,13 @@ const window_ink = hsl(228, 32, 27)
 // The art on each of the model's panels.
 pub fn of_model(model: Model, opening: Opening) -> List<Art> {
   List.filled_by(model.panel_count(), panel => {
-    piece = model.owner(panel) else return of_page(panel, opening)
+    piece = model.owner(panel) else return of_page(panel, model.size, opening)
     of_half(piece, piece.half(side_of(panel)))
   })
 }
 
-fn of_page(panel: Int, opening: Opening) -> Art {
-  ground = [rectangle(0.0, 5.0, page_width - 5.0, page_length - 10.0)]
+fn of_page(panel: Int, size: CardSize, opening: Opening) -> Art {
+  ground = [rectangle(0.0, 5.0, F64(size.width) - 5.0, F64(size.length) - 10.0)]
   prints: List<Print> = if panel == base or opening == :flat {
     [
       Print { ink: hsl(88, 40, 76), shapes: ground },

@@ -1,8 +1,9 @@
 // The handles that size a piece when they're dragged.
 import vectors { vec3 }
+import ../paper/card_size { CardSize, standard }
 import ../paper/flat { Point }
 import ../paper/frame { Place }
-import ../paper/model { Model, page_length, page_width }
+import ../paper/model { Model }
 import ../paper/piece { Half, Piece }
 import ../paper/pose { Pose }
 import ../paper/support { Dial, Kind, Support }
@@ -53,11 +54,16 @@ pub fn dragged(
   handle: Handle,
   pointer: Point,
 ) -> Support {
+  // No crease is longer than this, though a piece's may be longer than a small card's spine.
+  longest = max(model.size.length, standard.length)
   var best = support
   loop {
-    nearest = neighbors(best, dials(support.cut.kind, handle)).min_by(
-      it => (lens.project(place(model, pose, it, handle)) - pointer).length().ordered_bits()
-    ) else return best
+    nearest = neighbors(best, dials(support.cut.kind, handle))
+        .filter(it => it.sizes.position <= longest)
+        .min_by(
+          it => (lens.project(place(model, pose, it, handle)) - pointer).length().ordered_bits()
+        )
+      else return best
     if nearest == best { return best }
     best = nearest
   }
@@ -75,15 +81,15 @@ fn neighbors(support: Support, turning: [Dial]) -> List<Support> {
 }
 
 // The grip that pulls the card open is at the middle of the cover's outer edge.
-pub fn grip(step: Step) -> Place {
-  angle = degrees(step).to_radians()
-  vec3(page_width * angle.cos(), page_length / 2.0, page_width * angle.sin())
+pub fn grip(size: CardSize, step: Step) -> Place {
+  (angle, width) = (degrees(step).to_radians(), F64(size.width))
+  vec3(width * angle.cos(), F64(size.length) / 2.0, width * angle.sin())
 }
 
-pub fn pulled(lens: Lens, last: Step, pointer: Point) -> Step {
+pub fn pulled(lens: Lens, size: CardSize, last: Step, pointer: Point) -> Step {
   var best: Step = 0, least = F64.infinity()
   for step in 0..=last {
-    distance = (lens.project(grip(step)) - pointer).length()
+    distance = (lens.project(grip(size, step)) - pointer).length()
     if distance < least { (best, least) = (step, distance) }
   }
 

@@ -37,6 +37,6 @@ test "a V-fold's tip and glue lines follow the pointer, as far as their limits" 
 
 test "the grip pulls the cover to the pointer" {
   lens = Camera.facing(:flat).lens()
-  expect pulled(lens, 720, lens.project(vec3(0.0, 80.0, 110.0))) == 360
-  expect pulled(lens, 360, lens.project(vec3(-80.0, 80.0, 80.0))) == 360
+  expect pulled(lens, standard, 720, lens.project(vec3(0.0, 80.0, 110.0))) == 360
+  expect pulled(lens, standard, 360, lens.project(vec3(-80.0, 80.0, 80.0))) == 360
 }

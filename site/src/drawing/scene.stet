@@ -2,7 +2,7 @@
 import vectors { vec2, vec3 }
 import ../paper/flat { Point, Polygon, Segment, clip, counterclockwise, edges, intersection }
 import ../paper/frame { Frame, Place, on_table }
-import ../paper/model { Model, base, cover, page }
+import ../paper/model { Model, base, cover }
 import ./art { Art }
 import ./camera { Lens }
 import ./depth { Fragment, back_to_front }
@@ -62,7 +62,7 @@ fn shadows_on(model: Model, frames: [Frame], receiver: Int, facing: Place) -> Li
   for caster in cover..frames.size {
     if caster == receiver { continue }
     shadow = cast(model.outline(caster), frames[caster], frames[receiver], facing)
-    shadows.push(counterclockwise(intersection(shadow, page)))
+    shadows.push(counterclockwise(intersection(shadow, model.page)))
   }
 
   shadows
@@ -77,7 +77,7 @@ fn cast(outline: [Point], caster: Frame, receiver: Frame, facing: Place) -> Poly
 }
 
 // The shadow of the whole card on the table.
-pub fn table_shadow(frames: [Frame], lens: Lens) -> Text {
+pub fn table_shadow(page: Polygon, frames: [Frame], lens: Lens) -> Text {
   of_cover = counterclockwise(cast(page, frames[cover], on_table, on_table.normal()))
   outline_path(lens, on_table, [page, of_cover])
 }

@@ -1,4 +1,5 @@
 import vectors { vec2 }
+import ./card_size { CardSize, standard }
 import ./flat { Point, edges }
 import ./pose { Pose }
 import ./samples { box, glued, lined_up_pleats, random_model }
@@ -72,8 +73,12 @@ fn is_well_inside(polygon: [Point], point: Point) -> Bool {
   is_inside(polygon, point) and distance_to_edge(polygon, point) > 0.5
 }
 
-test "every piercing is found, and every crossing is on both panels" (seed: u32, turn: u16) {
-  model = random_model(seed)
+test "every piercing is found, and every crossing is on both panels" (
+  seed: u32,
+  turn: u16,
+  on: CardSize,
+) {
+  model = random_model(seed, on: on)
   frames = Pose(model, F64(turn % 721) / 4.0).frames
   found = crossings(model, frames)
   for second in 0..frames.size {
@@ -153,6 +158,6 @@ test "pleats that touch are clear exactly when they can be eased apart" (seed: u
   set_time_limit(120s)
   for variant in 0..10 {
     supports = lined_up_pleats(seed +% u32(variant), 3)
-    expect pairs(glued(supports), 90.0).is_empty() == can_be_eased_apart(Model(), supports)
+    expect pairs(glued(supports), 90.0).is_empty() == can_be_eased_apart(Model(standard), supports)
   }
 }

@@ -1,4 +1,5 @@
 // Changes to a design that keep every tab on paper.
+import ./card_size { CardSize, max_length }
 import ./design { Design }
 import ./goal { Opening, overhangs }
 import ./model { Misfit, Model, panel_of }
@@ -9,8 +10,8 @@ import ./sweep { crossings_at }
 import ./trial { degrees, last_step }
 
 // Why a design can't be glued, or none if it can.
-pub fn misfit(design: Design) -> Misfit? {
-  _ = Model.of(design) catch why { return why }
+pub fn misfit(design: Design, size: CardSize) -> Misfit? {
+  _ = Model.of(design, size) catch why { return why }
   none
 }
 
@@ -18,8 +19,8 @@ pub fn misfit(design: Design) -> Misfit? {
 pub data Turn { design: Design, stopped_by: Misfit? }
 
 // Turns a dial to `value`, or else to the nearest value on the way there at which everything fits.
-pub fn turn(design: Design, support: Support, dial: Dial, value: Int) -> Turn {
-  claim result.design == design or misfit(result.design) is none
+pub fn turn(design: Design, size: CardSize, support: Support, dial: Dial, value: Int) -> Turn {
+  claim result.design == design or misfit(result.design, size) is none
 
   // No piece is lost, and no other piece or other dial is changed.
   claim result.design.supports.size == design.supports.size
@@ -37,7 +38,7 @@ pub fn turn(design: Design, support: Support, dial: Dial, value: Int) -> Turn {
   for short in 0..(to - from).abs() {
     var changed = design
     changed.replace(support.turned(dial, if to > from { to - short } else { to + short }))
-    why = misfit(changed) else return Turn { design: changed, stopped_by }
+    why = misfit(changed, size) else return Turn { design: changed, stopped_by }
     stopped_by = why
   }
 
@@ -67,7 +68,7 @@ fn candidates(plain: Support, crease: Crease) -> List<Support> {
   var found = List<Support>()
   for percent in [100, 70, 45, 25] {
     for twelfths in [6, 8, 4, 10, 2, 7, 5, 9, 3, 11, 1] {
-      position = (crease.length * F64(twelfths) / 12.0).to_int_clamped(0, 160)
+      position = (crease.length * F64(twelfths) / 12.0).to_int_clamped(0, max_length)
       sized = resized(plain, percent).turned(:position, position)
       found.push(sized)
       if plain.cut.kind == :v_fold { found.push(Support { ..sized, is_flipped: true }) }

@@ -1,3 +1,4 @@
+import ./card_size { standard }
 import ./goal { Goal }
 import ./samples { box, glued, random_model }
 import ./trial { Trial }
@@ -5,31 +6,44 @@ import ./trial { Trial }
 test "a dial stops where a tab would leave the paper" {
   step = box(0, :spine, 80, 20, 50)
   design = Design.of([step, box(1, :on(0, :base_foot), 15, 20, 30)])
-  lowered = turn(design, step, :cover_side, 10)
+  lowered = turn(design, standard, step, :cover_side, 10)
   expect lowered.design.find(0)?.sizes.cover_side == 30
   expect lowered.stopped_by == Misfit.off_paper(1)
-  expect turn(design, step, :cover_side, 31).stopped_by is none
+  expect turn(design, standard, step, :cover_side, 31).stopped_by is none
 }
 
 test "a piece stops against its neighbor's tab, but can be moved right past it" {
   moved = box(1, :spine, 20, 20, 20)
   design = Design.of([box(0, :spine, 80, 20, 20), moved])
-  expect turn(design, moved, :position, 90).design.find(1)?.sizes.position == 50
-  expect turn(design, moved, :position, 120).design.find(1)?.sizes.position == 120
+  expect turn(design, standard, moved, :position, 90).design.find(1)?.sizes.position == 50
+  expect turn(design, standard, moved, :position, 120).design.find(1)?.sizes.position == 120
 }
 
 test "the first suggestion for any cut works on either card" {
   (cut, opening) = (each(Cut.all), each(Opening.all))
-  first = suggest(Model(), opening, plain_support(0, :spine, cut)) else panic("no room")
+  first = suggest(Model(standard), opening, plain_support(0, :spine, cut)) else panic("no room")
   model = glued([first])
   expect Trial(model, Goal { opening }).is_success()
   expect Pose(model, F64(opening.degrees)).tips(model)[0].z > 20.0
 }
 
-test "a suggestion can always be glued" (seed: u32, pick: u8, cut: Cut) {
-  var model = random_model(seed, 3)
+test "a suggestion can always be glued" (seed: u32, pick: u8, cut: Cut, on: CardSize) {
+  var model = random_model(seed, 3, on: on)
   seat = model.seats()[Int(pick) % model.seats().size]
   if suggest(model, :flat, plain_support(9, seat, cut)) is some(found) {
     expect model.glue(found) succeeds
   }
+}
+
+test "the first suggestion works on the smallest and the largest cards too" {
+  (cut, opening) = (each(Cut.all), each(Opening.all))
+  on = CardSize { width: each(60, 150), length: each(80, 210) }
+  first = suggest(Model(on), opening, plain_support(0, :spine, cut)) else panic("no room")
+  expect Trial(glued([first], on: on), Goal { opening }).is_success()
+}
+
+test "a piece goes as far as the end of the spine, however long that is" {
+  (step, length) = (box(0, :spine, 40, 20, 20), each(80, 160, 210))
+  moved = turn(Design.of([step]), CardSize { width: 110, length }, step, :position, 210)
+  expect moved.design.find(0)?.sizes.position == length - 15
 }

@@ -1,8 +1,9 @@
 // What a design has to do: stay inside the closed card, stand up in the open one, and bring its
 // tips to the targets.
+import ./card_size { CardSize }
 import ./flat { Point }
 import ./frame { Frame, Place }
-import ./model { Model, cover, page_length, page_width }
+import ./model { Model, cover }
 
 // A tip that's within this many millimeters of a target has reached it.
 pub const reach = 5.0
@@ -21,27 +22,28 @@ pub table Opening | degrees: Int {
 pub data Goal { opening: Opening, targets: List<Place> = [] }
 
 // The closed card in README.md's own figures, so that a slip in the code or a constant shows.
-pub spec fn is_in_closed_card(point: Point) -> Bool {
-  -0.000001 <= point.x <= 110.000001 and -0.000001 <= point.y <= 160.000001
+pub spec fn is_in_closed_card(point: Point, size: CardSize) -> Bool {
+  -0.000001 <= point.x <= F64(size.width) + 0.000001
+    and -0.000001 <= point.y <= F64(size.length) + 0.000001
 }
 
-pub fn is_on_page(point: Point) -> Bool {
-  claim result == is_in_closed_card(point)
+pub fn is_on_page(point: Point, size: CardSize) -> Bool {
+  claim result == is_in_closed_card(point, size)
 
-  -leeway <= point.x <= page_width + leeway and -leeway <= point.y <= page_length + leeway
+  -leeway <= point.x <= F64(size.width) + leeway and -leeway <= point.y <= F64(size.length) + leeway
 }
 
 // The panels that stick out of the closed card. It's convex, so their corners are enough to tell.
 pub fn overhangs(model: Model) -> List<Int> {
   claim every panel in 0..model.panel_count() {
-    result.has(panel) == not model.outline(panel).all(is_on_page)
+    result.has(panel) == not model.outline(panel).all(corner => is_on_page(corner, model.size))
   }
 
   claim every panel in result { 0 <= panel < model.panel_count() }
 
   var found = List<Int>()
   for panel in 0..model.panel_count() {
-    if not model.outline(panel).all(is_on_page) { found.push(panel) }
+    if not model.outline(panel).all(corner => is_on_page(corner, model.size)) { found.push(panel) }
   }
 
   found

@@ -2,7 +2,7 @@
 // down.
 import vectors { vec2 }
 import ./flat { Line, Point, Polygon }
-import ./model { Model, base, cover, page_length, page_width, side_of }
+import ./model { Model, base, cover, side_of }
 import ./piece { Piece, Side }
 
 // This much can be printed on both A4 and Letter paper.
@@ -26,7 +26,8 @@ pub fn prints_top_face(panel: Int) -> Bool {
 
 // A placement for each panel. The card has the first sheet to itself.
 pub fn arrange(model: Model) -> List<Placement> {
-  spine_start = vec2((sheet_width - page_length) / 2.0, heading_height + gap + page_width)
+  (width, length) = (F64(model.size.width), F64(model.size.length))
+  spine_start = vec2((sheet_width - length) / 2.0, heading_height + gap + width)
   var placements: List<Placement> = [
     Placement { sheet: 0, origin: spine_start, x: vec2(0.0, 1.0), y: vec2(1.0, 0.0) },
     Placement { sheet: 0, origin: spine_start, x: vec2(0.0, -1.0), y: vec2(1.0, 0.0) },

@@ -1,32 +1,34 @@
 // A model is a design that has been cut out and glued, and lies flat in the closed card.
 import vectors { vec2 }
+import ./card_size { CardSize }
 import ./design { Design }
-import ./flat { Line, Point, Polygon, covers, overlaps, rectangle }
+import ./flat { Line, Point, Polygon, covers, overlaps }
 import ./piece { Crease, Half, Piece, Side, straddles }
 import ./support { Fold, Id, Seat, Support }
-
-pub const page_width = 110.0
-pub const page_length = 160.0
-pub const page: Polygon = rectangle(0.0, 0.0, page_width, page_length)
 
 // The card's own pages are the first two panels. Each piece then adds its base half and its cover
 // half.
 pub const base = 0
 pub const cover = 1
 
-pub const spine = Crease {
-  line: Line { origin: vec2(0.0, 0.0), along: vec2(0.0, 1.0), out: vec2(1.0, 0.0) },
-  length: page_length,
-  below: base,
-  above: cover,
+pub const spine_line = Line { origin: vec2(0.0, 0.0), along: vec2(0.0, 1.0), out: vec2(1.0, 0.0) }
+
+pub fn spine(size: CardSize) -> Crease {
+  Crease { line: spine_line, length: F64(size.length), below: base, above: cover }
 }
 
 // Why a support can't be glued where it is.
 pub type Misfit = off_crease(id: Id) | off_paper(id: Id) | tabs_overlap(id: Id, other: Id)
 
-pub type Model { pub readonly pieces: List<Piece> }
+pub type Model {
+  pub readonly size: CardSize,
+  pub readonly page: Polygon,
+  pub readonly pieces: List<Piece>,
+}
+  claim identical(@page, @size.page())
+
   // Each piece is glued wholly onto paper that was there before it, and clear of the other tabs.
-  claim every i in 0..@pieces.size { is_glued(@pieces[..i], @pieces[i]) }
+  claim every i in 0..@pieces.size { is_glued(@page, @pieces[..i], @pieces[i]) }
 
   claim every piece in @pieces {
     piece.base_half.side == :base and piece.cover_half.side == :cover
@@ -34,7 +36,7 @@ pub type Model { pub readonly pieces: List<Piece> }
 
   // Each piece is cut from its support, for the crease that the support names.
   claim every piece in @pieces {
-    crease_among(@pieces, piece.support.seat) is some(under)
+    crease_among(@size, @pieces, piece.support.seat) is some(under)
       and identical(piece, Piece(piece.support, under))
   }
 
@@ -43,25 +45,25 @@ pub type Model { pub readonly pieces: List<Piece> }
     piece.base_half.host != cover and piece.cover_half.host != base
   }
 
-spec fn is_glued(earlier: [Piece], piece: Piece) -> Bool {
+spec fn is_glued(page: [Point], earlier: [Piece], piece: Piece) -> Bool {
   opaque
 
-  has_room(earlier, piece.base_half) and has_room(earlier, piece.cover_half)
+  has_room(page, earlier, piece.base_half) and has_room(page, earlier, piece.cover_half)
 }
 
 // This says again what the three functions below work out, so that a slip in them shows.
-spec fn has_room(earlier: [Piece], half: Half) -> Bool {
+spec fn has_room(page: [Point], earlier: [Piece], half: Half) -> Bool {
   0 <= half.host < 2 * earlier.size + 2
-    and covers(outline_of(earlier, half.host), half.tab)
+    and covers(outline_of(page, earlier, half.host), half.tab)
     and every piece in earlier {
       other = piece.half(half.side)
       other.host != half.host or not overlaps(other.tab, half.tab)
     }
 }
 
-fn is_on_paper(earlier: [Piece], half: Half) -> Bool {
+fn is_on_paper(page: [Point], earlier: [Piece], half: Half) -> Bool {
   0 <= half.host < panel_of(earlier.size, :base)
-    and covers(outline_of(earlier, half.host), half.tab)
+    and covers(outline_of(page, earlier, half.host), half.tab)
 }
 
 // A base half is glued to the top of its host and a cover half to the underside, so those never
@@ -72,7 +74,7 @@ fn tabs_overlap(a: Piece, b: Piece) -> Bool {
 
 fn share_paper(a: Half, b: Half) -> Bool { a.host == b.host and overlaps(a.tab, b.tab) }
 
-fn outline_of(pieces: [Piece], panel: Int) -> [Point] {
+fn outline_of(page: [Point], pieces: [Piece], panel: Int) -> [Point] {
   if panel <= cover { page } else { pieces[panel / 2 - 1].half(side_of(panel)).outline }
 }
 
@@ -84,25 +86,27 @@ pub fn side_of(panel: Int) -> Side {
   if panel % 2 == 0 { :base } else { :cover }
 }
 
-pub fn Model.new() -> Model { Model { pieces: [] } }
+pub fn Model.new(size: CardSize) -> Model { Model { size, page: size.page(), pieces: [] } }
 
-pub fn Model.of(design: Design) -> Model fails Misfit {
+pub fn Model.of(design: Design, size: CardSize) -> Model fails Misfit {
   // It has the design's pieces, in their order, and no others.
   claim if succeeds { result.pieces.map(piece => piece.support) == design.supports }
+  claim if succeeds { result.size == size }
 
-  var model = Model()
+  var model = Model(size)
   for support in design.supports { model.glue(support) }
   model
 }
 
 pub fn Model.glue(edit self, support: Support) fails Misfit {
   claim if fails { identical(self, old self) }
+  claim @size == old @size
 
   // A support is refused only if it has no crease to straddle, or its tabs have no room.
   claim succeeds
     == (old @crease(support.seat) is some(under)
       and straddles(support, under)
-      and is_glued(old @pieces, Piece(support, under)))
+      and is_glued(@page, old @pieces, Piece(support, under)))
 
   // The earlier pieces are left alone, and the new one is cut for the crease that it names.
   claim if succeeds {
@@ -113,7 +117,8 @@ pub fn Model.glue(edit self, support: Support) fails Misfit {
   crease = @crease(support.seat) else fail Misfit.off_crease(support.id)
   if not straddles(support, crease) { fail Misfit.off_crease(support.id) }
   piece = Piece(support, crease)
-  if not (is_on_paper(@pieces, piece.base_half) and is_on_paper(@pieces, piece.cover_half)) {
+  if not (is_on_paper(@page, @pieces, piece.base_half)
+      and is_on_paper(@page, @pieces, piece.cover_half)) {
     fail Misfit.off_paper(support.id)
   }
 
@@ -121,12 +126,12 @@ pub fn Model.glue(edit self, support: Support) fails Misfit {
     fail Misfit.tabs_overlap(support.id, other.support.id)
   }
 
-  prove is_glued(@pieces, piece)
+  prove is_glued(@page, @pieces, piece)
   @pieces.push(piece)
 }
 
 pub fn Model.panel_count(self) -> Int { panel_of(@pieces.size, :base) }
-pub fn Model.outline(self, panel: Int) -> [Point] { outline_of(@pieces, panel) }
+pub fn Model.outline(self, panel: Int) -> [Point] { outline_of(@page, @pieces, panel) }
 
 pub fn Model.half(self, panel: Int) -> read Half { @pieces[panel / 2 - 1].half(side_of(panel)) }
 
@@ -140,15 +145,15 @@ pub fn Model.index_of(self, id: Id) -> Size? { index_among(@pieces, id) }
 pub fn Model.crease(self, seat: Seat) -> Crease? {
   claim if result is some(found) { found.below != cover and found.above != base }
 
-  crease_among(@pieces, seat)
+  crease_among(@size, @pieces, seat)
 }
 
 fn index_among(pieces: [Piece], id: Id) -> Size? {
   pieces.find_where(piece => piece.support.id == id)
 }
 
-fn crease_among(pieces: [Piece], seat: Seat) -> Crease? {
-  :on(id, fold) = seat else return spine
+fn crease_among(size: CardSize, pieces: [Piece], seat: Seat) -> Crease? {
+  :on(id, fold) = seat else return spine(size)
   index = try index_among(pieces, id)
   pieces[index].crease(fold, panel_of(index, :base))
 }

@@ -56,3 +56,12 @@ test "tabs can't overlap on a piece, any more than on a page" {
   expect model.glue(box(2, :on(0, :base_foot), 15, 30, 24)) fails Misfit.tabs_overlap(2, 1)
   model.glue(box(2, :on(0, :base_foot), 15, 30, 28))
 }
+
+test "a tab has to be on the page, whatever the card's size" {
+  (small, large) = (CardSize { width: 60, length: 80 }, CardSize { width: 150, length: 210 })
+  var model = glued([box(0, :spine, 65, 60, 20)], on: small)
+  expect model.glue(box(1, :spine, 15, 61, 20)) fails Misfit.off_paper(1)
+  expect model.glue(box(1, :spine, 66, 10, 10)) fails Misfit.off_crease(1)
+  expect rounded(glued([box(0, :spine, 195, 80, 20)], on: large).outline(cover))
+    == [(0.0, 0.0), (150.0, 0.0), (150.0, 210.0), (0.0, 210.0)]
+}

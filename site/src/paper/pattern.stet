@@ -1,7 +1,7 @@
 // The printable pattern: what to cut, where to fold, and which tab goes where.
 import ./flat { Line, Point, Polygon, Segment, edges }
 import ./layout { Placement, arrange, prints_top_face }
-import ./model { Model, cover, side_of, spine }
+import ./model { Model, cover, side_of, spine_line }
 import ./piece { Half }
 import ./trial { Trial }
 
@@ -102,7 +102,7 @@ fn part(model: Model, panel: Int, placement: Placement) -> Part {
   claim identical(result.placement, placement)
 
   var sides = edges(model.outline(panel))
-  var hinges: List<Line> = [spine.line]
+  var hinges: List<Line> = [spine_line]
   if model.owner(panel) is some(piece) {
     half = model.half(panel)
     hinges = [piece.ridge, half.foot]

@@ -6,7 +6,7 @@ import ./frame { Frame, Place, on_table }
 import ./joints/hinge_proof
 import ./joints/joint_proof
 import ./joints/pose_proof { follows, is_joined, is_opened, is_raised, is_well_cut, stays_joined }
-import ./model { Model, base, panel_of, spine }
+import ./model { Model, base, panel_of, spine_line }
 import ./piece { Crease, Half, Piece }
 import ./support { Fold }
 
@@ -48,9 +48,9 @@ fn unchecked(model: Model, opening: Angle) -> Pose {
     if is_well_cut(model, piece) { stays_joined(model, result.frames, i) }
   }
 
-  cover_frame = on_table.hinged(spine.line, opening.cos(), opening.sin())
+  cover_frame = on_table.hinged(spine_line, opening.cos(), opening.sin())
   proof joint_proof.is_a_turn(opening, :base)
-  proof hinge_proof.hinges(on_table, spine.line, opening.cos(), opening.sin())
+  proof hinge_proof.hinges(on_table, spine_line, opening.cos(), opening.sin())
 
   var pose = Pose { frames: [on_table, cover_frame], folds: [], opening }
   for index, piece in model.pieces {

@@ -1,3 +1,4 @@
+import ./card_size { CardSize }
 import ./samples { box, glued, peak, random_model }
 import ./support { Support }
 
@@ -28,8 +29,12 @@ test "motion passes up through three layers" {
   expect tips(stairs, 90.0) == [(40.0, 80.0, 30.0), (25.0, 70.0, 50.0), (35.0, 70.0, 42.0)]
 }
 
-test "panels stay rigid and edges stay joined, in any design at any angle" (seed: u32, turn: u16) {
-  model = random_model(seed, if seed % 8 == 0 { 16 } else { 6 })
+test "panels stay rigid and edges stay joined, in any design at any angle" (
+  seed: u32,
+  turn: u16,
+  on: CardSize,
+) {
+  model = random_model(seed, if seed % 8 == 0 { 16 } else { 6 }, on: on)
   for degrees in [0.0, 0.25, 90.0, 179.75, 180.0, F64(turn % 18000) / 100.0] {
     frames = Pose(model, degrees).frames
     for panel, frame in frames {

@@ -1,5 +1,6 @@
 // Supports and models for the other tests to share.
 import random
+import ./card_size { CardSize, standard }
 import ./design { Design }
 import ./model { Model }
 import ./support { Cut, Dial, Id, Seat, Sizes, Support, limits }
@@ -26,13 +27,13 @@ pub fn clipped_tip() -> List<Support> {
   [pleat, fir.turned(:cover_side, 75)].map(support => Support { ..support, is_flipped: true })
 }
 
-pub fn glued(supports: [Support]) -> Model {
-  Model.of(Design.of(supports)) catch misfit { panic("the sample doesn't fit") }
+pub fn glued(supports: [Support], on: CardSize = standard) -> Model {
+  Model.of(Design.of(supports), on) catch misfit { panic("the sample doesn't fit") }
 }
 
 // Tries many supports of every sort on the newest creases, and keeps the first few that fit.
-pub fn random_model(seed: u32, size: Int = 6) -> Model {
-  var rng = random.new(seed), model = Model()
+pub fn random_model(seed: u32, size: Int = 6, on: CardSize = standard) -> Model {
+  var rng = random.new(seed), model = Model(on)
   for _ in 0..max(300, size * size * size) {
     if model.pieces.size == size { break }
     seats = model.seats()
@@ -41,7 +42,7 @@ pub fn random_model(seed: u32, size: Int = 6) -> Model {
     var support = Support { ..peak(model.pieces.size, seat, 0, 20, 20, 20), cut }
     support.is_flipped = rng.below(2) == 0
     for dial in Dial.all {
-      (low, high) = limits(cut.kind, dial)
+      (low, high) = if dial == :position { (0, Int(on.length)) } else { limits(cut.kind, dial) }
 
       // Small supports fit more often, and the limits are where the arithmetic is hardest.
       value = low + rng.below((high - low) / (1 + rng.below(4)) + 1)
@@ -56,7 +57,7 @@ pub fn random_model(seed: u32, size: Int = 6) -> Model {
 
 // Plain pleats, one behind another, whose sides are 20 or 40 so that their panels often line up.
 pub fn lined_up_pleats(seed: u32, size: Int) -> List<Support> {
-  var rng = random.new(seed), model = Model()
+  var rng = random.new(seed), model = Model(standard)
   for _ in 0..300 {
     if model.pieces.size == size { break }
     seat = model.seats()[rng.below(model.seats().size)]

@@ -54,7 +54,7 @@ pub fn meetings(model: Model, frames: [Frame], sheets: [Sheet]) -> List<Meeting>
 }
 
 fn seams(model: Model, frames: [Frame]) -> List<Seam> {
-  var found: List<Seam> = [Seam(frames, spine)]
+  var found: List<Seam> = [Seam(frames, spine(model.size))]
   for index, piece in model.pieces {
     first = panel_of(index, :base)
     found.push(Seam(frames, piece.crease(:base_foot, first), is_foot: true))

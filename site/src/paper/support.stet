@@ -1,6 +1,7 @@
 // A support is one piece of paper, folded down its middle and glued across a crease. In the closed
 // card one half lies nearer the base and the other nearer the cover, which gives them their names.
 import json { Json }
+import ./card_size { max_length }
 
 pub const max_supports = 16
 
@@ -42,7 +43,7 @@ pub type Dial = position | base_side | cover_side | rise | width | height
 
 // Lengths are in millimeters. A V-fold's sides and rise are angles, in degrees.
 pub table limits(kind: Kind, dial: Dial) -> (Int, Int) {
-  _       | :position                 => (0, 160)
+  _       | :position                 => (0, max_length)
   :pleat  | :base_side or :cover_side => (8, 80)
   :pleat  | :rise                     => (0, 30)
   :pleat  | :width                    => (12, 150)

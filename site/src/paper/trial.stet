@@ -114,7 +114,10 @@ pub fn Trial.angle_at(self, step: Step) -> F64 {
 
 pub fn Trial.is_success(self) -> Bool {
   spec opens = every step in 0..=last_step(@goal.opening) { gets_past(@model, step) }
-  spec hides = every panel in 0..@model.panel_count() { @model.outline(panel).all(is_on_page) }
+  spec hides = every panel in 0..@model.panel_count() {
+    @model.outline(panel).all(corner => is_on_page(corner, @model.size))
+  }
+
   spec reaches = every target in @goal.targets { is_reached(@final_tips(), target) }
   spec stands = any panel in 2..@model.panel_count() {
     any corner in @model.outline(panel) {
@@ -127,8 +130,8 @@ pub fn Trial.is_success(self) -> Bool {
   // Whatever `hides` looks at, nobody is told that a card works when a corner of it would show.
   claim if result {
     every piece in @model.pieces {
-      piece.base_half.outline.all(is_in_closed_card)
-        and piece.cover_half.outline.all(is_in_closed_card)
+      piece.base_half.outline.all(corner => is_in_closed_card(corner, @model.size))
+        and piece.cover_half.outline.all(corner => is_in_closed_card(corner, @model.size))
     }
   }
 

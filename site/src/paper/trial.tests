@@ -1,4 +1,5 @@
 import vectors { vec3 }
+import ./card_size { CardSize }
 import ./goal { nearest }
 import ./samples { box, clipped_tip, glued, lined_up_pleats, peak, random_model }
 import ./support { Cut, Support }
@@ -36,6 +37,17 @@ test "a design fails if it sticks out of either end" {
   expect Trial(glued([Support { ..hidden, is_flipped }]), free).is_success()
   expect not Trial(glued([Support { ..showing, is_flipped }]), free).is_success()
   expect overhangs(glued([Support { ..showing, is_flipped }])) == [2, 3]
+}
+
+test "it's the card's own size that a piece has to hide in" {
+  (step, free) = (box(0, :spine, 40, 50, 50), Goal { opening: :upright })
+  expect Trial(glued([step], on: CardSize { width: 100, length: 80 }), free).is_success()
+  expect not Trial(glued([step], on: CardSize { width: 99, length: 210 }), free).is_success()
+
+  // This one's tip falls 86.6 toward the far end.
+  hill = Support { ..peak(0, :spine, 100, 100), is_flipped: true }
+  expect overhangs(glued([hill], on: CardSize { width: 60, length: 187 })) == []
+  expect overhangs(glued([hill], on: CardSize { width: 150, length: 186 })) == [2, 3]
 }
 
 test "a piece can stick out past the spine" {

@@ -76,7 +76,7 @@ pub fn place(seat: Seat) {
 // Part of a drag, which `workshop.end_gesture` finishes.
 pub fn turn(dial: Dial, value: Int) {
   support = @selected else return
-  turned = fitting.turn(workshop.design, support, dial, value)
+  turned = fitting.turn(workshop.design, workshop.size, support, dial, value)
   workshop.change_in_gesture(turned.design)
   if turned.stopped_by is some(why) { refuse(wording.misfit(why)) }
 }
@@ -84,7 +84,7 @@ pub fn turn(dial: Dial, value: Int) {
 pub fn restyle(changed: Support) {
   var design = copy workshop.design
   design.replace(changed)
-  if fitting.misfit(design) is some(why) { return refuse(wording.misfit(why)) }
+  if fitting.misfit(design, workshop.size) is some(why) { return refuse(wording.misfit(why)) }
   workshop.change(design)
 }
 

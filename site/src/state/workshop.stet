@@ -2,6 +2,7 @@
 import storage
 import extra/undo
 import ../cards { Card, first_design }
+import ../paper/card_size { standard }
 import ../paper/design { Design }
 import ../paper/model { Model }
 import ../portfolio { Portfolio }
@@ -29,12 +30,13 @@ var trails = Map<Text, Trail>()
 // While this is true, changes are all part of one drag, and make one step to undo.
 var is_in_gesture = false
 
+pub live size = standard
 pub live goal = @card.goal()
 
 live saved = @portfolio.value.find(@card.name)
 pub live design = if @saved is :sound(found) { found } else { first_design(@card) }
 pub live is_damaged = @saved is :damaged
-pub live model = Model.of(@design) catch _ { panic("a card's first design can't be glued") }
+pub live model = Model.of(@design, @size) catch _ { panic("a card's first design can't be glued") }
 pub live can_undo = @trails.get(@card.name)?.history.can_undo() else false
 pub live can_redo = @trails.get(@card.name)?.history.can_redo() else false
 

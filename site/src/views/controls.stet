@@ -49,7 +49,7 @@ view Crease(lens: Lens, seat: Seat, on.grab) {
 }
 
 view Grip(lens: Lens, on.grab) {
-  at = lens.project(handles.grip(motion.step))
+  at = lens.project(handles.grip(workshop.size, motion.step))
 
   <g class="grip" transform="translate({at.x} {at.y})" on.pointerdown={on.grab()}>
     <title>"Drag to open and close the card"</title>

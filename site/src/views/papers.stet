@@ -25,7 +25,7 @@ live jacket = if faults.jammed.has(cover) { @looks[cover] } else { art.of_jacket
 pub view Mat(lens: Lens) {
   <path class="mat" d={scene.mat_lines(lens, 10)}/>
   <path class="mat major" d={scene.mat_lines(lens, 50)}/>
-  <path class="shadow" d={scene.table_shadow(motion.pose.frames, lens)}/>
+  <path class="shadow" d={scene.table_shadow(workshop.model.page, motion.pose.frames, lens)}/>
 }
 
 pub view Panels(lens: Lens, on.grab: Id) {

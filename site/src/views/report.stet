@@ -4,7 +4,7 @@ import ../cards { brief }
 import ../drawing/path
 import ../paper/frame { Place }
 import ../paper/goal { is_reached, nearest }
-import ../paper/model { cover, page, page_length, page_width }
+import ../paper/model { cover }
 import ../paper/support { letter }
 import ../state/faults
 import ../state/motion
@@ -97,10 +97,12 @@ view Check(standing: Standing, title: Str, detail: Str) {
 
 // The closed card as if it were held up to the light, with the spine on the left.
 view ClosedCard() {
+  (width, length) = (workshop.size.width, workshop.size.length)
+
   <figure>
     <svg viewBox="-30 -20 170 200" role="img" aria-label="The pieces inside the closed card">
-      <g transform="translate(0 {page_length}) scale(1 -1)">
-        <rect class="page" width={page_width} height={page_length}/>
+      <g transform="translate(0 {length}) scale(1 -1)">
+        <rect class="page" width={width} height={length}/>
         for panel in cover + 1..workshop.model.panel_count() {
           <path
             class="folded"
@@ -108,7 +110,7 @@ view ClosedCard() {
             d={path.of_polygons([workshop.model.outline(panel)])}
           />
         }
-        <path class="spine" d="M0 0V{page_length}"/>
+        <path class="spine" d="M0 0V{length}"/>
       </g>
     </svg>
     <figcaption>"Inside the closed card"</figcaption>

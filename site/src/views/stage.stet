@@ -35,7 +35,7 @@ pub view Stage() {
     pointer = screen_point(event.x, event.y, event.width, event.height)
     match @held {
       :handle(handle) => drag(handle, @lens, pointer)
-      :grip => motion.pull_by_hand(handles.pulled(@lens, motion.last, pointer))
+      :grip => motion.pull_by_hand(handles.pulled(@lens, workshop.size, motion.last, pointer))
       else => orbit(moved)
     }
   }

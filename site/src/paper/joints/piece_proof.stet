@@ -141,7 +141,7 @@ proof fn lays_out(
   far: F64,
   slack: F64,
 ) {
-  require is_square(crease), is_pleat(near, far, slack), start.abs() <= 160.0, 0.0 <= width <= 150.0
+  require is_square(crease), is_pleat(near, far, slack), start.abs() <= 210.0, 0.0 <= width <= 150.0
   require 0.0 <= span <= 190.0, (span - (near + far + slack)).abs() <= 1e-12
 
   spec foot = Line { ..crease, origin: crease.at(start, near) }
@@ -196,7 +196,7 @@ proof fn lays_out_at(
 
 proof fn offsets(crease: Line, start: F64, width: F64, span: F64, near: F64) {
   require is_square(crease),
-    start.abs() <= 160.0,
+    start.abs() <= 210.0,
     0.0 <= width <= 150.0,
     0.0 <= span <= 190.0,
     0.0 <= near <= 80.0

@@ -5,7 +5,7 @@ import ../frame { Frame }
 import ./hinge_proof { is_square }
 import ./joint_proof { Leaf, are_together, is_lifted }
 import ./linkage_proof
-import ../model { Model, spine }
+import ../model { Model, spine_line }
 import ../piece { Crease, Half, Piece, Side }
 import ./piece_proof { bars_of, first_spot, foot_end, is_cut_for, last_spot, unit_of }
 import ../pose { Folds, Pose }
@@ -83,7 +83,7 @@ pub spec fn is_opened(model: Model, pose: Pose) -> Bool {
 
   pose.frames.size == 2 * model.pieces.size + 2
     and pose.folds.size == model.pieces.size
-    and is_lifted(pose.frames[0], pose.frames[1], spine.line, :base, pose.opening)
+    and is_lifted(pose.frames[0], pose.frames[1], spine_line, :base, pose.opening)
     and every i in 0..model.pieces.size { follows(model, pose.opening, pose.frames, pose.folds, i) }
 }
 

@@ -1,0 +1,18 @@
+// The size of each of a card's two pages, and so of the closed card, in millimeters.
+import ./flat { Polygon, rectangle }
+
+pub const min_width = 60
+pub const max_width = 150
+pub const min_length = 80
+pub const max_length = 210
+
+pub type Width = Int where min_width <= it <= max_width
+pub type Length = Int where min_length <= it <= max_length
+
+// The width is from the spine to the edge, and the length is along the spine.
+pub data CardSize { width: Width, length: Length }
+
+// The size of the cards that come with the page, and of a new one.
+pub const standard = CardSize { width: 110, length: 160 }
+
+pub fn CardSize.page(self) -> Polygon { rectangle(0.0, 0.0, F64(@width), F64(@length)) }

@@ -2,7 +2,7 @@
 import math { pi }
 import vectors { vec2 }
 import ../paper/card_size { CardSize }
-import ../paper/flat { Point, Polygon, covers, intersection, rectangle }
+import ../paper/flat { Point, Polygon, covers, intersection, middle, rectangle }
 import ../paper/goal { Opening }
 import ../paper/model { Model, base, side_of }
 import ../paper/piece { Half, Piece }
@@ -30,13 +30,13 @@ fn of_page(panel: Int, size: CardSize, opening: Opening) -> Art {
   prints: List<Print> = if panel == base or opening == :flat {
     [
       Print { ink: hsl(88, 40, 76), shapes: ground },
-      Print { ink: hsl(94, 36, 69), shapes: tufts() },
+      Print { ink: hsl(94, 36, 69), shapes: tufts().flat_map(tuft => fitted([tuft], size)) },
     ]
   } else {
-    clouds = cloud(72.0, 34.0) + cloud(86.0, 84.0)
+    clouds = [cloud(72.0, 34.0), cloud(86.0, 84.0)].flat_map(puffs => fitted(puffs, size))
     [
       Print { ink: hsl(200, 70, 85), shapes: ground },
-      Print { ink: hsl(48, 98, 78), shapes: [disc(84.0, 130.0, 11.0)] },
+      Print { ink: hsl(48, 98, 78), shapes: fitted([disc(84.0, 130.0, 11.0)], size) },
       Print { ink: card_stock, shapes: clouds },
     ]
   }
@@ -45,7 +45,7 @@ fn of_page(panel: Int, size: CardSize, opening: Opening) -> Art {
 }
 
 // The outside of the cover, with a little gold castle on it.
-pub fn of_jacket() -> Art {
+pub fn of_jacket(size: CardSize) -> Art {
   jacket = hsl(268, 34, 46)
   corners: List<(Int, Int)> = [
     (0, 0), (40, 0), (40, 26), (34, 40), (28, 26), (28, 18), (24, 18), (24, 22), (16, 22),
@@ -54,10 +54,20 @@ pub fn of_jacket() -> Art {
   Art {
     paper: jacket,
     prints: [
-      Print { ink: jacket.lighter(-6), shapes: [rectangle(7.0, 7.0, 96.0, 146.0)] },
-      Print { ink: hsl(44, 80, 68), shapes: [castle] },
+      Print {
+        ink: jacket.lighter(-6),
+        shapes: [rectangle(7.0, 7.0, F64(size.width - 14), F64(size.length - 14))],
+      },
+      Print { ink: hsl(44, 80, 68), shapes: fitted([castle], size) },
     ],
   }
+}
+
+// Moves a picture from its spot on a standard card to the same spot on this one, keeping its shape.
+fn fitted(picture: [Polygon], size: CardSize) -> List<Polygon> {
+  (spot, stretch) = (middle(picture.map(shape => middle(shape))), size.stretch())
+  moved = vec2(spot.x * stretch.x, spot.y * stretch.y)
+  picture.map(shape => shape.map(point => moved + (point - spot) * min(stretch.x, stretch.y)))
 }
 
 fn tufts() -> List<Polygon> {
@@ -168,4 +178,12 @@ fn boughs(width: F64, height: F64) -> List<Polygon> {
   [0.0, 0.33, 0.65].map(
     y => scaled([(0.0, y + 0.12), (1.0, y - 0.06), (0.0, y + 0.24)], width, height)
   )
+}
+
+test "the scenery stays on its page, at any size" (size: CardSize) {
+  for look in of_model(Model(size), :upright) + [of_jacket(size)] {
+    for shape in look.prints.flat_map(print => print.shapes) {
+      expect shape.all(at => 0.0 <= at.x <= F64(size.width) and 0.0 <= at.y <= F64(size.length))
+    }
+  }
 }

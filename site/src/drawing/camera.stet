@@ -1,5 +1,6 @@
 // Looks at the card in perspective. On the screen, the origin is in the middle and y points down.
 import vectors { vec2, vec3 }
+import ../paper/card_size { CardSize }
 import ../paper/flat { Point }
 import ../paper/frame { Place }
 import ../paper/goal { Opening }
@@ -13,10 +14,23 @@ const distance = 620.0
 // Angles are in degrees. With no yaw, the camera looks along the spine.
 pub data Camera { focus: Place, yaw: F64, pitch: F64, zoom: F64 }
 
-pub fn Camera.facing(opening: Opening) -> Camera {
+// It zooms out for a large card. It doesn't zoom in for a small one, whose pieces can be as tall.
+pub fn Camera.facing(opening: Opening, size: CardSize) -> Camera {
+  stretch = size.stretch()
+  (middle, scale) = (F64(size.length) / 2.0, max(1.0, max(stretch.x, stretch.y)))
   match opening {
-    :upright => Camera { focus: vec3(42.0, 80.0, 42.0), yaw: 62.0, pitch: 24.0, zoom: 3.35 }
-    :flat => Camera { focus: vec3(0.0, 80.0, 26.0), yaw: 22.0, pitch: 25.0, zoom: 2.8 }
+    :upright => Camera {
+      focus: vec3(42.0 * stretch.x, middle, 42.0 * stretch.x),
+      yaw: 62.0,
+      pitch: 24.0,
+      zoom: 3.35 / scale,
+    }
+    :flat => Camera {
+      focus: vec3(0.0, middle, 26.0 * stretch.x),
+      yaw: 22.0,
+      pitch: 25.0,
+      zoom: 2.8 / scale,
+    }
   }
 }
 
@@ -64,4 +78,18 @@ test "seen along the spine, the base is on the right and up is up" {
   lens = Camera { focus: vec3(0.0, 0.0, 0.0), yaw: 0.0, pitch: 0.0, zoom: 2.0 }.lens()
   expect lens.project(vec3(10.0, 0.0, 5.0)) == vec2(20.0, -10.0)
   expect lens.project(vec3(10.0, distance, 5.0)) == vec2(10.0, -5.0)
+}
+
+test "the whole card is in view, at any size and any angle" {
+  (opening, width) = (each(Opening.all), each(60..=150))
+  for length in 80..=210 {
+    lens = Camera.facing(opening, CardSize { width, length }).lens()
+    for degrees in 0..=opening.degrees by 5 {
+      (angle, reach) = (F64(degrees).to_radians(), F64(width))
+      for y in [0.0, F64(length)] {
+        corner = lens.project(vec3(reach * angle.cos(), y, reach * angle.sin()))
+        expect corner.x.abs() < view_width / 2.0 and corner.y.abs() < view_height / 2.0
+      }
+    }
+  }
 }

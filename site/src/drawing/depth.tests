@@ -1,4 +1,5 @@
 import vectors { vec2, vec3 }
+import ../paper/card_size { standard }
 import ../paper/flat { overlaps, rectangle, signed_area }
 import ../paper/goal { Opening }
 import ../paper/model { base, cover }
@@ -31,7 +32,7 @@ test "a ray that skims a panel misses the piece that's glued to its far side" {
 fn expect_nearest_drawn_last(seed: u32, turn: u8, yaw: u8) {
   model = random_model(seed)
   pose = Pose(model, 20.0 + F64(turn % 150))
-  eye = Camera { ..Camera.facing(Opening.flat), yaw: F64(yaw) * 1.41 + 0.3 }.lens().eye
+  eye = Camera { ..Camera.facing(Opening.flat, standard), yaw: F64(yaw) * 1.41 + 0.3 }.lens().eye
   fragments = back_to_front(model, pose.frames, eye)
 
   for panel in 2..model.panel_count() {
@@ -78,7 +79,7 @@ test "the cover hides a piece from outside, and no page hides one from inside" (
   (model, degrees) = (glued(lined_up_pleats(seed, 3)), 20.0 + F64(turn % 150))
   if not is_clear(model, degrees) { return }
   frames = Pose(model, degrees).frames
-  eye = Camera { ..Camera.facing(Opening.flat), yaw: F64(yaw) * 1.41 + 0.3 }.lens().eye
+  eye = Camera { ..Camera.facing(Opening.flat, standard), yaw: F64(yaw) * 1.41 + 0.3 }.lens().eye
   is_outside = frames[cover].normal().dot(eye) > 0.0
   fragments = back_to_front(model, frames, eye)
 

@@ -1,5 +1,6 @@
 // The size of each of a card's two pages, and so of the closed card, in millimeters.
-import ./flat { Polygon, rectangle }
+import vectors { vec2 }
+import ./flat { Point, Polygon, rectangle }
 
 pub const min_width = 60
 pub const max_width = 150
@@ -16,3 +17,8 @@ pub data CardSize { width: Width, length: Length }
 pub const standard = CardSize { width: 110, length: 160 }
 
 pub fn CardSize.page(self) -> Polygon { rectangle(0.0, 0.0, F64(@width), F64(@length)) }
+
+// How many times as wide and as long this is as the standard size.
+pub fn CardSize.stretch(self) -> Point {
+  vec2(F64(@width) / F64(standard.width), F64(@length) / F64(standard.length))
+}

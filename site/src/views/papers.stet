@@ -20,7 +20,7 @@ live looks = List.filled_by(@printed.size, panel => {
   @printed[panel]
 })
 
-live jacket = if faults.jammed.has(cover) { @looks[cover] } else { art.of_jacket() }
+live jacket = if faults.jammed.has(cover) { @looks[cover] } else { art.of_jacket(workshop.size) }
 
 pub view Mat(lens: Lens) {
   <path class="mat" d={scene.mat_lines(lens, 10)}/>

@@ -15,11 +15,18 @@ import ./outcome { Outcome }
 import ./papers
 
 pub view Stage() {
-  var camera = Camera.facing(workshop.goal.opening)
+  live front = Camera.facing(workshop.goal.opening, workshop.size)
+  var camera = @front
   var pointers = gestures.Pointers.new()
   var pressed = Grab.table
   var held = Grab.table
   live lens = @camera.lens()
+
+  task keep_card_in_view {
+    restart on @front
+
+    @camera = @front
+  }
 
   fn orbit(moved: gestures.Motion) { @camera.orbit(moved.dx, moved.dy, moved.scale) }
 
@@ -76,8 +83,8 @@ pub view Stage() {
       <Controls lens={@lens} on.grab={@pressed = value}/>
     </svg>
     <Outcome/>
-    if @camera != Camera.facing(workshop.goal.opening) {
-      <button class="small recenter" on.click={@camera = Camera.facing(workshop.goal.opening)}>
+    if @camera != @front {
+      <button class="small recenter" on.click={@camera = @front}>
         <Icon name={icons.focus}/>
         "Front view"
       </button>

@@ -1,5 +1,6 @@
 import test_tabs { BrowserTab, css, open_tab }
 import vectors { vec2, vec3 }
+import ../paper/card_size { standard }
 import ../paper/goal { Opening }
 import ../paper/samples { box, clipped_tip }
 import ./helpers { open_design }
@@ -8,7 +9,7 @@ with test_tabs
 
 // Where a place in space is on the stage, seen from the front.
 fn seen(opening: Opening, x: F64, y: F64, z: F64) -> Point {
-  Camera.facing(opening).lens().project(vec3(x, y, z))
+  Camera.facing(opening, standard).lens().project(vec3(x, y, z))
 }
 
 fn point(tab: BrowserTab, at: Point) { tab.point_at(css(".scene"), at.x, at.y) }

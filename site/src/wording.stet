@@ -1,4 +1,5 @@
 // Puts what the rules find into words.
+import ./paper/card_size { CardSize }
 import ./paper/collision { Crossing }
 import ./paper/design { Design }
 import ./paper/frame { Place }
@@ -36,6 +37,8 @@ pub fn sticking_out(model: Model, panels: [Int]) -> Text {
   names = without_repeats(panels.map(panel => panel_name(model, panel)))
   "{listed(names)} {if names.size == 1 { "sticks" } else { "stick" }} out"
 }
+
+pub fn size(size: CardSize) -> Text { "{size.width} by {size.length} mm" }
 
 pub fn seat(seat: Seat) -> Text {
   if seat is :on(id, fold) { "{letter(id)}'s {fold.label}" } else { "The spine" }

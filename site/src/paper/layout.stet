@@ -1,6 +1,7 @@
 // Unfolds the card and its pieces, and packs them onto sheets at full size. On a sheet, y points
 // down.
 import vectors { vec2 }
+import ./card_size { CardSize }
 import ./flat { Line, Point, Polygon }
 import ./model { Model, base, cover, side_of }
 import ./piece { Piece, Side }
@@ -24,16 +25,35 @@ pub fn prints_top_face(panel: Int) -> Bool {
   panel == base or (panel > cover and side_of(panel) == :cover)
 }
 
-// A placement for each panel. The card has the first sheet to itself.
-pub fn arrange(model: Model) -> List<Placement> {
-  (width, length) = (F64(model.size.width), F64(model.size.length))
-  spine_start = vec2((sheet_width - length) / 2.0, heading_height + gap + width)
-  var placements: List<Placement> = [
-    Placement { sheet: 0, origin: spine_start, x: vec2(0.0, 1.0), y: vec2(1.0, 0.0) },
-    Placement { sheet: 0, origin: spine_start, x: vec2(0.0, -1.0), y: vec2(1.0, 0.0) },
-  ]
+// Whether both pages fit on one sheet, joined at the spine.
+pub fn is_one_piece(size: CardSize) -> Bool {
+  claim result == (size.width <= 116 and size.length <= 190)
 
-  var shelf = Shelf { sheet: 1 }
+  F64(size.length) <= sheet_width and heading_height + gap + F64(2 * size.width) <= sheet_height
+}
+
+// The placements of the base and the cover. A large card's have a sheet each.
+fn pages(size: CardSize) -> List<Placement> {
+  (width, length, top) = (F64(size.width), F64(size.length), heading_height + gap)
+  if is_one_piece(size) {
+    spine_start = vec2((sheet_width - length) / 2.0, top + width)
+    return [
+      Placement { sheet: 0, origin: spine_start, x: vec2(0.0, 1.0), y: vec2(1.0, 0.0) },
+      Placement { sheet: 0, origin: spine_start, x: vec2(0.0, -1.0), y: vec2(1.0, 0.0) },
+    ]
+  }
+
+  (left, bottom, up) = ((sheet_width - width) / 2.0, top + length, vec2(0.0, -1.0))
+  [
+    Placement { sheet: 0, origin: vec2(left, bottom), x: vec2(1.0, 0.0), y: up },
+    Placement { sheet: 1, origin: vec2(left + width, bottom), x: vec2(-1.0, 0.0), y: up },
+  ]
+}
+
+// A placement for each panel. The pieces start on the sheet after the card's.
+pub fn arrange(model: Model) -> List<Placement> {
+  var placements = pages(model.size)
+  var shelf = Shelf { sheet: placements[cover].sheet + 1 }
   for piece in model.pieces {
     flat = unfolded(piece)
     corner = shelf.reserve(flat.high - flat.low)

@@ -1,6 +1,6 @@
 // The printable pattern: what to cut, where to fold, and which tab goes where.
 import ./flat { Line, Point, Polygon, Segment, edges }
-import ./layout { Placement, arrange, prints_top_face }
+import ./layout { Placement, arrange, is_one_piece, prints_top_face }
 import ./model { Model, cover, side_of, spine_line }
 import ./piece { Half }
 import ./trial { Trial }
@@ -102,7 +102,9 @@ fn part(model: Model, panel: Int, placement: Placement) -> Part {
   claim identical(result.placement, placement)
 
   var sides = edges(model.outline(panel))
-  var hinges: List<Line> = [spine_line]
+
+  // A page that's printed by itself is cut out along its spine too.
+  var hinges: List<Line> = if is_one_piece(model.size) { [spine_line] } else { [] }
   if model.owner(panel) is some(piece) {
     half = model.half(panel)
     hinges = [piece.ridge, half.foot]

@@ -1,4 +1,5 @@
 import vectors { vec2 }
+import ./card_size { CardSize }
 import ./flat { Point, covers, middle, overlaps, rectangle, signed_area }
 import ./goal { Goal }
 import ./layout { heading_height, sheet_height, sheet_width }
@@ -29,6 +30,18 @@ test "a step is printed at full size, with its places measured from the spine" {
   expect length(pattern.parts[0].cuts) == 380.0 and length(pattern.parts[0].folds) == 160.0
 }
 
+test "a large card's pages are cut out whole, each from its own sheet" {
+  pattern = draft(glued([box(0, :spine, 80, 20, 50)], on: CardSize { width: 148, length: 210 }))
+  expect pattern.parts.map(part => part.placement.sheet) == [0, 1, 2, 2]
+  for page in pattern.parts[..2] { expect length(page.cuts) == 716.0 and page.folds.is_empty() }
+
+  // The base's spine is at x = 21 and the cover's at x = 169. Both start at y = 228, and run up.
+  expect pattern.places[0].outline
+    == [vec2(41.0, 163.0), vec2(35.0, 159.0), vec2(35.0, 137.0), vec2(41.0, 133.0)]
+  expect pattern.places[1].outline
+    == [vec2(119.0, 163.0), vec2(125.0, 159.0), vec2(125.0, 137.0), vec2(119.0, 133.0)]
+}
+
 test "a gable is cut and not folded" {
   house = Support { ..box(0, :spine, 80, 20, 50, width: 50), cut: :house }
   expect length(draft(glued([house])).parts[2].folds) == 50.0 + 2.0 * 7.0
@@ -40,8 +53,11 @@ test "even the lowest battlements are cut and not folded" {
   for part in draft(glued([rampart])).parts[2..] { expect length(part.folds) == 35.0 + 4.0 * 5.0 }
 }
 
-test "a V-fold is folded along its glue lines and its ridge, and nowhere else" (seed: u32) {
-  model = random_model(seed)
+test "a V-fold is folded along its glue lines and its ridge, and nowhere else" (
+  seed: u32,
+  on: CardSize,
+) {
+  model = random_model(seed, on: on)
   for i, part in draft(model).parts[2..] {
     support = model.pieces[i / 2].support
     if support.cut.kind == :v_fold {
@@ -50,8 +66,8 @@ test "a V-fold is folded along its glue lines and its ridge, and nowhere else" (
   }
 }
 
-test "no two places overlap on the same face of a part" (seed: u32) {
-  places = draft(random_model(seed)).places
+test "no two places overlap on the same face of a part" (seed: u32, on: CardSize) {
+  places = draft(random_model(seed, on: on)).places
   for i, a in places {
     for b in places[..i] {
       expect a.panel != b.panel
@@ -77,6 +93,19 @@ fn fits_its_sheet(pattern: Pattern) -> Bool {
   }))
 }
 
+test "a card of any size is printed at that size, and on its sheets" {
+  width = each(60..=150)
+  for along in 80..=210 {
+    size = CardSize { width, length: along }
+    pattern = draft(Model(size))
+    expect fits_its_sheet(pattern)
+    expect pattern.sheet_count() == if size.width <= 116 and size.length <= 190 { 1 } else { 2 }
+    for page in pattern.parts {
+      expect length(page.cuts + page.folds) == F64(2 * (size.width + size.length))
+    }
+  }
+}
+
 test "the largest pieces fit on a sheet" {
   expect fits_its_sheet(draft(glued([box(0, :spine, 80, 80, 80, width: 150).turned(:rise, 30)])))
   tower = Support { ..peak(0, :spine, 40, 120, width: 80, sides: each(20, 50, 80)), cut: :tower }
@@ -84,8 +113,8 @@ test "the largest pieces fit on a sheet" {
   expect fits_its_sheet(draft(glued([leaning])))
 }
 
-test "parts stay on their sheets, and clear of each other's tabs" (seed: u32) {
-  model = random_model(seed)
+test "parts stay on their sheets, and clear of each other's tabs" (seed: u32, on: CardSize) {
+  model = random_model(seed, on: on)
   pattern = draft(model)
   expect fits_its_sheet(pattern)
   for tab in pattern.tabs {
@@ -102,8 +131,11 @@ test "parts stay on their sheets, and clear of each other's tabs" (seed: u32) {
   }
 }
 
-test "every tab is the shape of its place, and its number lands face to face on it" (seed: u32) {
-  model = random_model(seed)
+test "every tab is the shape of its place, and its number lands face to face on it" (
+  seed: u32,
+  on: CardSize,
+) {
+  model = random_model(seed, on: on)
   pattern = draft(model)
   for i, tab in pattern.tabs {
     place = pattern.places[i]
@@ -124,8 +156,8 @@ test "every tab is the shape of its place, and its number lands face to face on 
   }
 }
 
-test "a piece's halves are printed joined at the ridge" (seed: u32) {
-  model = random_model(seed)
+test "a piece's halves are printed joined at the ridge" (seed: u32, on: CardSize) {
+  model = random_model(seed, on: on)
   parts = draft(model).parts
   for i, piece in model.pieces {
     (lower, upper) = (parts[2 * i + 2].placement, parts[2 * i + 3].placement)
@@ -142,8 +174,11 @@ fn ink(number: Int, label: Label) -> Polygon {
   rectangle(label.spot.x - width / 2.0, label.spot.y - height / 2.0, width, height)
 }
 
-test "every number can be read, in its own mark and clear of all the others" (seed: u32) {
-  pattern = draft(random_model(seed, if seed % 8 == 0 { 16 } else { 6 }))
+test "every number can be read, in its own mark and clear of all the others" (
+  seed: u32,
+  on: CardSize,
+) {
+  pattern = draft(random_model(seed, if seed % 8 == 0 { 16 } else { 6 }, on: on))
   numbering = Numbering.of(pattern)
   (marks, labels) = (pattern.places + pattern.tabs, numbering.places + numbering.tabs)
   for i, a in marks {

@@ -13,7 +13,7 @@ header {
   background: var(--desk);
 }
 
-h2 { flex: 1; margin: 0; white-space: nowrap; }
+h2 { flex: 1 1 auto; min-width: 0; margin: 0; overflow-wrap: anywhere; }
 
 .sheets {
   display: grid;
@@ -28,7 +28,9 @@ h2 { flex: 1; margin: 0; white-space: nowrap; }
 .instructions { display: grid; align-content: start; gap: 0.6rem; }
 .instructions > * { margin: 0; }
 
-.heading { fill: #222; font-size: 4.2px; font-weight: 600; }
+.heading { fill: #222; font-weight: 600; }
+.size, .spine-edge { fill: #222; font-size: 3.5px; }
+.spine-edge { text-anchor: middle; dominant-baseline: central; }
 .scale { fill: #222; font-size: 3px; text-anchor: middle; }
 .cut { fill: none; stroke: #111; stroke-width: 0.3; stroke-linecap: round; }
 .fold { fill: none; stroke: #111; stroke-width: 0.25; }

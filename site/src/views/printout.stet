@@ -1,10 +1,12 @@
 // The pattern, on sheets that print at full size.
 import icons { Icon }
+import unicode
+import vectors { vec2 }
 import widgets/dialog
 import ../drawing/art { Art }
 import ../drawing/path
 import ../drawing/scene { Fill }
-import ../paper/layout { Placement, sheet_height, sheet_width }
+import ../paper/layout { Placement, is_one_piece, sheet_height, sheet_width }
 import ../paper/model { Model, cover, panel_of }
 import ../paper/numbering { Label, Numbering }
 import ../paper/pattern { Mark, Pattern }
@@ -73,11 +75,12 @@ view Sheet(pattern: Pattern, sheet: Int, looks: List<Art>, is_colored: Bool) {
     role="img"
     aria-label="Sheet {sheet + 1}"
   >
-    <text class="heading" y="5">
+    <text class="heading" y="5" style.font-size="{heading_size(workshop.card.title)}px">
       "{workshop.card.title} · sheet {sheet + 1} of {pattern.sheet_count()}"
     </text>
-    <path class="cut" d="M{sheet_width - 50.0} 2v3h50v-3"/>
-    <text class="scale" x={sheet_width - 25.0} y="3.5">"50 mm"</text>
+    <path class="cut" d="M{sheet_width - 50.0} 8.5v3h50v-3"/>
+    <text class="scale" x={sheet_width - 25.0} y="10">"50 mm"</text>
+    <text class="size" y="11">{wording.size(workshop.size)}</text>
     if is_colored {
       for panel in @panels {
         for i, fill in fills(workshop.model, panel, pattern.parts[panel].placement, looks[panel])
@@ -107,8 +110,26 @@ view Sheet(pattern: Pattern, sheet: Int, looks: List<Art>, is_colored: Bool) {
         stroke-dasharray="{dashes.mark} {dashes.gap}"
         d={path.of_segments(pattern.parts[panel].folds)}
       />
+      if panel <= cover and not is_one_piece(workshop.size) {
+        <SpineLabel panel={panel} placement={pattern.parts[panel].placement}/>
+      }
     }
   </svg>
+}
+
+// A long name is written smaller, to stay on its sheet. A wide character, such as an emoji, takes
+// 1.25 times the size of its type, and the sheet's number takes 10.
+fn heading_size(name: Str) -> F64 {
+  min(4.2, sheet_width / (1.25 * F64(unicode.grapheme_count(name)) + 10.0))
+}
+
+// This is beside the page, where it can't cover a place.
+view SpineLabel(panel: Int, placement: Placement) {
+  at = placement.point(vec2(-4.0, F64(workshop.size.length) / 2.0))
+
+  <text class="spine-edge" transform="translate({at.x} {at.y}) rotate(-90)">
+    "Spine edge of {wording.panel_name(workshop.model, panel)}"
+  </text>
 }
 
 fn fills(model: Model, panel: Int, placement: Placement, look: Art) -> List<Fill> {
@@ -144,7 +165,12 @@ view Instructions(model: Model, pattern: Pattern) {
       "Print on card stock at 100%, so that the bar on each sheet is 50 mm long. Cut along the solid black lines."
     </p>
     <p>
-      "Fold the card shut along its dotted spine. Fold each piece along its dashed lines, with the printed side out and the gray tabs tucked under."
+      if is_one_piece(model.size) {
+        "Fold the card shut along its dotted spine."
+      } else {
+        "Glue both pages inside a folded blank of {wording.size(model.size)}, with their spine edges meeting in its fold."
+      }
+      " Fold each piece along its dashed lines, with the printed side out and the gray tabs tucked under."
     </p>
     <p>"Then glue each tab onto the white place that has its number, in this order:"</p>
     <ol>

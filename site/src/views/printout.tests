@@ -22,6 +22,7 @@ test "the castle's pattern shows each of its 18 numbers on one tab and one place
   tab.click("Printable pattern")
   expect numbers(tab, ".sheet .tab text") == List.filled_by(18, i => i + 1)
   expect numbers(tab, ".sheet .place text") == List.filled_by(18, i => i + 1)
+  expect tab.texts(css(`[aria-label="Sheet 1"] .size`)) == ["110 by 160 mm"]
 }
 
 test "the instructions say where each tab goes, and the sheets print at full size" {

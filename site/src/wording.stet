@@ -3,7 +3,7 @@ import ./paper/card_size { CardSize }
 import ./paper/collision { Crossing }
 import ./paper/design { Design }
 import ./paper/frame { Place }
-import ./paper/goal { Opening }
+import ./paper/goal { Opening, overhang }
 import ./paper/model { Misfit, Model, base }
 import ./paper/support { Seat, letter }
 import ./paper/trial { Step, degrees, last_step }
@@ -34,8 +34,17 @@ pub fn collisions(model: Model, crossings: [Crossing]) -> Text {
 }
 
 pub fn sticking_out(model: Model, panels: [Int]) -> Text {
-  names = without_repeats(panels.map(panel => panel_name(model, panel)))
+  names = panel_names(model, panels)
   "{listed(names)} {if names.size == 1 { "sticks" } else { "stick" }} out"
+}
+
+pub fn how_far_out(model: Model, panels: [Int]) -> Text {
+  by = if panel_names(model, panels).size == 1 { "by" } else { "by up to" }
+  "{sticking_out(model, panels)} {by} {overhang(model)} mm"
+}
+
+fn panel_names(model: Model, panels: [Int]) -> List<Text> {
+  without_repeats(panels.map(panel => panel_name(model, panel)))
 }
 
 pub fn size(size: CardSize) -> Text { "{size.width} by {size.length} mm" }

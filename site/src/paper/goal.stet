@@ -49,6 +49,30 @@ pub fn overhangs(model: Model) -> List<Int> {
   found
 }
 
+// Whether a point is no more than `margin` millimeters past any edge of the closed card.
+fn is_within(point: Point, size: CardSize, margin: Int) -> Bool {
+  F64(-margin) - leeway <= point.x <= F64(size.width + margin) + leeway
+    and F64(-margin) - leeway <= point.y <= F64(size.length + margin) + leeway
+}
+
+// The farthest that any corner is past one edge of the closed card, rounded up to whole
+// millimeters.
+pub fn overhang(model: Model) -> Int {
+  var margin = 0
+  while not hides_within(model, margin) { margin += 1 }
+  margin
+}
+
+fn hides_within(model: Model, margin: Int) -> Bool {
+  for panel in 0..model.panel_count() {
+    if not model.outline(panel).all(corner => is_within(corner, model.size, margin)) {
+      return false
+    }
+  }
+
+  true
+}
+
 // More than 1 mm from the plane of each page of the open card. The base is where z = 0, and so is
 // a flat card's cover. An upright one's is where x = 0.
 pub spec fn is_off_both_pages(place: Place, opening: Opening) -> Bool {

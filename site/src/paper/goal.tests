@@ -1,8 +1,38 @@
 import vectors { vec3 }
+import ./samples { box, glued, peak, random_model }
+import ./support { Support }
 
 test "a corner is raised only if it's more than 1 mm from each page" {
   expect is_raised(vec3(0.0, 80.0, 1.01), :flat) and not is_raised(vec3(30.0, 80.0, 1.0), :flat)
   expect is_raised(vec3(1.01, 80.0, 1.01), :upright)
   expect not is_raised(vec3(1.0, 80.0, 30.0), :upright)
   expect not is_raised(vec3(30.0, 80.0, 1.0), :upright)
+}
+
+test "how far a piece sticks out is rounded up, past whichever edge" {
+  expect overhang(glued([box(0, :spine, 80, 60, 50)])) == 0
+  expect overhang(glued([box(0, :spine, 80, 60, 65)])) == 15
+
+  // The tip falls 86.6 from the apex.
+  expect overhang(glued([peak(0, :spine, 86, 100)])) == 1
+  expect overhang(glued([Support { ..peak(0, :spine, 80, 100), is_flipped: true }])) == 7
+
+  // B's apex is 8.66 from the spine, and its tip falls back by half its height.
+  expect overhang(glued([peak(0, :spine, 100, 60), peak(1, :on(0, :base_foot), 10, 40, width: 12)]))
+    == 12
+}
+
+test "how far pieces stick out is the farthest past any one edge" (seed: u32, on: CardSize) {
+  model = random_model(seed, on: on)
+  var farthest = 0.0
+  for piece in model.pieces {
+    for at in piece.base_half.outline + piece.cover_half.outline {
+      for past in [-at.x, -at.y, at.x - F64(on.width), at.y - F64(on.length)] {
+        farthest = max(farthest, past)
+      }
+    }
+  }
+
+  expect F64(overhang(model)) == farthest.round_to(6).ceil()
+  expect (overhang(model) == 0) == overhangs(model).is_empty()
 }

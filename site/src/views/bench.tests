@@ -36,7 +36,7 @@ test "a piece that sticks out is colored, and fails" {
   // 80 + 26 + a trim of 5 is 1 mm more than the page.
   tab.type("Cover side", "26")
   expect tab.count(css(".folded.outside")) == 1
-  expect tab.texts(css(".check.failed small")) == ["A sticks out"]
+  expect tab.texts(css(".check.failed small")) == ["A sticks out by 1 mm"]
   tab.type("Opening", "0")
   tab.type("Opening", "360")
   expect tab.texts(css(".banner p")) == ["It opens, but A sticks out when it's closed."]

@@ -1,10 +1,11 @@
 // What the card asks for, and how the design measures up.
 import icons { Icon }
+import vectors { vec2 }
 import ../cards { brief }
 import ../drawing/path
 import ../paper/frame { Place }
 import ../paper/goal { is_reached, nearest }
-import ../paper/model { cover }
+import ../paper/model { Model, cover }
 import ../paper/support { letter }
 import ../state/faults
 import ../state/motion
@@ -31,7 +32,7 @@ pub view Report() {
         <Check
           standing={:failed}
           title="Hides when closed"
-          detail={wording.sticking_out(workshop.model, faults.sticking_out)}
+          detail={wording.how_far_out(workshop.model, faults.sticking_out)}
         />
       }
       for i, target in workshop.goal.targets key i { <RingCheck number={i + 1} target={target}/> }
@@ -100,7 +101,11 @@ view ClosedCard() {
   (width, length) = (workshop.size.width, workshop.size.length)
 
   <figure>
-    <svg viewBox="-30 -20 170 200" role="img" aria-label="The pieces inside the closed card">
+    <svg
+      viewBox={view_box(workshop.model)}
+      role="img"
+      aria-label="The pieces inside the closed card"
+    >
       <g transform="translate(0 {length}) scale(1 -1)">
         <rect class="page" width={width} height={length}/>
         for panel in cover + 1..workshop.model.panel_count() {
@@ -115,4 +120,18 @@ view ClosedCard() {
     </svg>
     <figcaption>"Inside the closed card"</figcaption>
   </figure>
+}
+
+// The card with a margin round it, which grows to take in whatever sticks out.
+fn view_box(model: Model) -> Text {
+  (width, length) = (F64(model.size.width), F64(model.size.length))
+  var low = vec2(-30.0, -20.0), high = vec2(width + 30.0, length + 20.0)
+  for panel in cover + 1..model.panel_count() {
+    for corner in model.outline(panel) {
+      drawn = vec2(corner.x, length - corner.y)
+      (low, high) = (low.min(drawn - vec2(3.0, 3.0)), high.max(drawn + vec2(3.0, 3.0)))
+    }
+  }
+
+  "{low.x} {low.y} {high.x - low.x} {high.y - low.y}"
 }

@@ -1,0 +1,37 @@
+import test_tabs { BrowserTab, css, open_tab }
+import ../paper/samples { box, peak }
+import ./helpers { open_design }
+
+with test_tabs
+
+fn failures(tab: BrowserTab) -> List<Text> { tab.texts(css(".check.failed small")) }
+
+// Whether the page and every piece are inside the picture of the closed card.
+fn is_all_pictured(tab: BrowserTab) -> Bool {
+  frame = tab.bounding_box(css("figure svg"))
+  tab.bounding_boxes(css(".folded, figure .page")).all(shape => {
+    frame.x < shape.x
+      and frame.y < shape.y
+      and shape.x + shape.width < frame.x + frame.width
+      and shape.y + shape.height < frame.y + frame.height
+  })
+}
+
+test "the check says how far a piece sticks out, and the picture shows all of it" {
+  tab = open_tab("/")
+  tab.click("Blank 180°")
+  tab.click("Add a V-fold")
+  tab.type("Height", "120")
+  expect failures(tab) == ["A sticks out by 26 mm"] and is_all_pictured(tab)
+  tab.click("Flip")
+  expect failures(tab) == ["A sticks out by 26 mm"] and is_all_pictured(tab)
+}
+
+test "when several pieces stick out, the check gives the farthest" {
+  // The pleat's ridge is at 80 + 80 + 30, which is 80 past the edge. The tip is 4 past the end.
+  tab = open_design(:blank_flat, [
+    box(0, :spine, 140, 80, 80).turned(:rise, 30),
+    peak(1, :spine, 83, 100),
+  ])
+  expect failures(tab).has("A and B stick out by up to 80 mm") and is_all_pictured(tab)
+}

@@ -89,7 +89,7 @@ test "the report says what's wrong with the snag, once it has been pulled" {
   tab = open_tab("/")
   tab.click("The snag")
   expect tab.texts(css(".check.passed .title"))
-    == ["Hides when closed", "Ring 1 has tip A", "Ring 2 has tip B"]
+    == ["Hides when closed", "Stands up", "Ring 1 has tip A", "Ring 2 has tip B"]
   expect tab.texts(css(".check small")) == ["Pull to find out"]
 
   tab.type("Opening", "700")

@@ -6,7 +6,7 @@ with test_tabs
 test "the doorstep is solved by following the directions" {
   tab = open_tab("/")
   tab.click("Doorstep")
-  expect tab.texts(css(".check small")) == ["Pull to find out", "No tip yet"]
+  expect tab.texts(css(".check small")) == ["Pull to find out", "No piece yet", "No tip yet"]
   tab.click("Add a Box pleat")
 
   // The new house is 24 deep and 24 high with a gable of 14, at 80. The ring is at (40, 100, 50).

@@ -1,5 +1,5 @@
 // Says how a pull ended.
-import ../paper/goal { is_reached, stands_up }
+import ../paper/goal { is_reached }
 import ../paper/trial { Trial }
 import ../state/faults
 import ../state/motion
@@ -43,9 +43,7 @@ fn shortfall(trial: Trial) -> Text {
     return "{wording.sticking_out(trial.model, faults.sticking_out)} when it's closed"
   }
 
-  if not stands_up(trial.model, motion.open_pose.frames, trial.goal.opening) {
-    return "nothing stands up. Give a pleat some slack, or add a V-fold"
-  }
+  if faults.lies_flat { return "nothing stands up. Give a pleat some slack, or add a V-fold" }
 
   missed = trial.goal.targets.count(target => not is_reached(motion.open_tips, target))
   "{missed.with_noun("ring has", "rings have")} no tip"

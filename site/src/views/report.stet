@@ -35,6 +35,7 @@ pub view Report() {
           detail={wording.how_far_out(workshop.model, faults.sticking_out)}
         />
       }
+      <StandingCheck/>
       for i, target in workshop.goal.targets key i { <RingCheck number={i + 1} target={target}/> }
     </ul>
     <ClosedCard/>
@@ -61,6 +62,18 @@ view MotionCheck() {
     />
   } else if motion.verdict is none {
     <Check standing={:unknown} title={title} detail="Pull to find out"/>
+  } else {
+    <Check standing={:passed} title={title} detail=""/>
+  }
+}
+
+view StandingCheck() {
+  title = "Stands up"
+
+  if workshop.design.supports.is_empty() {
+    <Check standing={:failed} title={title} detail="No piece yet"/>
+  } else if faults.lies_flat {
+    <Check standing={:failed} title={title} detail="Everything lies flat"/>
   } else {
     <Check standing={:passed} title={title} detail=""/>
   }

@@ -1,5 +1,5 @@
 import test_tabs { BrowserTab, css, open_tab }
-import ../paper/samples { box, peak }
+import ../paper/samples { box, lined_up_pleats, peak, random_model }
 import ./helpers { open_design }
 
 with test_tabs
@@ -34,4 +34,36 @@ test "when several pieces stick out, the check gives the farthest" {
     peak(1, :spine, 83, 100),
   ])
   expect failures(tab).has("A and B stick out by up to 80 mm") and is_all_pictured(tab)
+}
+
+test "whether anything stands up is known before a pull" {
+  tab = open_tab("/")
+  tab.click("Blank 180°")
+  expect tab.texts(css(".check.failed")) == ["Stands up No piece yet"]
+  tab.click("Add a Box pleat")
+  expect tab.texts(css(".check.passed")) == ["Hides when closed", "Stands up"]
+  tab.type("Slack", "0")
+  expect tab.texts(css(".check.failed")) == ["Stands up Everything lies flat"]
+}
+
+test "after a pull, the checks are all green just when the design rises" {
+  set_time_limit(120s)
+  var outcomes = Set<Bool>()
+  for seed in 0..12 {
+    supports = if seed % 2 == 0 {
+      lined_up_pleats(u32(seed), seed % 3)
+    } else {
+      random_model(u32(seed), 2).pieces.map(piece => piece.support)
+    }
+
+    tab = open_design(if seed % 4 < 2 { :blank_flat } else { :blank_upright }, supports)
+    tab.type("Opening", "0")
+    tab.press_in("Opening", "end")
+    rises = tab.texts(css(".banner p")) == ["It rises!"]
+    expect (tab.count(css(".check:not(.passed)")) == 0) == rises
+    outcomes.add(rises)
+    tab.close()
+  }
+
+  expect outcomes.size == 2
 }

@@ -2,12 +2,13 @@ import icons { Icon }
 import widgets/dialog
 import widgets/tabs
 import widgets/toasts
-import ./cards { Card }
+import ./cards { Card, Choice }
 import ./state/editor
 import ./state/motion
 import ./state/progress
 import ./state/workshop
 import ./views/bench { Bench }
+import ./views/card_list { CardList }
 import ./views/help
 import ./views/printout { Printout }
 import ./views/report { Report }
@@ -41,23 +42,25 @@ view Page() {
       <tabs.Tabs
         id="cards"
         aria-label="Cards"
-        items={Card.all}
-        selected={workshop.card}
+        items={Card.all.map(card => Choice.given(card))}
+        selected={workshop.choice}
         on.select={workshop.open(value)}
       >
-        view label(card) {
+        view label(choice) {
+          :given(card) = choice else return
           {card.title}
           if progress.is_solved(card) {
             <span class="solved" title="Solved"><Icon name={icons.check}/></span>
           }
         }
       </tabs.Tabs>
+      <CardList/>
       <help.Help/>
     </header>
     <main>
       <tabs.Panel id="cards" class="table">
         <Report/>
-        <Stage key={workshop.card.name}/>
+        <Stage key={workshop.choice.name()}/>
         <Bench/>
       </tabs.Panel>
     </main>

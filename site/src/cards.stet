@@ -1,6 +1,9 @@
-// The cards that there are to work on: a finished castle, six challenges and two blank ones.
+// The cards that come with the page: a finished castle, six challenges and two blank ones. Where a
+// card is optional, none stands for one of someone's own.
 import vectors { vec3 }
 import ./designs
+import ./named_card { Draft, NamedCard }
+import ./paper/card_size { standard }
 import ./paper/design { Design }
 import ./paper/frame { Place }
 import ./paper/goal { Goal, Opening }
@@ -18,6 +21,16 @@ pub table Card  | title: Str   | opening: Opening {
   blank_flat    | "Blank 180°" | :flat
 }
 
+// Any card that can be on the table.
+pub type Choice = given(Card) | mine(id: Text)
+
+pub fn Choice.name(self) -> Text {
+  match self {
+    :given(card) => card.name
+    :mine(id) => id
+  }
+}
+
 pub table brief(card: Card) -> Str {
   :showpiece     => "Nine pieces of folded paper, and one pull raises them all. Click any piece to change it, or learn the craft in the challenges."
   :doorstep      => "Glue a box pleat across the spine, and drag its handles until its gold tip is in the ring."
@@ -30,7 +43,7 @@ pub table brief(card: Card) -> Str {
   :blank_flat    => "Make whatever you like. This card opens flat on the table."
 }
 
-table rings(card: Card) -> List<(Int, Int, Int)> {
+table rings(card: Card?) -> List<(Int, Int, Int)> {
   :doorstep  => [(40, 100, 50)]
   :pine      => [(0, 104, 90)]
   :terraces  => [(68, 80, 20), (40, 80, 42), (20, 80, 84)]
@@ -40,14 +53,14 @@ table rings(card: Card) -> List<(Int, Int, Int)> {
   else       => []
 }
 
-pub table first_design(card: Card) -> Design {
+pub table first_design(card: Card?) -> Design {
   :showpiece => designs.castle()
   :snag      => designs.tangled_hillside()
   else       => Design()
 }
 
 // One way to meet a challenge.
-pub table solution(card: Card) -> Design? {
+pub table solution(card: Card?) -> Design? {
   :doorstep  => designs.doorstep()
   :pine      => designs.pine()
   :terraces  => designs.terraces()
@@ -58,20 +71,24 @@ pub table solution(card: Card) -> Design? {
 }
 
 // Whether a design is someone's own work, which no button could bring back.
-pub fn is_own(card: Card, design: Design) -> Bool {
+pub fn is_own(card: Card?, design: Design) -> Bool {
   not design.supports.is_empty() and design != first_design(card) and solution(card) != design
 }
 
-pub fn Card.goal(self) -> Goal {
-  targets: List<Place> = rings(self).map(((x, y, z)) => vec3(F64(x), F64(y), F64(z)))
-  Goal { opening: @opening, targets }
+pub fn Card.with_design(self, design: Design) -> NamedCard {
+  NamedCard { name: @title, draft: Draft { size: standard, opening: @opening, design } }
+}
+
+pub fn goal_of(card: Card?, opening: Opening) -> Goal {
+  targets: List<Place> = rings(card).map(((x, y, z)) => vec3(F64(x), F64(y), F64(z)))
+  Goal { opening, targets }
 }
 
 pub fn Card.is_challenge(self) -> Bool { not rings(self).is_empty() }
 pub fn Card.next(self) -> Card? { Card.all.get(Int(self) + 1) }
 
 // The cut that a new piece starts with, which on a challenge is one that suits it.
-pub fn usual_cut(card: Card, kind: Kind) -> Cut {
+pub fn usual_cut(card: Card?, kind: Kind) -> Cut {
   suited = solution(card)?.supports.first_where(support => support.cut.kind == kind)
   suited?.cut else if kind == :pleat { Cut.rampart } else { Cut.wall }
 }

@@ -5,6 +5,8 @@ import ./paper/pose { Pose }
 import ./paper/sweep { crossings_at }
 import ./paper/trial { Jam, Trial }
 
+fn Card.goal(self) -> Goal { goal_of(self, @opening) }
+
 test "every challenge can be met, and none is met to begin with" {
   card = each(Card.all.filter(it => it.is_challenge()))
   answer = solution(card) else panic("a challenge has no solution")

@@ -61,9 +61,10 @@ pub fn misfit(misfit: Misfit) -> Text {
   }
 }
 
+pub fn pieces(design: Design) -> Text { design.supports.size.with_noun("piece", "pieces") }
+
 pub fn loss(card_title: Str, design: Design) -> Text {
-  pieces = design.supports.size.with_noun("piece", "pieces")
-  "Your design on {card_title}, with its {pieces}, will be lost. Undo can bring it back, but not after a reload."
+  "Your design on {card_title}, with its {pieces(design)}, will be lost. Undo can bring it back, but not after a reload."
 }
 
 // This is to the nearest degree, except where the card would then seem to be shut or fully open.

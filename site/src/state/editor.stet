@@ -103,11 +103,11 @@ pub fn remove() {
 pub action offer(replacement: Design) {
   skip if running
 
-  seen = copy workshop.design
-  if is_own(workshop.card, seen) {
+  (chosen, seen) = (copy workshop.choice, copy workshop.shown)
+  if is_own(workshop.card, seen.draft.design) {
     agreed = await dialog.confirm(
       "Replace your design?",
-      detail: wording.loss(workshop.card.title, seen),
+      detail: wording.loss(seen.name, seen.draft.design),
       accept: "Replace it",
       decline: "Keep mine",
       is_destructive: true,
@@ -117,12 +117,12 @@ pub action offer(replacement: Design) {
 
   // Another tab may have saved a design that this one hasn't heard of yet.
   workshop.read_again()
-  if workshop.design == seen { replace_all(replacement) }
+  if workshop.choice == chosen and workshop.shown == seen { replace_all(replacement) }
 }
 
-// The question is about one design, so it goes when another tab changes that.
+// The question is about one card as it was, so it goes when another tab changes or deletes that.
 task withdraw_offer {
-  restart on workshop.design
+  restart on workshop.choice, workshop.shown
 
   offer.stop()
 }

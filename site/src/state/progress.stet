@@ -16,8 +16,9 @@ task note_successes {
   restart on motion.verdict
 
   trial = motion.verdict else return
-  if trial.is_success() and workshop.card.is_challenge() and not is_solved(workshop.card) {
-    name: Text = workshop.card.name
+  card = workshop.card else return
+  if trial.is_success() and card.is_challenge() and not is_solved(card) {
+    name: Text = card.name
     @solved.change(it => it.cards.push(copy name))
   }
 }

@@ -1,11 +1,12 @@
 // The card that's on the table, and its design. Every change is saved at once, and can be undone.
 import storage
 import extra/undo
-import ../cards { Card, first_design }
-import ../paper/card_size { standard }
+import ../cards { Card, Choice, first_design, goal_of }
+import ../named_card { Draft, NamedCard }
 import ../paper/design { Design }
 import ../paper/model { Model }
 import ../portfolio { Portfolio }
+import ./card_store
 import ./editor
 import ./motion
 
@@ -14,48 +15,96 @@ live portfolio = storage.slot(
   Portfolio(),
   from_text: read_portfolio,
   to_text: Portfolio.to_text,
-  on.outside_change: catch_up(),
+  on.outside_change: catch_up_with_portfolio(),
 )
+
+live other_tabs = storage.watch(card_store.prefix, on.outside_change: catch_up_with_mine())
 
 live last_opened = storage.slot<Text>("one-pull.card", "")
 
-pub var card = Card.from_name(@last_opened.value) else Card.showpiece
+// A tab that shows one of someone's own cards comes back to it, whatever other tabs have opened.
+live open_here = storage.slot<Text>("one-pull.card-here", "", area: :session, shows_notice: false)
 
-// A card's history, and the design that it leads to.
-data Trail { history: undo.History<Design>, latest: Design }
+pub var choice = first_choice()
 
-// These are by the names of their cards, as the designs are.
-var trails = Map<Text, Trail>()
+// A card's history, and the draft that it leads to.
+data Trail { history: undo.History<Draft>, latest: Draft }
+
+var trails = Map<Choice, Trail>()
 
 // While this is true, changes are all part of one drag, and make one step to undo.
 var is_in_gesture = false
 
-pub live size = standard
-pub live goal = @card.goal()
+// This is none for one of someone's own.
+pub live card: Card? = if @choice is :given(given) { given } else { none }
 
-live saved = @portfolio.value.find(@card.name)
-pub live design = if @saved is :sound(found) { found } else { first_design(@card) }
-pub live is_damaged = @saved is :damaged
+live saved = @card.map(given => @portfolio.value.find(given.name))
+pub live is_damaged = @saved is some(:damaged)
+
+pub live shown: NamedCard = match @choice {
+  :given(given) =>
+    given.with_design(if @saved is some(:sound(found)) { found } else { first_design(given) })
+  :mine(id) => card_store.find(id) else panic("the open card can't be read")
+}
+
+pub live title = @shown.name
+pub live draft = @shown.draft
+pub live design = @draft.design
+pub live size = @draft.size
+pub live goal = goal_of(@card, @draft.opening)
 pub live model = Model.of(@design, @size) catch _ { panic("a card's first design can't be glued") }
-pub live can_undo = @trails.get(@card.name)?.history.can_undo() else false
-pub live can_redo = @trails.get(@card.name)?.history.can_redo() else false
+pub live is_unsaved = @choice is :mine(id) and card_store.is_unsaved(id)
+pub live can_undo = @trails.get(@choice)?.history.can_undo() else false
+pub live can_redo = @trails.get(@choice)?.history.can_redo() else false
 
-pub fn open(chosen: Card) {
-  @card = chosen
-  @last_opened.set(chosen.name)
+fn first_choice() -> Choice {
+  name = if @open_here.value.is_empty() { @last_opened.value } else { @open_here.value }
+  if Card.from_name(name) is some(given) { return :given(given) }
+  if card_store.find(name) is none { :given(:showpiece) } else { :mine(name) }
+}
+
+task note_open_card {
+  restart on @choice
+
+  @open_here.set(if @choice is :mine(id) { id } else { "" })
+}
+
+pub fn open(chosen: Choice) {
+  @choice = chosen
+  @last_opened.set(chosen.name())
   start_afresh()
   editor.put_down()
 }
 
 fn read_portfolio(text: Str) -> Portfolio? { Portfolio.of(text, Card.all.map(it => it.name)) }
 
-pub fn read_again() { @portfolio.read_again() }
+pub fn read_again() {
+  @portfolio.read_again()
+  catch_up_with_mine()
+}
 
 // Undo mustn't erase what another tab has done to a card.
-fn catch_up() {
+fn catch_up_with_portfolio() {
   newest = copy @portfolio.value
-  @trails.retain((name, trail) => newest.find(name) == :sound(trail.latest))
-  start_afresh()
+  @trails.retain((whose, trail) => match whose {
+    :given(given) => newest.find(given.name) == :sound(trail.latest.design)
+    :mine(_) => true
+  })
+
+  if @choice is :given(_) { start_afresh() }
+}
+
+fn catch_up_with_mine() {
+  before = copy @draft
+  card_store.read_again()
+  @trails.retain((whose, trail) => match whose {
+    :given(_) => true
+    :mine(id) => card_store.find(id)?.draft == trail.latest
+  })
+
+  :mine(id) = @choice else return
+  newest = card_store.find(id) else return open(:given(:showpiece))
+  if newest.draft != before { start_afresh() }
 }
 
 fn start_afresh() {
@@ -69,36 +118,44 @@ pub fn change(changed: Design) {
   end_gesture()
 }
 
-pub fn change_in_gesture(changed: Design) {
-  if changed == @design { return }
+pub fn change_in_gesture(changed: Design) { redraft(Draft { ..@draft, design: changed }) }
+
+fn redraft(changed: Draft) {
+  if changed == @draft { return }
   if not @is_in_gesture {
-    before = copy @design
-    fresh = Trail { history: undo.History<Design>.new(), latest: before }
-    @trails.get_or_insert(@card.name, fresh).history.record(before)
+    before = copy @draft
+    fresh = Trail { history: undo.History<Draft>.new(), latest: before }
+    @trails.get_or_insert(@choice, fresh).history.record(before)
   }
 
-  keep(changed)
-  @is_in_gesture = true
+  @is_in_gesture = keep(changed)
 }
 
 pub fn end_gesture() { @is_in_gesture = false }
 
 pub fn undo() {
-  var earlier = copy @design
-  if edit @trails.get(@card.name) is some(trail) and trail.history.undo(edit earlier) {
-    keep(earlier)
+  var earlier = copy @draft
+  if edit @trails.get(@choice) is some(trail) and trail.history.undo(edit earlier) {
+    _ = keep(earlier)
   }
 }
 
 pub fn redo() {
-  var later = copy @design
-  if edit @trails.get(@card.name) is some(trail) and trail.history.redo(edit later) { keep(later) }
+  var later = copy @draft
+  if edit @trails.get(@choice) is some(trail) and trail.history.redo(edit later) { _ = keep(later) }
 }
 
-fn keep(changed: Design) {
-  name: Text = @card.name
-  if edit @trails.get(name) is some(trail) { trail.latest = changed }
-  @portfolio.change(it => it.put(name, changed))
-  end_gesture()
-  motion.forget_trial()
+// Returns false if another tab turns out to have changed the card first, which then stands.
+fn keep(changed: Draft) -> Bool {
+  start_afresh()
+  if edit @trails.get(@choice) is some(trail) { trail.latest = changed }
+  match copy @choice {
+    :given(given) => @portfolio.change(it => it.put(given.name, changed.design))
+    :mine(id) => if not card_store.save(id, NamedCard { ..@shown, draft: changed }) {
+      catch_up_with_mine()
+      return false
+    }
+  }
+
+  true
 }

@@ -37,7 +37,7 @@ pub view Aims(lens: Lens) {
 fn is_marked(piece: Size) -> Bool {
   at_fault = faults.jammed + faults.sticking_out
   if at_fault.has(panel_of(piece, :base)) or at_fault.has(panel_of(piece, :cover)) { return true }
-  editor.placing is not none or (workshop.card.is_challenge() and motion.step > 0)
+  editor.placing is not none or (not workshop.goal.targets.is_empty() and motion.step > 0)
 }
 
 // A plumb line down to the card shows how far back a ring is.

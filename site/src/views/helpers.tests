@@ -1,6 +1,6 @@
 // Steps for the page tests to share.
 import json
-import test_tabs { BrowserTab, open_tab }
+import test_tabs { BrowserTab, css, open_tab }
 import ../cards { Card }
 import ../paper/design { Design }
 import ../paper/support { Support }
@@ -13,3 +13,25 @@ pub fn open_design(card: Card, supports: [Support]) -> BrowserTab {
   tab.store(:local, "one-pull.designs", `{"designs":{"` + card.name + `":` + saved + "}}")
   tab
 }
+
+pub fn new_card(tab: BrowserTab) {
+  tab.click("My cards")
+  tab.click("New card")
+}
+
+// Each row of My cards.
+pub fn listed(tab: BrowserTab) -> List<Text> {
+  tab.click("My cards")
+  rows = tab.texts(css(".entry"))
+  tab.click("Close")
+  rows
+}
+
+// Opens one of My cards, counting from 1.
+pub fn open_mine(tab: BrowserTab, row: Int) {
+  tab.click("My cards")
+  tab.click(css("li:nth-child({row}) > .entry"))
+}
+
+pub fn title(tab: BrowserTab) -> Text { tab.texts(css(".report h2")).join("") }
+pub fn piece_count(tab: BrowserTab) -> Int { tab.count(css(".folded")) / 2 }

@@ -24,9 +24,9 @@ pub view Outcome() {
         <div class="banner success">
           <p><strong>"It rises!"</strong></p>
           <button class="small" on.click={printout.open()}>"Get the pattern"</button>
-          if workshop.card.next() is some(next) and next.is_challenge() {
-            <button class="small" on.click={workshop.open(next)}>
-              if workshop.card.is_challenge() { "Next challenge" } else { "Try a challenge" }
+          if workshop.card is some(card) and card.next() is some(next) and next.is_challenge() {
+            <button class="small" on.click={workshop.open(:given(next))}>
+              if card.is_challenge() { "Next challenge" } else { "Try a challenge" }
             </button>
           }
         </div>
@@ -43,7 +43,9 @@ fn shortfall(trial: Trial) -> Text {
     return "{wording.sticking_out(trial.model, faults.sticking_out)} when it's closed"
   }
 
-  if faults.lies_flat { return "nothing stands up. Give a pleat some slack, or add a V-fold" }
+  if faults.lies_flat {
+    return "nothing stands up. Give a pleat some slack, or add a V-fold"
+  }
 
   missed = trial.goal.targets.count(target => not is_reached(motion.open_tips, target))
   "{missed.with_noun("ring has", "rings have")} no tip"

@@ -44,7 +44,7 @@ pub view Printout() {
     looks = art.of_model(workshop.model, workshop.goal.opening)
     <dialog.Dialog class="printout" aria-label="Pattern" on.close={@is_open = false}>
       <header>
-        <h2>"Pattern: {workshop.card.title}"</h2>
+        <h2>"Pattern: {workshop.title}"</h2>
         <label><input type="checkbox" checked={edit @is_colored}/>"In color"</label>
         <button class="primary" on.click={Window.print()}>
           <Icon name={icons.printer}/>"Print"
@@ -75,8 +75,8 @@ view Sheet(pattern: Pattern, sheet: Int, looks: List<Art>, is_colored: Bool) {
     role="img"
     aria-label="Sheet {sheet + 1}"
   >
-    <text class="heading" y="5" style.font-size="{heading_size(workshop.card.title)}px">
-      "{workshop.card.title} · sheet {sheet + 1} of {pattern.sheet_count()}"
+    <text class="heading" y="5" style.font-size="{heading_size(workshop.title)}px">
+      "{workshop.title} · sheet {sheet + 1} of {pattern.sheet_count()}"
     </text>
     <path class="cut" d="M{sheet_width - 50.0} 8.5v3h50v-3"/>
     <text class="scale" x={sheet_width - 25.0} y="10">"50 mm"</text>

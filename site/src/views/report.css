@@ -7,7 +7,7 @@
   overflow-y: auto;
 }
 
-h2 { margin: 0; font-size: 1.5rem; }
+h2 { margin: 0; font-size: 1.5rem; overflow-wrap: anywhere; }
 .brief { margin: 0; color: var(--muted-foreground); }
 .damage { margin: 0; padding: 0.4rem 0.7rem; border-inline-start: 5px solid var(--overhang); border-radius: var(--radius); background: var(--muted); }
 
@@ -23,7 +23,7 @@ figure { flex: 1 0 9rem; display: grid; grid-template-rows: minmax(0, 1fr) auto;
 figure svg { width: 100%; height: 100%; contain: size; }
 figcaption { margin: 0; text-align: center; font-size: 0.85rem; color: var(--muted-foreground); }
 
-footer { display: grid; margin-top: auto; }
+footer { display: grid; gap: 0.25rem; margin-top: auto; }
 
 .page { fill: light-dark(#fff, #2c2a27); stroke: var(--muted-foreground); stroke-width: 0.8; }
 .spine { stroke: var(--foreground); stroke-width: 2.5; }

@@ -9,6 +9,7 @@ import ../paper/model { Model, cover }
 import ../paper/support { letter }
 import ../state/faults
 import ../state/motion
+import ../state/my_cards
 import ../state/workshop
 import ../wording
 import ./printout
@@ -17,13 +18,18 @@ type Standing = passed | failed | unknown
 
 pub view Report() {
   <section class="report" aria-label="The task">
-    <h2>{workshop.card.title}</h2>
+    <h2>{workshop.title}</h2>
     if workshop.is_damaged {
       <p class="damage" role="alert">
         "This card's saved design couldn't be read, so it has started over."
       </p>
     }
-    <p class="brief">{brief(workshop.card)}</p>
+    if workshop.is_unsaved {
+      <p class="damage" role="alert">
+        "This card couldn't be saved, since the browser has no room for it."
+      </p>
+    }
+    if workshop.card is some(card) { <p class="brief">{brief(card)}</p> }
     <ul class="checks">
       <MotionCheck/>
       if faults.sticking_out.is_empty() {
@@ -43,6 +49,9 @@ pub view Report() {
       <button class="primary" disabled={printout.pattern is none} on.click={printout.open()}>
         <Icon name={icons.scissors}/>
         "Printable pattern"
+      </button>
+      <button class="small ghost" on.click={my_cards.add(workshop.shown)}>
+        <Icon name={icons.copy_plus}/>"Copy to my cards"
       </button>
     </footer>
   </section>

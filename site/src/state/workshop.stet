@@ -2,7 +2,7 @@
 import storage
 import extra/undo
 import ../cards { Card, Choice, first_design, goal_of }
-import ../named_card { Draft, NamedCard }
+import ../named_card { Draft, Name, NamedCard }
 import ../paper/design { Design }
 import ../paper/model { Model }
 import ../portfolio { Portfolio }
@@ -151,11 +151,18 @@ fn keep(changed: Draft) -> Bool {
   if edit @trails.get(@choice) is some(trail) { trail.latest = changed }
   match copy @choice {
     :given(given) => @portfolio.change(it => it.put(given.name, changed.design))
-    :mine(id) => if not card_store.save(id, NamedCard { ..@shown, draft: changed }) {
-      catch_up_with_mine()
-      return false
-    }
+    :mine(id) => return save_mine(id, NamedCard { ..@shown, draft: changed })
   }
 
   true
+}
+
+pub fn rename(name: Name) {
+  if copy @choice is :mine(id) { _ = save_mine(id, NamedCard { ..@shown, name }) }
+}
+
+fn save_mine(id: Str, changed: NamedCard) -> Bool {
+  if card_store.save(id, changed) { return true }
+  catch_up_with_mine()
+  false
 }

@@ -35,3 +35,8 @@ pub fn open_mine(tab: BrowserTab, row: Int) {
 
 pub fn title(tab: BrowserTab) -> Text { tab.texts(css(".report h2")).join("") }
 pub fn piece_count(tab: BrowserTab) -> Int { tab.count(css(".folded")) / 2 }
+
+pub fn enter(tab: BrowserTab, field: Str, text: Str) {
+  tab.type(field, text)
+  tab.press("enter")
+}

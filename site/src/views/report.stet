@@ -12,6 +12,7 @@ import ../state/motion
 import ../state/my_cards
 import ../state/workshop
 import ../wording
+import ./card_settings { CardSettings }
 import ./printout
 
 type Standing = passed | failed | unknown
@@ -29,7 +30,11 @@ pub view Report() {
         "This card couldn't be saved, since the browser has no room for it."
       </p>
     }
-    if workshop.card is some(card) { <p class="brief">{brief(card)}</p> }
+    if workshop.card is some(card) {
+      <p class="brief">{brief(card)}</p>
+    } else {
+      <CardSettings key={workshop.choice.name()}/>
+    }
     <ul class="checks">
       <MotionCheck/>
       if faults.sticking_out.is_empty() {

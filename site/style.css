@@ -55,7 +55,10 @@
 /* On a narrow screen the page scrolls, and the stage stays in view above the controls. */
 @media screen and (max-width: 62rem) {
   .app { display: block; height: auto; min-height: 100dvh; }
-  .app > header { flex-wrap: wrap; justify-content: space-between; }
-  .app > header [role="tablist"] { flex-basis: 100%; order: 1; }
+  .app > header { display: grid; grid-template: "name name help" "tabs mine mine" / minmax(0, 1fr) auto auto; column-gap: 0.5rem; }
+  .app > header > h1 { grid-area: name; }
+  .app > header > [role="tablist"] { grid-area: tabs; }
+  .app > header > .my-cards { grid-area: mine; }
+  .app > header > .icon { grid-area: help; }
   .table { display: flex; flex-direction: column; gap: 0.75rem; height: auto; padding-bottom: 1rem; }
 }

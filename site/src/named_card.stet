@@ -1,10 +1,11 @@
 // All that there is to one of someone's own cards, as it's kept in the browser or in a file.
 import json { Json }
 import unicode
-import ./paper/card_size { CardSize, standard }
+import ./paper/card_size { CardSize, Length, Width, standard }
 import ./paper/design { Design }
 import ./paper/fitting { misfit }
 import ./paper/goal { Opening }
+import ./paper/model { Misfit }
 
 pub const max_name_length = 40
 
@@ -16,6 +17,19 @@ pub fn name_from(typed: Str) -> Name? { Name.of(unicode.trim(typed)) }
 
 // The part of a card that's pulled, and that Undo takes back.
 pub data Draft { size: CardSize, opening: Opening, design: Design }
+
+// Why a card can't be given a size.
+pub type BadSize = width | length | unglued(CardSize, Misfit)
+
+pub fn Draft.resized(self, width: Int, length: Int) -> Draft fails BadSize {
+  size = CardSize {
+    width: Width.of(width) else fail BadSize.width,
+    length: Length.of(length) else fail BadSize.length,
+  }
+
+  if misfit(@design, size) is some(why) { fail BadSize.unglued(size, why) }
+  Draft { ..self, size }
+}
 
 pub data NamedCard { name: Name, draft: Draft }
 

@@ -1,5 +1,6 @@
 // Puts what the rules find into words.
-import ./paper/card_size { CardSize }
+import ./named_card { BadSize }
+import ./paper/card_size { CardSize, max_length, max_width, min_length, min_width }
 import ./paper/collision { Crossing }
 import ./paper/design { Design }
 import ./paper/frame { Place }
@@ -58,6 +59,14 @@ pub fn misfit(misfit: Misfit) -> Text {
     :off_crease(id) => "{letter(id)} would run past the end of its crease."
     :off_paper(id) => "One of {letter(id)}'s glue tabs would hang off the paper."
     :tabs_overlap(id, other) => "The glue tabs of {letter(other)} and {letter(id)} would overlap."
+  }
+}
+
+pub fn bad_size(why: BadSize) -> Text {
+  match why {
+    :width => "The width has to be a whole number from {min_width} to {max_width} mm."
+    :length => "The length has to be a whole number from {min_length} to {max_length} mm."
+    :unglued(refused, cause) => "The card can't be {size(refused)}. {misfit(cause)}"
   }
 }
 

@@ -2,6 +2,7 @@
 import widgets/dialog
 import widgets/toasts
 import ../cards { is_own, usual_cut }
+import ../named_card { Draft }
 import ../paper/design { Design }
 import ../paper/fitting
 import ../paper/support { Dial, Id, Kind, Seat, Support, letter }
@@ -13,8 +14,8 @@ type Hand = empty | holding(Id) | placing(Kind)
 
 var hand = Hand.empty
 
-// Why the latest change was refused or cut short, with the design that it was said of.
-var refusal: (Design, Text)? = none
+// Why the latest change was refused or cut short, with the draft that it was said of.
+var refusal: (Draft, Text)? = none
 
 // The crease whose name is under the pointer or has the focus.
 pub var pointed_at: Seat? = none
@@ -22,7 +23,7 @@ pub var pointed_at: Seat? = none
 pub live selected: Support? = if @hand is :holding(id) { workshop.design.find(id) } else { none }
 pub live placing: Kind? = if @hand is :placing(kind) and has_room() { kind } else { none }
 
-pub live notice: Text = if @refusal is some((design, why)) and design == workshop.design {
+pub live notice: Text = if @refusal is some((draft, why)) and draft == workshop.draft {
   why
 } else {
   ""
@@ -37,7 +38,7 @@ fn take_up(held: Hand) {
   workshop.end_gesture()
 }
 
-fn refuse(why: Str) { @refusal = (workshop.design, why) }
+fn refuse(why: Str) { @refusal = (workshop.draft, why) }
 
 pub fn put_down() { take_up(:empty) }
 

@@ -2,8 +2,9 @@
 import storage
 import extra/undo
 import ../cards { Card, Choice, first_design, goal_of }
-import ../named_card { Draft, Name, NamedCard }
+import ../named_card { BadSize, Draft, Name, NamedCard }
 import ../paper/design { Design }
+import ../paper/goal { Opening }
 import ../paper/model { Model }
 import ../portfolio { Portfolio }
 import ./card_store
@@ -119,6 +120,17 @@ pub fn change(changed: Design) {
 }
 
 pub fn change_in_gesture(changed: Design) { redraft(Draft { ..@draft, design: changed }) }
+
+pub fn resize(width: Int, length: Int) fails BadSize { reshape(@draft.resized(width, length)) }
+pub fn open_to(opening: Opening) { reshape(Draft { ..@draft, opening }) }
+
+// The cards that come with the page keep their size and their opening.
+fn reshape(changed: Draft) {
+  if @choice is :given(_) { return }
+  end_gesture()
+  redraft(changed)
+  end_gesture()
+}
 
 fn redraft(changed: Draft) {
   if changed == @draft { return }

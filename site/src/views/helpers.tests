@@ -40,3 +40,10 @@ pub fn enter(tab: BrowserTab, field: Str, text: Str) {
   tab.type(field, text)
   tab.press("enter")
 }
+
+// Pulls the card as far as it goes, and returns what the banner says.
+pub fn verdict(tab: BrowserTab) -> Text {
+  tab.type("Opening", "0")
+  tab.press_in("Opening", "end")
+  tab.texts(css(".banner p")).join("")
+}

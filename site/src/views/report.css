@@ -7,7 +7,8 @@
   overflow-y: auto;
 }
 
-h2 { margin: 0; font-size: 1.5rem; overflow-wrap: anywhere; }
+/* It keeps to one line, or a new name would move the button that's being pressed to enter it. */
+h2 { flex: none; margin: 0; font-size: 1.5rem; overflow: hidden; text-overflow: ellipsis; white-space: nowrap; }
 .brief { margin: 0; color: var(--muted-foreground); }
 .damage { margin: 0; padding: 0.4rem 0.7rem; border-inline-start: 5px solid var(--overhang); border-radius: var(--radius); background: var(--muted); }
 

@@ -1,5 +1,5 @@
 // Puts what the rules find into words.
-import ./named_card { BadSize }
+import ./named_card { BadSize, NamedCard }
 import ./paper/card_size { CardSize, max_length, max_width, min_length, min_width }
 import ./paper/collision { Crossing }
 import ./paper/design { Design }
@@ -74,6 +74,12 @@ pub fn pieces(design: Design) -> Text { design.supports.size.with_noun("piece", 
 
 pub fn loss(card_title: Str, design: Design) -> Text {
   "Your design on {card_title}, with its {pieces(design)}, will be lost. Undo can bring it back, but not after a reload."
+}
+
+// The card is none if it's unreadable.
+pub fn deletion(card: NamedCard?) -> Text {
+  known = card else return "This unreadable card will be lost. That can't be undone."
+  "“{known.name}”, with its {pieces(known.draft.design)}, will be lost. That can't be undone."
 }
 
 // This is to the nearest degree, except where the card would then seem to be shut or fully open.

@@ -60,3 +60,9 @@ pub fn save(id: Str, card: NamedCard) -> Bool {
 
   true
 }
+
+pub fn delete(id: Str) {
+  _ = Storage.set(:local, key_of(id), none)
+  _ = @stored.swap_remove(id)
+  _ = @unsaved.swap_remove(id)
+}

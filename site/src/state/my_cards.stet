@@ -1,5 +1,7 @@
 // The things that can be done to a card as a whole.
+import widgets/dialog
 import ../named_card { NamedCard }
+import ../wording
 import ./card_store
 import ./workshop
 
@@ -8,4 +10,33 @@ pub fn add(card: NamedCard) {
   workshop.read_again()
   id = card_store.new_id()
   if card_store.save(id, card) { workshop.open(:mine(id)) }
+}
+
+// The card that someone was last asked about deleting, and its text at the time.
+var asked_about: (Text, Text?)? = none
+live is_question_stale = @asked_about is some((id, seen)) and card_store.text_of(id) != seen
+
+pub action offer_to_delete(id: Text) {
+  skip if running
+
+  @asked_about = (id, card_store.text_of(id))
+  agreed = await dialog.confirm(
+    "Delete this card?",
+    detail: wording.deletion(card_store.find(id)),
+    accept: "Delete it",
+    decline: "Keep it",
+    is_destructive: true,
+  )
+  if not agreed { return }
+
+  // Another tab may have saved a change that this one hasn't heard of yet.
+  workshop.read_again()
+  if not @is_question_stale { workshop.delete(id) }
+}
+
+// The question is about one card as it was, so it goes when another tab changes or deletes that.
+task withdraw_question {
+  run while @is_question_stale
+
+  offer_to_delete.stop()
 }

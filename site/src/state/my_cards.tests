@@ -1,5 +1,5 @@
 import test_tabs { BrowserTab, css, open_tab, wait }
-import ../views/helpers { listed, new_card, open_mine, piece_count, title }
+import ../views/helpers { enter, listed, new_card, open_mine, piece_count, title }
 
 with test_tabs
 
@@ -107,4 +107,141 @@ test "when the browser is full, work goes on and the card says that it isn't sav
   expect not tab.is_visible(warning)
   tab.reload()
   expect listed(tab) == ["My card 110 by 160 mm · 1 piece", "My card 110 by 160 mm · 0 pieces"]
+}
+
+fn new_named(tab: BrowserTab, name: Str) {
+  new_card(tab)
+  enter(tab, "Name", name)
+}
+
+test "Delete asks first, sends every tab that shows the card to Castle, and can't be undone" {
+  first = open_tab("/")
+  for name in ["One", "Two"] { new_named(first, name) }
+  second = open_tab("/")
+  open_mine(first, 1)
+  first.click("Add a V-fold")
+  second.click("Add a Box pleat")
+  for tab in [first, second] { tab.reload() }
+  expect first.is_visible("A · Wall spine") and second.is_visible("A · Rampart spine")
+
+  open_mine(second, 1)
+  second.click("A · Wall spine")
+  second.click("gold paper")
+  second.click("Delete")
+  expect second.is_visible("“One”, with its 1 piece, will be lost. That can't be undone.")
+  expect second.is_focused("Keep it")
+  second.press("escape")
+  expect title(second) == "One" and listed(first).size == 2
+
+  second.click("Delete")
+  second.click("Delete it")
+  for tab in [first, second] {
+    expect tab.texts(css("[role=tab][aria-selected=true]")) == ["Castle"]
+    tab.press("ctrl+z")
+    tab.reload()
+    expect title(tab) == "Castle" and piece_count(tab) == 9
+    expect listed(tab) == ["Two 110 by 160 mm · 1 piece"]
+  }
+}
+
+test "even an empty card is asked about, and deleting one leaves the open card as it is" {
+  tab = open_tab("/")
+  for name in ["One", "Two"] { new_named(tab, name) }
+  tab.click("Add a V-fold")
+  tab.click("My cards")
+  tab.click("Delete One")
+  tab.press("escape")
+  expect tab.count(css(".entry")) == 2
+
+  tab.click("Delete One")
+  tab.click("Delete it")
+  expect tab.texts(css(".entry")) == ["Two 110 by 160 mm · 1 piece"]
+  tab.click("Close")
+  expect title(tab) == "Two" and tab.is_enabled("Undo")
+}
+
+test "a question about my card goes if another tab changes or deletes that, and only then" {
+  tab = open_tab("/")
+  tab.click("Copy to my cards")
+  tab.click(each("Delete", "Start over"))
+  other = open_tab("/")
+  new_card(other)
+  expect tab.count(css("dialog")) == 1
+
+  open_mine(other, 1)
+  if each(true, false) {
+    other.click("A5")
+  } else {
+    // The tab then shows Castle, whose design is the very one that was asked about.
+    other.click("Delete")
+    other.click("Delete it")
+  }
+
+  expect tab.count(css("dialog")) == 0 and piece_count(tab) == 9
+}
+
+test "a tab that hasn't heard of a deletion neither brings the card back nor changes Castle" {
+  tab = open_tab("/")
+  tab.click("Copy to my cards")
+  tab.click("J · Tower spine")
+  tab.store(:local, keys(tab)[0], none, is_heard: false)
+  match each(0..4) {
+    0 => tab.type("Height", "60")
+    1 => tab.click("A5")
+    2 => enter(tab, "Name", "Back again")
+    else => {
+      tab.click("Start over")
+      tab.click("Replace it")
+    }
+  }
+
+  expect tab.texts(css("[role=tab][aria-selected=true]")) == ["Castle"] and keys(tab) == []
+  expect tab.stored(:local, "one-pull.designs") is none
+}
+
+test "a card isn't deleted if it has a change that this tab hasn't heard of" {
+  tab = open_tab("/")
+  new_card(tab)
+  key = keys(tab)[0]
+  tab.click("Delete")
+  tab.store(:local, key, (tab.stored(:local, key) else "").replace("110", "120"), is_heard: false)
+  tab.click("Delete it")
+  expect listed(tab) == ["My card 120 by 160 mm · 0 pieces"]
+}
+
+test "a damaged card is listed as unreadable, costs no other, and stays until it's deleted" {
+  tab = open_tab("/")
+  tab.click("Doorstep")
+  tab.click("Add a Box pleat")
+  new_named(tab, "a}b")
+  tab.click("Add a Box pleat")
+  new_card(tab)
+  tab.click("Add a V-fold")
+
+  key = keys(tab)[1]
+  sound = tab.stored(:local, key) else ""
+  damaged = each(sound.replace("wall", "arch"), sound.replace(":80,", ":160,"), sound[..40], "")
+  tab.store(:local, key, damaged)
+  expect title(tab) == "Castle"
+  expect listed(tab) == ["a}b 110 by 160 mm · 1 piece", "Unreadable card"]
+  tab.click("Doorstep")
+  expect piece_count(tab) == 1
+
+  open_mine(tab, 1)
+  tab.click("A6")
+  tab.reload()
+  expect tab.stored(:local, key) == damaged
+
+  tab.click("My cards")
+  tab.click("Delete Unreadable card")
+  tab.click("Delete it")
+  expect tab.texts(css(".entry")) == ["a}b 105 by 148 mm · 1 piece"] and not keys(tab).has(key)
+}
+
+test "the page opens at Castle if the open card was damaged while it was closed" {
+  tab = open_tab("/")
+  new_card(tab)
+  tab.store(:local, keys(tab)[0], "null", is_heard: false)
+  tab.reload()
+  expect title(tab) == "Castle" and listed(tab) == ["Unreadable card"]
 }

@@ -96,8 +96,13 @@ fn catch_up_with_portfolio() {
 }
 
 fn catch_up_with_mine() {
-  before = copy @draft
+  seen = copy @draft
   card_store.read_again()
+  follow_mine(seen)
+}
+
+// Forgets what was known of any card that has changed or gone. `seen` is what was on the table.
+fn follow_mine(seen: Draft) {
   @trails.retain((whose, trail) => match whose {
     :given(_) => true
     :mine(id) => card_store.find(id)?.draft == trail.latest
@@ -105,7 +110,13 @@ fn catch_up_with_mine() {
 
   :mine(id) = @choice else return
   newest = card_store.find(id) else return open(:given(:showpiece))
-  if newest.draft != before { start_afresh() }
+  if newest.draft != seen { start_afresh() }
+}
+
+pub fn delete(id: Str) {
+  seen = copy @draft
+  card_store.delete(id)
+  follow_mine(seen)
 }
 
 fn start_afresh() {

@@ -7,6 +7,8 @@ import ../state/my_cards
 import ../state/workshop
 import ../wording
 
+const unreadable = "Unreadable card"
+
 pub view CardList() {
   var is_open = false
 
@@ -59,7 +61,15 @@ view Row(id: Str, on.open) {
         </small>
       </button>
     } else {
-      <span class="entry muted">"Unreadable card"</span>
+      <span class="entry muted">{unreadable}</span>
     }
+    <button
+      class="icon ghost"
+      aria-label="Delete {@found?.name else unreadable}"
+      title="Delete"
+      on.click={my_cards.offer_to_delete(id)}
+    >
+      <Icon name={icons.trash}/>
+    </button>
   </li>
 }

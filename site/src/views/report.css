@@ -24,7 +24,9 @@ figure { flex: 1 0 9rem; display: grid; grid-template-rows: minmax(0, 1fr) auto;
 figure svg { width: 100%; height: 100%; contain: size; }
 figcaption { margin: 0; text-align: center; font-size: 0.85rem; color: var(--muted-foreground); }
 
-footer { display: grid; gap: 0.25rem; margin-top: auto; }
+footer { display: flex; flex-wrap: wrap; gap: 0.25rem; margin-top: auto; }
+footer button { flex: 1 0 auto; }
+footer .primary { flex-basis: 100%; }
 
 .page { fill: light-dark(#fff, #2c2a27); stroke: var(--muted-foreground); stroke-width: 0.8; }
 .spine { stroke: var(--foreground); stroke-width: 2.5; }

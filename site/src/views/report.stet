@@ -58,6 +58,11 @@ pub view Report() {
       <button class="small ghost" on.click={my_cards.add(workshop.shown)}>
         <Icon name={icons.copy_plus}/>"Copy to my cards"
       </button>
+      if workshop.choice is :mine(id) {
+        <button class="small ghost" on.click={my_cards.offer_to_delete(id)}>
+          <Icon name={icons.trash}/>"Delete"
+        </button>
+      }
     </footer>
   </section>
 }

@@ -41,6 +41,7 @@
 .app > header [role="tablist"] { flex: 1; min-width: 0; border: 0; box-shadow: none; }
 .solved { color: light-dark(#17824a, #5cf29a); }
 .guide { width: min(40rem, 94vw); }
+.confirm { overflow-wrap: anywhere; }
 
 .app > main { padding: 0; }
 

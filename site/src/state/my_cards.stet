@@ -1,4 +1,5 @@
 // The things that can be done to a card as a whole.
+import browser
 import widgets/dialog
 import ../named_card { NamedCard }
 import ../wording
@@ -10,6 +11,17 @@ pub fn add(card: NamedCard) {
   workshop.read_again()
   id = card_store.new_id()
   if card_store.save(id, card) { workshop.open(:mine(id)) }
+}
+
+pub fn save_as_file() {
+  Files.download(File([workshop.shown.to_text()], "{workshop.title}.json"))
+}
+
+// Returns false, and adds nothing, if the file isn't a card that can be opened.
+pub fn open_file(file: File) -> Bool {
+  text = await Files.read_text(file) else return false
+  add(NamedCard.from_text(text) else return false)
+  true
 }
 
 // The card that someone was last asked about deleting, and its text at the time.

@@ -92,7 +92,7 @@ test "a change that this tab hasn't heard of is never overwritten" {
 }
 
 test "when the browser is full, work goes on and the card says that it isn't saved" {
-  warning = "This card couldn't be saved, since the browser has no room for it."
+  warning = "This card couldn't be saved, since the browser has no room for it. Save it as a file to keep it."
   tab = open_tab("/")
   tab.set_storage_full(true)
   new_card(tab)

@@ -1,5 +1,6 @@
 // The list of someone's own cards.
 import icons { Icon }
+import uploads
 import widgets/dialog
 import ../named_card { NamedCard }
 import ../state/card_store
@@ -11,6 +12,22 @@ const unreadable = "Unreadable card"
 
 pub view CardList() {
   var is_open = false
+  var was_file_refused = false
+
+  fn show() {
+    @is_open = true
+    @was_file_refused = false
+  }
+
+  action open_file(file: File) {
+    queue if running
+
+    @was_file_refused = false
+    is_added = await my_cards.open_file(file)
+
+    // A refusal is said in the list, even if that was closed while the file was being read.
+    (@is_open, @was_file_refused) = (not is_added, not is_added)
+  }
 
   fn add_new() {
     my_cards.add(NamedCard())
@@ -22,7 +39,7 @@ pub view CardList() {
     @is_open = false
   }
 
-  <button class="my-cards" on.click={@is_open = true}><Icon name={icons.layers}/>"My cards"</button>
+  <button class="my-cards" on.click={show()}><Icon name={icons.layers}/>"My cards"</button>
   if @is_open {
     <dialog.Dialog class="card-list" aria-label="My cards" on.close={@is_open = false}>
       <header>
@@ -35,7 +52,13 @@ pub view CardList() {
         <button class="primary" autofocus on.click={add_new()}>
           <Icon name={icons.plus}/>"New card"
         </button>
+        <uploads.FileButton multiple={false} on.files={for file in value { open_file(file) }}>
+          <Icon name={icons.folder_open}/>"Open a file"
+        </uploads.FileButton>
       </div>
+      if @was_file_refused {
+        <p class="alert danger" role="alert">"That file isn't a card that can be opened."</p>
+      }
       if card_store.ids.is_empty() {
         <p class="muted">"You have no cards yet. Make a new one, or copy one that you like."</p>
       }

@@ -2,6 +2,7 @@
 import icons { Icon }
 import widgets/dialog
 import widgets/shortcuts
+import ../paper/card_size { max_length, max_width, min_length, min_width }
 import ../paper/goal { reach }
 import ../state/editor
 import ../state/motion
@@ -65,6 +66,9 @@ pub view Help() {
       </p>
       <p>
         "A design succeeds if it opens without a jam, hides inside the closed card, has something that stands up, and brings a tip within {reach.to_fixed(0)} mm of the middle of every ring. Panels that collide turn red, and those that stick out turn orange."
+      </p>
+      <p>
+        "A card of your own can be any size from {min_width} by {min_length} mm to {max_width} by {max_length}. Its width is from the spine to the edge, and its length is along the spine."
       </p>
       <shortcuts.Sheet commands={@commands}/>
       <footer><button class="primary" on.click={@is_open = false}>"Got it"</button></footer>

@@ -27,7 +27,7 @@ pub view Report() {
     }
     if workshop.is_unsaved {
       <p class="damage" role="alert">
-        "This card couldn't be saved, since the browser has no room for it."
+        "This card couldn't be saved, since the browser has no room for it. Save it as a file to keep it."
       </p>
     }
     if workshop.card is some(card) {
@@ -57,6 +57,9 @@ pub view Report() {
       </button>
       <button class="small ghost" on.click={my_cards.add(workshop.shown)}>
         <Icon name={icons.copy_plus}/>"Copy to my cards"
+      </button>
+      <button class="small ghost" on.click={my_cards.save_as_file()}>
+        <Icon name={icons.download}/>"Save as file"
       </button>
       if workshop.choice is :mine(id) {
         <button class="small ghost" on.click={my_cards.offer_to_delete(id)}>

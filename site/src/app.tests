@@ -234,3 +234,12 @@ test "a card that's a hair from open doesn't read as open" {
   tab.type("Opening", "360")
   expect tab.texts(css(".angle")) == ["90°"] and tab.count(css(".banner")) == 1
 }
+
+test "clicking and typing at random breaks nothing on a card of my own" {
+  set_time_limit(120s)
+  tab = open_tab("/")
+  tab.set_frame_rate(4)
+  for button in ["The snag", "Copy to my cards", "A5"] { tab.click(button) }
+  tab.run_random_steps(60)
+  expect tab.count(css(".scene")) == 1
+}

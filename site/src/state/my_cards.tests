@@ -1,3 +1,4 @@
+import random
 import test_tabs { BrowserTab, css, open_tab, wait }
 import ../views/helpers { enter, listed, new_card, open_mine, piece_count, title }
 
@@ -244,4 +245,75 @@ test "the page opens at Castle if the open card was damaged while it was closed"
   tab.store(:local, keys(tab)[0], "null", is_heard: false)
   tab.reload()
   expect title(tab) == "Castle" and listed(tab) == ["Unreadable card"]
+}
+
+// What one of my cards should be, by the ticket's words alone.
+data Expected { number: Int, size: Text = "110 by 160", pieces: Int = 0, is_damaged: Bool = false }
+
+fn Expected.row(self) -> Text {
+  if @is_damaged { return "Unreadable card" }
+  "Card {@number} {@size} mm · {@pieces.with_noun("piece", "pieces")}"
+}
+
+type Deed = add | open | resize | toggle_piece | delete | damage | reload
+
+test "whatever two tabs do to one card, every other stays as it was" {
+  set_time_limit(120s)
+  tabs = [open_tab("/"), open_tab("/")]
+  for tab in tabs { tab.click("Doorstep") }
+  var rng = random.new(u32(each(0..2))), cards = List<Expected>()
+
+  // The number of the card that each tab shows, if it's one of mine.
+  var showing: List<Int?> = [none, none]
+  for number in 0..30 {
+    (who, row) = (rng.below(2), rng.below(max(cards.size, 1)))
+    (tab, deed) = (tabs[who], if cards.size < 2 { Deed.add } else { Deed.all[rng.below(7)] })
+    shown = cards.find_where(card => card.number == showing[who])
+    match deed {
+      :add => {
+        new_named(tab, "Card {number}")
+        cards.push(Expected { number })
+        showing[who] = number
+      }
+      :open => if not cards[row].is_damaged {
+        open_mine(tab, row + 1)
+        showing[who] = cards[row].number
+      }
+      :resize => if shown is some(i) {
+        enter(tab, "Card width", "{120 + number}")
+        cards[i].size = "{120 + number} by 160"
+      }
+      :toggle_piece => if shown is some(i) {
+        presses: List<Str> = if cards[i].pieces == 0 {
+          ["Add a V-fold"]
+        } else {
+          ["Start over", "Replace it"]
+        }
+
+        for button in presses { tab.click(button) }
+        cards[i].pieces = 1 - cards[i].pieces
+      }
+      :delete => {
+        tab.click("My cards")
+        tab.click(css("li:nth-child({row + 1}) > .icon"))
+        for button in ["Delete it", "Close"] { tab.click(button) }
+        _ = cards.remove(row)
+      }
+      :damage => {
+        tab.store(:local, keys(tab)[row], "\{")
+        cards[row].is_damaged = true
+      }
+      :reload => if shown is not none { tab.reload() }
+    }
+
+    for i, other in tabs {
+      expect listed(other) == cards.map(card => card.row())
+      wanted = copy showing[i] else continue
+      is_there = cards.any(card => card.number == wanted and not card.is_damaged)
+      expect title(other) == if is_there { "Card {wanted}" } else { "Castle" }
+      if not is_there { showing[i] = none }
+    }
+  }
+
+  expect tabs[0].stored(:local, "one-pull.designs") is none
 }

@@ -3,7 +3,7 @@ import vectors { vec2 }
 import ../paper/goal { Goal }
 import ../paper/samples { box, glued, peak }
 import ../paper/support { Cut, Support }
-import ./helpers { open_design }
+import ./helpers { enter, listed, new_card, open_design, piece_count, verdict }
 
 with test_tabs
 
@@ -276,4 +276,120 @@ test "every sheet of a long pattern is shown" {
   expect tab.texts(css(".heading")) == List.filled_by(4, i => "Blank 90° · sheet {i + 1} of 4")
   expect numbers(tab, ".sheet .tab text") == List.filled_by(12, i => i + 1)
   expect numbers(tab, ".sheet .place text") == List.filled_by(12, i => i + 1)
+}
+
+fn on_sheet(sheet: Int, target: Str) -> Text { `[aria-label="Sheet ` + "{sheet}" + `"] ` + target }
+
+// The printed width and height of the box round all the paper on a sheet.
+fn paper_on(tab: BrowserTab, sheet: Int) -> (F64, F64) {
+  tab.set_printing(true)
+  boxes = tab.bounding_boxes(css(on_sheet(sheet, "> path[fill]")))
+  tab.set_printing(false)
+  var low = vec2(boxes[0].x, boxes[0].y), high = low
+  for it in boxes {
+    (low, high) = (low.min(vec2(it.x, it.y)), high.max(vec2(it.x + it.width, it.y + it.height)))
+  }
+
+  (millimeters(high.x - low.x), millimeters(high.y - low.y))
+}
+
+test "my copy of the castle has its own name and size, and prints in one piece at A6" {
+  set_time_limit(120s)
+  tab = open_tab("/")
+  tab.click("Copy to my cards")
+  enter(tab, "Name", "  Mia's 6th  ")
+  tab.click("A6")
+  expect verdict(tab) == "It rises!"
+  tab.click("Printable pattern")
+  expect tab.texts(css(".printout h2")) == ["Pattern: Mia's 6th"]
+  expect tab.texts(css(".heading")).all(heading => heading.starts_with("Mia's 6th · sheet"))
+  expect tab.texts(css(".size")) == List.filled(tab.count(css(".sheet")), "105 by 148 mm")
+  expect paper_on(tab, 1) == (148.0, 210.0) and tab.count(css(".spine-edge")) == 0
+  expect tab.has_text(css(".instructions"), "Fold the card shut along its dotted spine. Fold each")
+  expect numbers(tab, ".sheet .tab text") == List.filled_by(18, i => i + 1)
+
+  tab.reload()
+  expect tab.value("Name") == "Mia's 6th"
+  expect listed(tab) == ["Mia's 6th 105 by 148 mm · 9 pieces"]
+  tab.click("J · Tower spine")
+  tab.click("Remove")
+  tab.click("Castle")
+  expect piece_count(tab) == 9 and tab.attribute(css("figure .page"), "width") == "110"
+  expect tab.attribute(css("figure .page"), "height") == "160"
+}
+
+test "an A5 card has a sheet for each page, with its spine edge labeled" {
+  tab = open_tab("/")
+  new_card(tab)
+  tab.click("A5")
+  tab.click("Add a Box pleat")
+  expect ["Base side", "Cover side", "Slack", "Width"].map(dial => tab.value(dial))
+    == ["24", "24", "18", "44"]
+  expect tab.attribute("Position", "max") == "210"
+  tab.type("Position", "210")
+  expect tab.value("Position") == "188" and verdict(tab) == "It rises!"
+
+  tab.click("Printable pattern")
+  for sheet in [1, 2] {
+    expect paper_on(tab, sheet) == (148.0, 210.0)
+    expect numbers(tab, on_sheet(sheet, ".place text")) == [sheet]
+
+    // The place is 18 to 24 mm from the spine, and the label is 4 mm to the other side of it.
+    tab.set_printing(true)
+    [label, place] = [".spine-edge", ".place path"].map(part => {
+      drawn = tab.bounding_box(css(on_sheet(sheet, part)))
+      drawn.x + drawn.width / 2.0
+    }) else {
+      panic("there are two")
+    }
+
+    expect millimeters((label - place).abs()).is_near(25.0, 0.5)
+    tab.set_printing(false)
+  }
+
+  expect tab.texts(css(".spine-edge")) == ["Spine edge of the base", "Spine edge of the cover"]
+  expect tab.count(css(".sheet")) == 3 and tab.count(css(".tab")) == 2
+  expect numbers(tab, on_sheet(3, ".tab text")) == [1, 2]
+  expect tab.has_text(
+    css(".instructions"),
+    "Glue both pages inside a folded blank of 148 by 210 mm",
+  )
+  expect not tab.has_text(css(".instructions"), "dotted spine")
+
+  tab.click("Close")
+  enter(tab, "Card length", "209")
+  expect tab.texts(css(".refusal"))
+    == ["The card can't be 148 by 209 mm. A would run past the end of its crease."]
+}
+
+test "the longest name stays on its sheet, and clear of the 50 mm bar" {
+  tab = open_tab("/")
+  new_card(tab)
+  tab.click("Add a V-fold")
+  pull(tab)
+  for character in ["W", "@", "城", "🏰"] {
+    enter(tab, "Name", character.repeat(40))
+    tab.click("Printable pattern")
+    tab.set_printing(true)
+    heading = tab.bounding_box(css(on_sheet(1, ".heading")))
+    others = tab.bounding_boxes(css([".heading + .cut", ".scale", ".size"].join(", ")))
+    expect not others.any(other => other.overlaps(heading))
+    expect millimeters(heading.width) <= 190.0
+    tab.set_printing(false)
+    tab.click("Close")
+  }
+}
+
+test "a card is printed in one piece up to 116 by 190" {
+  tab = open_tab("/")
+  new_card(tab)
+  tab.click("Add a V-fold")
+  for (width, length, sheets) in [("116", "190", 2), ("117", "190", 3), ("116", "191", 3)] {
+    enter(tab, "Card width", width)
+    enter(tab, "Card length", length)
+    pull(tab)
+    tab.click("Printable pattern")
+    expect tab.count(css(".sheet")) == sheets
+    tab.click("Close")
+  }
 }

@@ -1,9 +1,9 @@
 import test_tabs { BrowserTab, css, open_tab }
 import vectors { vec2, vec3 }
-import ../paper/card_size { standard }
+import ../paper/card_size { CardSize, standard }
 import ../paper/goal { Opening }
 import ../paper/samples { box, clipped_tip }
-import ./helpers { open_design }
+import ./helpers { new_card, open_design }
 
 with test_tabs
 
@@ -157,4 +157,21 @@ test "a ring and a tip are drawn where they are" {
   tab.click("Add a Box pleat")
   expect (center(tab, ".ring") - seen(:upright, 40.0, 100.0, 50.0)).length() < 0.01
   expect (center(tab, ".tip") - seen(:upright, 24.0, 80.0, 38.0)).length() < 0.01
+}
+
+test "my card is drawn at its own size, and the view goes back to the front when that changes" {
+  tab = open_tab("/")
+  new_card(tab)
+  tab.press_in(css(".scene"), "left")
+  tab.click("A5")
+  tab.click("Opens to 90°")
+  expect not tab.is_visible("Front view")
+
+  lens = Camera.facing(:upright, CardSize { width: 148, length: 210 }).lens()
+  corners = [(0.0, 0.0), (148.0, 0.0), (148.0, 210.0), (0.0, 210.0)]
+    .map(((x, y)) => lens.project(vec3(x, y, 0.0)))
+    .map(at => "{at.x.to_fixed(2)} {at.y.to_fixed(2)}")
+  expect tab.attribute(css(`[data-panel="0"] > path:first-of-type`), "d") == "M{corners.join("L")}Z"
+  expect ["width", "height"].map(side => tab.attribute(css("figure .page"), side) else "")
+    == ["148", "210"]
 }

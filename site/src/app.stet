@@ -3,8 +3,10 @@ import widgets/dialog
 import widgets/tabs
 import widgets/toasts
 import ./cards { Card, Choice }
+import ./state/card_store
 import ./state/editor
 import ./state/motion
+import ./state/my_cards
 import ./state/progress
 import ./state/workshop
 import ./views/bench { Bench }
@@ -29,6 +31,12 @@ claim never uses workshop.keep except [
   workshop.undo,
   workshop.redo,
 ]
+
+// Nothing deletes a card unless someone has just agreed to it.
+claim before card_store.delete(_) { dialog.confirm returned true }
+
+// One of someone's own cards is written only when it's added, renamed or changed as above.
+claim never uses card_store.save except [my_cards.add, workshop.rename, workshop.keep]
 
 // The castle opens by itself, to show what the page is for.
 task greet {

@@ -3,7 +3,7 @@
 import vectors { vec3 }
 import ./designs
 import ./named_card { Draft, NamedCard }
-import ./paper/card_size { standard }
+import ./paper/card_size { CardSize, standard }
 import ./paper/design { Design }
 import ./paper/frame { Place }
 import ./paper/goal { Goal, Opening }
@@ -76,6 +76,9 @@ pub fn is_own(card: Card?, design: Design) -> Bool {
 }
 
 pub fn Card.with_design(self, design: Design) -> NamedCard {
+  claim result.draft.size == CardSize { width: 110, length: 160 }
+  claim result.draft.opening == @opening and result.draft.design == design
+
   NamedCard { name: @title, draft: Draft { size: standard, opening: @opening, design } }
 }
 

@@ -1,4 +1,3 @@
-import ./paper/card_size { standard }
 import ./paper/goal { is_reached, overhangs, reach }
 import ./paper/model { Model }
 import ./paper/pose { Pose }

@@ -18,10 +18,25 @@ pub fn name_from(typed: Str) -> Name? { Name.of(unicode.trim(typed)) }
 // The part of a card that's pulled, and that Undo takes back.
 pub data Draft { size: CardSize, opening: Opening, design: Design }
 
+fn Draft.can_be_glued(self) -> Bool { misfit(@design, @size) is none }
+
 // Why a card can't be given a size.
 pub type BadSize = width | length | unglued(CardSize, Misfit)
 
 pub fn Draft.resized(self, width: Int, length: Int) -> Draft fails BadSize {
+  claim succeeds
+    == (60 <= width <= 150
+      and 80 <= length <= 210
+      and misfit(@design, CardSize { width, length }) is none)
+
+  // Every piece keeps all its settings.
+  claim if succeeds {
+    result.size.width == width
+      and result.size.length == length
+      and result.design == @design
+      and result.opening == @opening
+  }
+
   size = CardSize {
     width: Width.of(width) else fail BadSize.width,
     length: Length.of(length) else fail BadSize.length,
@@ -43,6 +58,13 @@ pub fn NamedCard.to_text(self) -> Text { json.encode(self) }
 
 // This is none if the text can't be read, breaks a limit, or has a piece that can't be glued.
 pub fn NamedCard.from_text(text: Str) -> NamedCard? {
+  claim if result is some(card) { json.means(text, card) and card.draft.can_be_glued() }
+
   card = try json.try_decode<NamedCard>(text)
-  if misfit(card.draft.design, card.draft.size) is none { card } else { none }
+  if card.draft.can_be_glued() { card } else { none }
+}
+
+// A card that's saved, in the browser or as a file, opens as exactly that card.
+pub proof fn reads_back(card: NamedCard) {
+  claim if card.draft.can_be_glued() { NamedCard.from_text(card.to_text()) == card }
 }

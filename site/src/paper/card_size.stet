@@ -18,11 +18,11 @@ pub const standard = CardSize { width: 110, length: 160 }
 
 // The usual sizes of card blanks.
 pub table Preset | label: Str | size: CardSize {
-  a6 | "A6" | CardSize { width: 105, length: 148 }
-  us_a2 | "US A2" | CardSize { width: 108, length: 140 }
-  five_by_seven | "5 × 7 in" | CardSize { width: 127, length: 178 }
-  a5 | "A5" | CardSize { width: 148, length: 210 }
-  square | "Square" | CardSize { width: 150, length: 150 }
+  a6             | "A6"       | CardSize { width: 105, length: 148 }
+  us_a2          | "US A2"    | CardSize { width: 108, length: 140 }
+  five_by_seven  | "5 × 7 in" | CardSize { width: 127, length: 178 }
+  a5             | "A5"       | CardSize { width: 148, length: 210 }
+  square         | "Square"   | CardSize { width: 150, length: 150 }
 }
 
 pub fn CardSize.page(self) -> Polygon { rectangle(0.0, 0.0, F64(@width), F64(@length)) }

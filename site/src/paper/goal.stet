@@ -58,12 +58,29 @@ fn is_within(point: Point, size: CardSize, margin: Int) -> Bool {
 // The farthest that any corner is past one edge of the closed card, rounded up to whole
 // millimeters.
 pub fn overhang(model: Model) -> Int {
+  claim result >= 0 and hides_within(model, result)
+  claim result == 0 or not hides_within(model, result - 1)
+
+  // Nobody is told that a piece sticks out by 0 mm.
+  claim (result == 0) == every panel in 0..model.panel_count() {
+    model.outline(panel).all(corner => is_in_closed_card(corner, model.size))
+  }
+
   var margin = 0
-  while not hides_within(model, margin) { margin += 1 }
+  while not hides_within(model, margin) {
+    invariant margin == 0 or not (hides_within(model, 0) or hides_within(model, margin - 1))
+
+    margin += 1
+  }
+
   margin
 }
 
 fn hides_within(model: Model, margin: Int) -> Bool {
+  claim result == every panel in 0..model.panel_count() {
+    model.outline(panel).all(corner => is_within(corner, model.size, margin))
+  }
+
   for panel in 0..model.panel_count() {
     if not model.outline(panel).all(corner => is_within(corner, model.size, margin)) {
       return false

@@ -34,6 +34,9 @@ pub fn is_one_piece(size: CardSize) -> Bool {
 
 // The placements of the base and the cover. A large card's have a sheet each.
 fn pages(size: CardSize) -> List<Placement> {
+  claim result.size == 2 and result[0].sheet == 0
+  claim result[1].sheet == if is_one_piece(size) { 0 } else { 1 }
+
   (width, length, top) = (F64(size.width), F64(size.length), heading_height + gap)
   if is_one_piece(size) {
     spine_start = vec2((sheet_width - length) / 2.0, top + width)

@@ -16,6 +16,12 @@ pub live ids = (@stored.keys() + @unsaved.keys().filter(id => not @stored.has(id
 
 fn key_of(id: Str) -> Text { prefix + id }
 
+// No two cards share a key, and none has the key of the designs on the page's own cards.
+pub proof fn keeps_cards_apart(id: Str, other: Str) {
+  claim id == other or key_of(id) != key_of(other)
+  claim key_of(id) != "one-pull.designs"
+}
+
 fn read_all() -> Map<Text, Text> {
   var texts = Map<Text, Text>()
   for key in Storage.keys(:local) {
@@ -49,6 +55,8 @@ pub fn new_id() -> Text {
 // Returns false, and saves nothing, if another tab has changed or deleted the card, and this one
 // hasn't heard of that yet.
 pub fn save(id: Str, card: NamedCard) -> Bool {
+  claim before Storage.set(_, key, text) { key == key_of(id) and text == card.to_text() }
+
   if Storage.get(:local, key_of(id)) != @stored.get(id) { return false }
   text = card.to_text()
   if Storage.set(:local, key_of(id), text) {
@@ -62,6 +70,8 @@ pub fn save(id: Str, card: NamedCard) -> Bool {
 }
 
 pub fn delete(id: Str) {
+  claim before Storage.set(_, key, _) { key == key_of(id) }
+
   _ = Storage.set(:local, key_of(id), none)
   _ = @stored.swap_remove(id)
   _ = @unsaved.swap_remove(id)

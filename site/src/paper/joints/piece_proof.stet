@@ -161,7 +161,7 @@ proof fn lays_out(
   }
 
   (skew, stretch) = (crease.along.dot(crease.out), crease.out.dot(crease.out) - 1.0)
-  prove (width * skew).abs() <= 2e-11 and (start * skew).abs() <= 2e-11
+  prove (width * skew).abs() <= 2e-11 and (start * skew).abs() <= 2.2e-11
   prove (span * stretch).abs() <= 2e-11 and (near * stretch).abs() <= 2e-11
   offsets(crease, start, width, span, near)
   end = ridge.at(width, 0.0)

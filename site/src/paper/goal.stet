@@ -67,11 +67,7 @@ pub fn overhang(model: Model) -> Int {
   }
 
   var margin = 0
-  while not hides_within(model, margin) {
-    invariant margin == 0 or not (hides_within(model, 0) or hides_within(model, margin - 1))
-
-    margin += 1
-  }
+  while not hides_within(model, margin) { margin += 1 }
 
   margin
 }

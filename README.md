@@ -40,7 +40,7 @@ The rules about paper are proved for a card of any size.
 | Every piece holds on to something. | A piece's crease was there before it. A support is glued exactly when it straddles its crease, and both tabs are found to lie wholly on earlier paper and clear of the other tabs on that face. Nothing is glued to the outside of the card. | The polygon clipping that finds this, what counts as straddling, and that a tab is where its glue line is. |
 | What's judged is what was designed. | A model has its design's pieces, in their order, and no others, on pages of the size that it was given. Each is cut from its support for the crease that it names. A trial judges the model and the goal that it was given. | The shape that's cut, and that the page passes the design and the card that it shows. |
 | A collision freezes the motion. | The card is tried at every quarter of a degree, and the way to each step is searched. A pull stops at the first step where either finds a collision, never passes one, and stops for nothing else. It freezes at an angle where a collision is found, and none is found at any step before that. | Finding the collisions at one angle, so the proofs would still hold if none were ever found. Panels that cut each other are compared with a plainer method, and pleats that only touch with the same pleats eased apart. That the search between two steps misses none, which is compared with finer steps. Coloring the panels. |
-| A design fails if anything sticks out of the closed card, or nothing stands up in the open one. | A design succeeds exactly when it has a piece, no collision is found at any step or on the way to one, every corner of every panel is inside all four edges of the card, some corner of a piece is more than 1 mm from the plane of each page when the card is fully open, and each ring has a tip within 5 mm. The last three allow a millionth of a millimeter for rounding. The distance that the check gives is the first whole number of millimeters that takes in every corner, and is 0 just when nothing sticks out. | Where the corners, the tips and the pages' planes are. Which reason the banner gives. That the checks are all green only for a success, and that the picture shows every piece. |
+| A design fails if anything sticks out of the closed card, or nothing stands up in the open one. | A design succeeds exactly when it has a piece, no collision is found at any step or on the way to one, every corner of every panel is inside all four edges of the card, some corner of a piece is more than 1 mm from the plane of each page when the card is fully open, and each ring has a tip within 5 mm. The last three allow a millionth of a millimeter for rounding. The distance that the check gives is the first whole number of millimeters that takes in every corner, and is 0 just when nothing sticks out. | Where the corners, the tips and the pages' planes are. Which reason the banner gives. Whether a distance takes in a corner, which is compared with a plainer method. That the checks are all green only for a success, and that the picture shows every piece. |
 | Every numbered tab has exactly one matching place. | Only a success has a pattern. It has two tabs for each piece, numbered from 1, and each number is on exactly one place. That place is on the part that the tab is glued to, which is an earlier one. Its outline is the tab's own in the closed card, laid out as that part is, and it's marked as on the back exactly when it's inside a piece. The count of sheets leaves no part off the end. The two pages are laid out on one sheet exactly when the card is at most 116 by 190 mm. | That parts are laid out at full size and the right way up, so that a place faces its tab. That they fit their sheets without overlapping, which lines are cuts and which folds, that every fold is long enough to show as dashed, that no number covers another, and that the sheets show them all. |
 | Show me and Start over never replace your own design unless you agree. | The function that replaces a whole design is only called after a design was found not to be your own, or a question was answered yes. The function that saves a design is reached only through that one, Undo, Redo, the four tools that change one piece, and the two that change the size and the opening. | Which designs are your own, that the one that's looked at is the one on the card, that a yes does replace it, what the dialog says, and what its keys and other tabs do. |
 | Damage to one card's saved design never costs another's. | Once the saved text has been read, a card gets its design exactly when that was readable and can be glued. Putting a design on one card changes nothing that's held for another, readable or not. | Reading and writing the text, which is tried with a slip at every byte of a design, and cut short at every byte. That the card shows its notice. |

@@ -10,6 +10,7 @@ It's a web page of HTML and SVG, written in Stet. Stet's pages are experimental,
 
 - Pick a card along the top: a finished castle, six challenges or two blank cards. Or open one from **My cards**.
 - Add a **box pleat** or a **V-fold**, and choose its crease. Size it by its handles or its sliders. Drag the table to look around, and scroll or pinch to zoom.
+- **Mirror** adds a twin of a piece on the other foot of the piece that it stands on, along with twins of all that stands on it.
 - Press **Pull**, or drag the cover by its gold grip. A collision freezes the card and turns the panels that met red. Panels that stick out of the closed card are orange.
 - The checks say how far pieces stick out, which is the farthest past any one edge, rounded up to whole mm. They also say whether anything stands up. Neither needs a pull.
 - When a pull succeeds, open the **pattern**. It carries the card's name and size, and prints at full size on A4 or Letter. A card up to 116 mm wide and 190 long prints in one piece. A larger one has a sheet for each page, and those are glued inside a folded blank.
@@ -19,9 +20,18 @@ Designs are saved in the browser. Each card keeps its undo history until the pag
 
 If a card's saved design can't be read or glued, that card alone starts over, and says so until you change it. Until then the damaged design stays stored. If the saved text is broken as a whole, each design that's still intact after its card's name is kept, and every other card says that it has started over, since any of them may have had one. The broken text is then kept in the field `wreck` of what's saved. A design under a name that no card has is kept, and never shown.
 
+### Mirror
+
+- Mirror is disabled for a piece on the spine or on an inside fold.
+- A twin has its original's cut, paper and settings, but Base side and Cover side change places. A box pleat's twin is also flipped, and a V-fold's points the same way as its original.
+- What stands on the piece, at any depth, gets a twin on the twin of what it stands on. The two feet change places, and an inside fold stays an inside fold.
+- The twins are glued last, in their originals' order, and take the first free letters. The first is then selected. They're ordinary pieces, with no link to their originals.
+- Mirror adds all of the twins or none, and never changes a piece that's already there. It's one step to undo, is saved at once, and needs a new pull.
+- If the twins would make more than 16 pieces, none is added, and the page says so.
+
 ### My cards
 
-- **My cards** lists them, oldest first. **New card** adds an empty one, and **Copy to my cards** adds one that's like the open card, without its rings.
+- **My cards** lists them, oldest first. **New card** adds an empty one, and **Copy to my cards** adds one that's like the open card, without its rings. The page then says briefly that you're working on a copy.
 - A name is trimmed, and then has 1 to 40 characters. Two cards may share one.
 - A card opens to 90° or 180°. It's 60 to 150 whole mm wide, from spine to edge, and 80 to 210 long. A size that's out of range, or would leave a piece unglued, is refused whole. A change of size or opening leaves the pieces as they are, is one step to undo, and needs a new pull.
 - **Start over** removes only the pieces. **Delete** always asks, and can't be undone. Any tab that shows a deleted card goes to Castle.
@@ -59,6 +69,7 @@ The proofs are about calls that return, and none says what a view draws. Page te
 - Between two steps, a pull looks closer wherever two panels seem to have changed places, down to a thousandth of a degree. It would miss a briefer collision, or a graze that turns back within the step and leaves the panels as they stood. On 180,000 random designs of two to four pieces, it missed none that steps of a hundredth of a degree found.
 - While you work, the card is laid fully open, even if it couldn't get there. A jam on the way shows only when you pull.
 - A change that would take a tab off its paper, or onto another tab, stops short and says why.
+- If any twin can't be glued with exactly its settings, Mirror adds none, and says whose twin it was and why. Too many pieces is said first. Twins that can be glued are added even if they jam or stick out, as any piece is.
 - A name's characters are counted as a reader would, so a flag or a letter with its accents is one. Renaming isn't a step to undo, and needs no new pull. A file whose name field isn't trimmed is refused.
 - An empty card fails "Stands up".
 - Each of my cards has its own key in the browser's storage, which holds some 1,500 full cards. If that's full, work goes on, and the card says that it isn't saved.

@@ -20,6 +20,12 @@ pub fn spine(size: CardSize) -> Crease {
 // Why a support can't be glued where it is.
 pub type Misfit = off_crease(id: Id) | off_paper(id: Id) | tabs_overlap(id: Id, other: Id)
 
+pub fn Misfit.id(self) -> Id {
+  match self {
+    :off_crease(id) | :off_paper(id) | :tabs_overlap(id, _) => id
+  }
+}
+
 pub type Model {
   pub readonly size: CardSize,
   pub readonly page: Polygon,

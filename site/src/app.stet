@@ -19,12 +19,13 @@ import ./views/stage { Stage }
 // Nothing on the page replaces someone's own design unless they've just agreed to it.
 claim before editor.replace_all(_) { cards.is_own returned false or dialog.confirm returned true }
 
-// Every other change is to one piece, the size or the opening, or is a step of Undo or Redo.
+// Every other change is to one piece, the size or the opening, or is Mirror, Undo or Redo.
 claim never uses workshop.keep except [
   editor.replace_all,
   editor.place,
   editor.turn,
   editor.restyle,
+  editor.mirror,
   editor.remove,
   workshop.resize,
   workshop.open_to,

@@ -5,8 +5,9 @@ import ./paper/collision { Crossing }
 import ./paper/design { Design }
 import ./paper/frame { Place }
 import ./paper/goal { Opening, overhang }
+import ./paper/mirror { Refusal }
 import ./paper/model { Misfit, Model, base }
-import ./paper/support { Seat, letter }
+import ./paper/support { Seat, letter, max_supports }
 import ./paper/trial { Step, degrees, last_step }
 
 // A page of the card, or the letter of the piece that a panel is half of.
@@ -59,6 +60,20 @@ pub fn misfit(misfit: Misfit) -> Text {
     :off_crease(id) => "{letter(id)} would run past the end of its crease."
     :off_paper(id) => "One of {letter(id)}'s glue tabs would hang off the paper."
     :tabs_overlap(id, other) => "The glue tabs of {letter(other)} and {letter(id)} would overlap."
+  }
+}
+
+pub const full_card = "A card holds {max_supports} pieces at most."
+
+// A twin that wasn't added has no letter, so it's known by its original's.
+pub fn no_twins(why: Refusal) -> Text {
+  match why {
+    :not_on_a_foot => "Only a piece on another's foot can be mirrored."
+    :too_many => full_card
+    :unglued(id, :off_crease(_)) => "{letter(id)}'s twin would run past the end of its crease."
+    :unglued(id, :off_paper(_)) => "A glue tab of {letter(id)}'s twin would hang off the paper."
+    :unglued(id, :tabs_overlap(_, other)) =>
+      "The glue tabs of {letter(id)}'s twin and of {letter(other)} would overlap."
   }
 }
 

@@ -5,6 +5,7 @@ import ../cards { is_own, usual_cut }
 import ../named_card { Draft }
 import ../paper/design { Design }
 import ../paper/fitting
+import ../paper/mirror { mirrored }
 import ../paper/support { Dial, Id, Kind, Seat, Support, letter }
 import ../wording
 import ./motion
@@ -87,6 +88,19 @@ pub fn restyle(changed: Support) {
   design.replace(changed)
   if fitting.misfit(design, workshop.size) is some(why) { return refuse(wording.misfit(why)) }
   workshop.change(design)
+}
+
+pub fn mirror() {
+  support = @selected else return
+  first_twin = workshop.design.supports.size
+  whole = mirrored(workshop.design, workshop.size, support) catch why {
+    return refuse(wording.no_twins(why))
+  }
+
+  workshop.change(whole)
+
+  // The change is dropped if another tab turns out to have changed the card first.
+  if workshop.design == whole { select(whole.supports[first_twin].id) }
 }
 
 pub fn remove() {

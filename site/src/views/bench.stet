@@ -3,7 +3,7 @@ import icons { Icon }
 import extra/tree_view
 import ../cards { first_design, solution }
 import ../paper/design { Design }
-import ../paper/support { Id, Kind, Seat, letter, max_supports }
+import ../paper/support { Id, Kind, Seat, letter }
 import ../state/editor
 import ../state/workshop
 import ../wording
@@ -15,7 +15,7 @@ pub view Bench() {
       for kind in Kind.all { <Adder kind={kind}/> }
     </div>
     if not editor.has_room() {
-      <p class="hint">"A card holds {max_supports} pieces at most."</p>
+      <p class="hint">{wording.full_card}</p>
     }
     if editor.placing is not none {
       <Creases/>

@@ -65,6 +65,10 @@ pub view Help() {
         "Each piece has three creases of its own, at its two feet and inside its fold. Build on those, and the pull passes up through every layer."
       </p>
       <p>
+        <strong>"Mirror"</strong>
+        " gives a piece on one foot a twin on the other, along with all that stands on it. Twins are ordinary pieces, so changing one leaves its original alone."
+      </p>
+      <p>
         "A design succeeds if it opens without a jam, hides inside the closed card, has something that stands up, and brings a tip within {reach.to_fixed(0)} mm of the middle of every ring. Panels that collide turn red, and those that stick out turn orange."
       </p>
       <p>

@@ -1,7 +1,9 @@
 .inspector { display: grid; gap: 0.5rem; padding-top: 0.6rem; border-top: 1px solid var(--border); }
 
-header { display: flex; align-items: center; }
-h3 { flex: 1; margin: 0; font-size: 1.05rem; }
+/* Where the name and the tools don't fit on one line, the tools go below it together. */
+header { display: flex; flex-wrap: wrap; align-items: center; }
+h3 { flex: 1 0 auto; margin: 0; font-size: 1.05rem; }
+.tools { display: flex; }
 
 .segmented { display: flex; }
 .segmented button { flex: 1; }

@@ -1,6 +1,7 @@
 // The settings of the piece that's in hand.
 import icons { Icon }
 import ../drawing/paint
+import ../paper/mirror { can_mirror }
 import ../paper/support { Color, Cut, Dial, Kind, Support, letter, limits }
 import ../state/editor
 import ../state/workshop
@@ -23,16 +24,21 @@ pub view Inspector(support: Support) {
   <div class="inspector" role="group" aria-label="Piece {letter(support.id)}">
     <header>
       <h3>"{support.cut.kind.label} {letter(support.id)}"</h3>
-      <button
-        class="small ghost"
-        on.click={editor.restyle(Support { ..support, is_flipped: not support.is_flipped })}
-      >
-        <Icon name={icons.arrow_left_right}/>
-        "Flip"
-      </button>
-      <button class="small ghost" on.click={editor.remove()}>
-        <Icon name={icons.trash}/>"Remove"
-      </button>
+      <div class="tools">
+        <button
+          class="small ghost"
+          on.click={editor.restyle(Support { ..support, is_flipped: not support.is_flipped })}
+        >
+          <Icon name={icons.arrow_left_right}/>
+          "Flip"
+        </button>
+        <button class="small ghost" disabled={not can_mirror(support)} on.click={editor.mirror()}>
+          <Icon name={icons.flip_vertical_2}/>"Mirror"
+        </button>
+        <button class="small ghost" on.click={editor.remove()}>
+          <Icon name={icons.trash}/>"Remove"
+        </button>
+      </div>
     </header>
     <div class="segmented" role="group" aria-label="Cut">
       for cut in Cut.all.filter(it => it.kind == support.cut.kind) {

@@ -1,0 +1,233 @@
+import test_tabs { BrowserTab, css, open_tab }
+import ../designs { castle }
+import ../named_card { NamedCard }
+import ../paper/samples { box }
+import ../state/card_store
+import ./helpers { new_card, open_design, piece_count, verdict }
+
+with test_tabs
+
+const full = "A card holds 16 pieces at most."
+
+// Picks a piece from the list, which draws only the rows that are near the screen.
+fn pick(tab: BrowserTab, name: Str) {
+  tab.press_in(css("[role=tree]"), "home")
+  for _ in 0..16 {
+    tab.press("enter")
+    if tab.name_of(css(".inspector")) == "Piece {name}" { return }
+    tab.press("down")
+  }
+
+  panic("there's no piece {name}")
+}
+
+fn act_on(tab: BrowserTab, name: Str, tool: Str) {
+  pick(tab, name)
+  tab.click(tool)
+}
+
+// The selected piece's row in the list, its paper and its sliders.
+fn selected(tab: BrowserTab) -> Text {
+  row = tab.texts(css(`[role=treeitem][aria-selected="true"]`)).join("")
+  paper = tab.name_of(css(`.swatch[aria-pressed="true"]`))
+  dials = tab.texts(css(".amount")).map(amount => amount.replace(" mm", "").replace("°", ""))
+  "{row}, {paper}: {dials.join(" ")}"
+}
+
+fn notice(tab: BrowserTab) -> Text { tab.texts(css(".notice")).join("") }
+
+// The pieces on the card, as its file has them.
+fn pieces(tab: BrowserTab) -> List<Support> {
+  tab.click("Save as file")
+  text = tab.downloads().last()?.text() else panic("nothing was downloaded")
+  NamedCard.from_text(text)?.draft.design.supports else panic("the file can't be read")
+}
+
+test "Mirror finishes the gatehouse" {
+  tab = open_tab("/")
+  for button in ["Gatehouse", "Show me"] { tab.click(button) }
+  act_on(tab, "C", "Remove")
+  expect tab.is_enabled("Show me")
+  act_on(tab, "B", "Mirror")
+  expect selected(tab) == "C · House cover-side foot, gold paper: 52 34 24 0 30 16"
+  expect tab.is_disabled("Show me")
+  expect verdict(tab) == "It rises!" and tab.count(css(".target.reached")) == 3
+}
+
+test "Mirror takes along what stands on a piece, needs a new pull, and is one step to undo" {
+  tab = open_tab("/")
+  act_on(tab, "C", "Remove")
+  pick(tab, "B")
+  expect verdict(tab) == "It rises!" and tab.is_enabled("Printable pattern")
+  tab.click("Mirror")
+  expect tab.is_disabled("Printable pattern")
+  expect selected(tab) == "C · House cover-side foot, lilac paper: 62 27 18 0 30 13"
+  pick(tab, "E")
+  expect selected(tab) == "E · Rampart cover-side foot, gold paper: 15 11 10 0 20 3"
+
+  expect verdict(tab) == "It rises!"
+  tab.click("Printable pattern")
+  expect tab.texts(css(".instructions ol li"))[7..] == [
+    "House C: tab 15 onto A, and tab 16 onto the cover.",
+    "Rampart E: tab 17 onto C, and tab 18 onto the cover.",
+  ]
+
+  tab.click("Close")
+  tab.click("Undo")
+  expect pieces(tab) == castle().without(2).supports and piece_count(tab) == 7
+  tab.click("Redo")
+  expect piece_count(tab) == 9
+  tab.reload()
+  expect piece_count(tab) == 9
+}
+
+test "a twin goes from the cover's side to the base's too, and has no link to its original" {
+  tab = open_tab("/")
+  act_on(tab, "G", "Remove")
+  act_on(tab, "H", "Mirror")
+  expect selected(tab) == "G · House base-side foot, sky paper: 45 18 56 0 20 14"
+  twin = pieces(tab)[8]
+  expect twin.seat == :on(5, :base_foot) and not twin.is_flipped
+
+  tab.type("Width", "16")
+  pick(tab, "H")
+  expect tab.value("Width") == "20"
+  tab.click("Remove")
+  pick(tab, "G")
+  expect tab.value("Width") == "16" and piece_count(tab) == 8
+}
+
+fn set_dials(tab: BrowserTab, dials: [(Str, Str)]) {
+  for (dial, value) in dials { tab.type(dial, value) }
+}
+
+test "a V-fold is mirrored with what's in its fold, and only a piece on a foot can be" {
+  set_time_limit(120s)
+  tab = open_tab("/")
+  new_card(tab)
+  for button in ["A5", "Add a V-fold"] { tab.click(button) }
+  set_dials(tab, [("Position", "100"), ("Base side", "60"), ("Cover side", "60")])
+  set_dials(tab, [("Width", "80"), ("Height", "70")])
+  for button in ["Add a V-fold", "A's base-side foot", "Peak"] { tab.click(button) }
+  set_dials(tab, [("Width", "30"), ("Height", "40"), ("Base side", "50"), ("Cover side", "45")])
+  set_dials(tab, [("Lean", "-10"), ("Position", "55")])
+  if pieces(tab)[1].is_flipped { tab.click("Flip") }
+  for button in ["Add a Box pleat", "B's inside fold", "Block"] { tab.click(button) }
+  set_dials(tab, [("Width", "12"), ("Base side", "8"), ("Cover side", "10")])
+  set_dials(tab, [("Slack", "0"), ("Position", "20")])
+  if pieces(tab)[2].is_flipped { tab.click("Flip") }
+
+  act_on(tab, "B", "Mirror")
+  expect selected(tab) == "D · Peak cover-side foot, lilac paper: 55 45 50 -10 30 40"
+  pick(tab, "E")
+  expect selected(tab) == "E · Block inside fold, sky paper: 20 10 8 0 12"
+  expect pieces(tab).map(piece => piece.is_flipped) == [false, false, false, false, true]
+  expect verdict(tab) == "It rises!"
+
+  disabled = ["A", "B", "C", "D", "E"].filter(name => {
+    pick(tab, name)
+    tab.is_disabled("Mirror")
+  })
+
+  expect disabled == ["A", "C", "E"]
+}
+
+test "twins may make 16 pieces, and no more" {
+  set_time_limit(120s)
+  tab = open_tab("/")
+  for button in ["Copy to my cards", "A5"] { tab.click(button) }
+  act_on(tab, "C", "Remove")
+  for _ in 0..8 {
+    for button in ["Add a Box pleat", "The spine"] { tab.click(button) }
+    set_dials(tab, [("Width", "12"), ("Base side", "8"), ("Cover side", "8")])
+  }
+
+  before = pieces(tab)
+  expect before.size == 15 and not tab.is_visible(full)
+  act_on(tab, "B", "Mirror")
+  expect notice(tab) == full and pieces(tab) == before and tab.texts(css("h3")) == ["Box pleat B"]
+
+  act_on(tab, "Q", "Remove")
+  act_on(tab, "B", "Mirror")
+  expect notice(tab) == "" and piece_count(tab) == 16 and tab.texts(css("h3")) == ["Box pleat Q"]
+  tab.click("Mirror")
+  expect notice(tab) == full and piece_count(tab) == 16
+}
+
+test "twins that can't be glued aren't added, and cost neither the pull nor a step of Undo" {
+  tab = open_tab("/")
+  pick(tab, "B")
+  expect verdict(tab) == "It rises!"
+  tab.click("Mirror")
+  expect notice(tab) == "The glue tabs of B's twin and of C would overlap."
+  expect pieces(tab) == castle().supports and tab.texts(css("h3")) == ["Box pleat B"]
+  expect tab.is_enabled("Printable pattern") and tab.is_disabled("Undo")
+  tab.close()
+
+  other =
+    open_design(:blank_flat, [box(0, :spine, 80, 20, 50), box(1, :on(0, :base_foot), 15, 20, 30)])
+  act_on(other, "B", "Mirror")
+  expect notice(other) == "A glue tab of B's twin would hang off the paper."
+  expect piece_count(other) == 2
+}
+
+test "another tab sees the twins at once, and can't add them again" {
+  tab = open_tab("/")
+  if each(false, true) { tab.click("Copy to my cards") }
+  act_on(tab, "C", "Remove")
+  other = open_tab("/")
+  for both in [tab, other] { pick(both, "B") }
+  for both in [tab, other] { both.click("Mirror") }
+  expect notice(other) == "The glue tabs of B's twin and of C would overlap."
+  expect piece_count(tab) == 9 and pieces(other) == pieces(tab)
+}
+
+test "Mirror gives way to a change that this tab hadn't heard of" {
+  tab = open_tab("/")
+  tab.click("Copy to my cards")
+  key = tab.stored_keys(:local).first_where(it => it.starts_with(card_store.prefix)) else ""
+  whole_castle = tab.stored(:local, key)
+  act_on(tab, "C", "Remove")
+  pick(tab, "B")
+  tab.store(:local, key, whole_castle, is_heard: false)
+  tab.click("Mirror")
+  expect pieces(tab) == castle().supports and tab.texts(css("h3")) == ["Box pleat B"]
+}
+
+test "a piece's name and its three tools are all in view, and none covers another" {
+  (width, height) = each((390, 800), (1024, 700))
+  tab = open_tab("/")
+  tab.resize(width, height)
+  tab.click("B · House base-side foot")
+
+  // A narrow page has to be scrolled to the piece's settings, and a wide one doesn't.
+  if width == 390 { tab.hover("Position") }
+  boxes = tab.bounding_boxes(css(".inspector h3, .tools button"))
+  expect tab.texts(css(".tools button")) == ["Flip", "Mirror", "Remove"]
+  for i, it in boxes {
+    expect 0.0 <= it.x and it.x + it.width <= F64(width)
+    expect 0.0 <= it.y and it.y + it.height <= F64(height)
+    expect not (boxes[..i] + [tab.bounding_box(css(".stage"))]).any(other => other.overlaps(it))
+  }
+
+  // The name keeps to one line.
+  expect boxes[0].height < 30.0 and not tab.overflows_horizontally(css(".bench"))
+}
+
+test "Mirror can be reached and pressed by the keys alone" {
+  tab = open_tab("/")
+  act_on(tab, "C", "Remove")
+  tab.focus("Add a V-fold")
+  for key in ["tab", "home", "down", "enter", "tab", "tab"] { tab.press(key) }
+  expect tab.is_focused("Mirror")
+  tab.press(each("enter", "space"))
+  expect piece_count(tab) == 9 and tab.texts(css("h3")) == ["Box pleat C"]
+  tab.press("ctrl+z")
+  expect piece_count(tab) == 7
+}
+
+test "the guide says what Mirror does" {
+  tab = open_tab("/")
+  tab.press("?")
+  expect tab.has_text(css(".guide"), "Mirror gives a piece on one foot a twin on the other")
+}

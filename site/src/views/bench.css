@@ -22,7 +22,7 @@
 
 .pieces { flex: 0 1 auto; min-height: 4rem; }
 
-.notice { margin: 0; min-height: 2.7em; font-size: 0.9rem; color: light-dark(#9a4a00, #ffb878); }
+.notice { margin: 0; scroll-margin-block: 0.5rem; min-height: 2.7em; font-size: 0.9rem; color: light-dark(#9a4a00, #ffb878); }
 
 footer { display: flex; align-items: center; margin-top: auto; }
 .end { margin-inline-start: auto; }

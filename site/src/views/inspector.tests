@@ -214,6 +214,17 @@ test "a piece's name and its three tools are all in view, and none covers anothe
   expect boxes[0].height < 30.0 and not tab.overflows_horizontally(css(".bench"))
 }
 
+test "a refusal is brought into view on a small screen" {
+  (width, height) = each((390, 800), (1024, 560))
+  tab = open_tab("/")
+  tab.resize(width, height)
+  act_on(tab, "B", "Mirror")
+  shown = tab.bounding_box(css(".notice"))
+  expect notice(tab) == "The glue tabs of B's twin and of C would overlap."
+  expect shown.y + shown.height <= F64(height)
+    and not shown.overlaps(tab.bounding_box(css(".stage")))
+}
+
 test "Mirror can be reached and pressed by the keys alone" {
   tab = open_tab("/")
   act_on(tab, "C", "Remove")

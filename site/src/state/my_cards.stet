@@ -1,6 +1,7 @@
 // The things that can be done to a card as a whole.
 import browser
 import widgets/dialog
+import widgets/toasts
 import ../named_card { NamedCard }
 import ../wording
 import ./card_store
@@ -11,6 +12,12 @@ pub fn add(card: NamedCard) {
   workshop.read_again()
   id = card_store.new_id()
   if card_store.save(id, card) { workshop.open(:mine(id)) }
+}
+
+// A copy looks just like its original, so the page says that something has happened.
+pub fn copy_open_card() {
+  add(workshop.shown)
+  toasts.show("You're now working on a copy.")
 }
 
 pub fn save_as_file() {

@@ -55,7 +55,7 @@ pub view Report() {
         <Icon name={icons.scissors}/>
         "Printable pattern"
       </button>
-      <button class="small ghost" on.click={my_cards.add(workshop.shown)}>
+      <button class="small ghost" on.click={my_cards.copy_open_card()}>
         <Icon name={icons.copy_plus}/>"Copy to my cards"
       </button>
       <button class="small ghost" on.click={my_cards.save_as_file()}>

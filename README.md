@@ -52,8 +52,9 @@ The rules about paper are proved for a card of any size.
 | A collision freezes the motion. | The card is tried at every quarter of a degree, and the way to each step is searched. A pull stops at the first step where either finds a collision, never passes one, and stops for nothing else. It freezes at an angle where a collision is found, and none is found at any step before that. | Finding the collisions at one angle, so the proofs would still hold if none were ever found. Panels that cut each other are compared with a plainer method, and pleats that only touch with the same pleats eased apart. That the search between two steps misses none, which is compared with finer steps. Coloring the panels. |
 | A design fails if anything sticks out of the closed card, or nothing stands up in the open one. | A design succeeds exactly when it has a piece, no collision is found at any step or on the way to one, every corner of every panel is inside all four edges of the card, some corner of a piece is more than 1 mm from the plane of each page when the card is fully open, and each ring has a tip within 5 mm. The last three allow a millionth of a millimeter for rounding. The distance that the check gives is the first whole number of millimeters that takes in every corner, and is 0 just when nothing sticks out. | Where the corners, the tips and the pages' planes are. Which reason the banner gives. Whether a distance takes in a corner, which is compared with a plainer method. That the checks are all green only for a success, and that the picture shows every piece. |
 | Every numbered tab has exactly one matching place. | Only a success has a pattern. It has two tabs for each piece, numbered from 1, and each number is on exactly one place. That place is on the part that the tab is glued to, which is an earlier one. Its outline is the tab's own in the closed card, laid out as that part is, and it's marked as on the back exactly when it's inside a piece. The count of sheets leaves no part off the end. The two pages are laid out on one sheet exactly when the card is at most 116 by 190 mm. | That parts are laid out at full size and the right way up, so that a place faces its tab. That they fit their sheets without overlapping, which lines are cuts and which folds, that every fold is long enough to show as dashed, that no number covers another, and that the sheets show them all. |
-| Show me and Start over never replace your own design unless you agree. | The function that replaces a whole design is only called after a design was found not to be your own, or a question was answered yes. The function that saves a design is reached only through that one, Undo, Redo, the four tools that change one piece, and the two that change the size and the opening. | Which designs are your own, that the one that's looked at is the one on the card, that a yes does replace it, what the dialog says, and what its keys and other tabs do. |
+| Show me and Start over never replace your own design unless you agree. | The function that replaces a whole design is only called after a design was found not to be your own, or a question was answered yes. The function that saves a design is reached only through that one, Undo, Redo, Mirror, the four tools that change one piece, and the two that change the size and the opening. | Which designs are your own, that the one that's looked at is the one on the card, that a yes does replace it, what the dialog says, and what its keys and other tabs do. |
 | Damage to one card's saved design never costs another's. | Once the saved text has been read, a card gets its design exactly when that was readable and can be glued. Putting a design on one card changes nothing that's held for another, readable or not. | Reading and writing the text, which is tried with a slip at every byte of a design, and cut short at every byte. That the card shows its notice. |
+| Mirror adds all of the twins or none, and never changes a piece that's already there. | The design that Mirror gives has the old pieces as they were, and then one twin for the piece and for each that stands on it at any depth, in their order, and no others. Each twin has exactly the settings, crease and letter given above, and the whole design is found to glue. It's refused only if the piece isn't on a foot, the twins would make more than 16 pieces, or the design with them is found not to glue. | That the page saves that design, as one step to undo, selects the first twin and needs a new pull. Which twin a refusal names. That the free letters never run out below 16 pieces. That twins on an even piece across the spine open as mirror images of their originals, which is tried for their tips on random designs. |
 | A size is taken or refused whole. | A size is taken exactly when it's in range and the design is found to glue at it. The pieces and the opening are then unchanged. The nine cards that come with the page are 110 by 160 mm. | That the page passes what was typed, and which piece a refusal names. That it's one step to undo, and needs a new pull. That the whole card is in view, which is tried at every size. |
 | One of my cards never changes another. | Saving or deleting a card writes only to that card's key. No two ids have the same key, and none has that of the nine cards' designs. A card is deleted only after a question was answered yes. | That the page passes the right id, and that a new id is free. What two tabs see, which is compared with a plain list. That the question was about that card, and that an unreadable card stays stored. |
 | A card that's saved as a file opens as exactly that card. | The text that's written for any card that can be glued reads back as that card. A text gives a card only if it spells that card, within every limit, and the card is found to glue. | Downloading, choosing and reading the file, and adding its card to the list. |
@@ -69,7 +70,7 @@ The proofs are about calls that return, and none says what a view draws. Page te
 - Between two steps, a pull looks closer wherever two panels seem to have changed places, down to a thousandth of a degree. It would miss a briefer collision, or a graze that turns back within the step and leaves the panels as they stood. On 180,000 random designs of two to four pieces, it missed none that steps of a hundredth of a degree found.
 - While you work, the card is laid fully open, even if it couldn't get there. A jam on the way shows only when you pull.
 - A change that would take a tab off its paper, or onto another tab, stops short and says why.
-- If any twin can't be glued with exactly its settings, Mirror adds none, and says whose twin it was and why. Too many pieces is said first. Twins that can be glued are added even if they jam or stick out, as any piece is.
+- If any twin can't be glued with exactly its settings, Mirror adds none, and says whose twin it was and why, scrolling to that if it's out of sight. Too many pieces is said first. Twins that can be glued are added even if they jam or stick out, as any piece is.
 - A name's characters are counted as a reader would, so a flag or a letter with its accents is one. Renaming isn't a step to undo, and needs no new pull. A file whose name field isn't trimmed is refused.
 - An empty card fails "Stands up".
 - Each of my cards has its own key in the browser's storage, which holds some 1,500 full cards. If that's full, work goes on, and the card says that it isn't saved.
@@ -85,6 +86,7 @@ It's in site/src.
 - **paper/** has the rules and their claims, with no page in them. Start at piece.stet and linkage.stet. Every point is kept where it lies in the closed card, so that opening it only ever turns a panel about its glue line.
 - **paper/collision.stet** finds the panels that cut each other, and seam.stet and tangle.stet find those that cross at a crease.
 - **paper/joints/** has only the proof that edges stay joined, and none of it runs on the page. It goes from the formula (linkage), through one hinge and one ridge (hinge, joint), to how a piece is cut (piece) and a whole pose (pose).
+- **paper/mirror.stet** works out a piece's twins.
 - **portfolio.stet** reads and writes the nine cards' saved designs.
 - **named_card.stet** is one of my cards, as it's stored or in a file, and state/card_store.stet stores them.
 - **drawing/** turns a pose into SVG paths, from back to front.

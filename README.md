@@ -41,25 +41,29 @@ If a card's saved design can't be read or glued, that card alone starts over, an
 
 ## The rules, and how far they're checked
 
-The rules about paper are proved for a card of any size.
+**"It rises!" isn't a proof that a card will open.** Finding collisions is only tested, and one kind is known to be missed: two parallel panels that meet face to face can pass right through each other. REVIEWS.md has an example.
+
+The proofs cover every size of card that's allowed. They share these gaps:
+
+- They're about what's worked out, and not what's shown. That the page passes in the card and the numbers that you see, and draws and words the answers rightly, is only tested.
+- They take the shapes as given. Each piece's outline, where its tabs and tip are, and whether one shape covers or overlaps another are only tested.
+- They don't rule out the page stopping with an error in place of an answer.
 
 | Rule | Proved | Only tested |
 |-|-|-|
-| Panels stay rigid. | A panel is one flat outline, placed by axes that are checked on every call to be square and of unit length. For any two points within 500 mm of the closed card's corner, such axes keep the square of their distance to 0.001 mm², and so the distance to 0.04 mm. | That the page draws each panel by its axes. |
-| Glued edges stay joined at every angle shown. | Checked on every call: no pose is returned unless the ends of every glue line and ridge meet within 0.001 mm. It's also proved without that check, at any angle and for both kinds of support, that a *well cut* piece's frames keep its glue lines that close, and its ridge too unless it's on an inside fold. Well cut means that it's within 500 mm of the card's corner, and its glue lines and ridge lie at the angles and distances that its linkage supposes. A pleat within that distance is proved well cut, if its crease's axes are square. | That V-folds are well cut, which is tried for every combination of their three angles on the spine, and on random designs of up to 16 pieces. Those designs are also all that shows that creases' axes are square, that a ridge on an inside fold passes the check, that an outline's corners are on its glue line and ridge, and that no other check on a pose ever fails. |
-| Every piece holds on to something. | A piece's crease was there before it. A support is glued exactly when it straddles its crease, and both tabs are found to lie wholly on earlier paper and clear of the other tabs on that face. Nothing is glued to the outside of the card. | The polygon clipping that finds this, what counts as straddling, and that a tab is where its glue line is. |
-| What's judged is what was designed. | A model has its design's pieces, in their order, and no others, on pages of the size that it was given. Each is cut from its support for the crease that it names. A trial judges the model and the goal that it was given. | The shape that's cut, and that the page passes the design and the card that it shows. |
-| A collision freezes the motion. | The card is tried at every quarter of a degree, and the way to each step is searched. A pull stops at the first step where either finds a collision, never passes one, and stops for nothing else. It freezes at an angle where a collision is found, and none is found at any step before that. | Finding the collisions at one angle, so the proofs would still hold if none were ever found. Panels that cut each other are compared with a plainer method, and pleats that only touch with the same pleats eased apart. That the search between two steps misses none, which is compared with finer steps. Coloring the panels. |
-| A design fails if anything sticks out of the closed card, or nothing stands up in the open one. | A design succeeds exactly when it has a piece, no collision is found at any step or on the way to one, every corner of every panel is inside all four edges of the card, some corner of a piece is more than 1 mm from the plane of each page when the card is fully open, and each ring has a tip within 5 mm. The last three allow a millionth of a millimeter for rounding. The distance that the check gives is the first whole number of millimeters that takes in every corner, and is 0 just when nothing sticks out. | Where the corners, the tips and the pages' planes are. Which reason the banner gives. Whether a distance takes in a corner, which is compared with a plainer method. That the checks are all green only for a success, and that the picture shows every piece. |
-| Every numbered tab has exactly one matching place. | Only a success has a pattern. It has two tabs for each piece, numbered from 1, and each number is on exactly one place. That place is on the part that the tab is glued to, which is an earlier one. Its outline is the tab's own in the closed card, laid out as that part is, and it's marked as on the back exactly when it's inside a piece. The count of sheets leaves no part off the end. The two pages are laid out on one sheet exactly when the card is at most 116 by 190 mm. | That parts are laid out at full size and the right way up, so that a place faces its tab. That they fit their sheets without overlapping, which lines are cuts and which folds, that every fold is long enough to show as dashed, that no number covers another, and that the sheets show them all. |
-| Show me and Start over never replace your own design unless you agree. | The function that replaces a whole design is only called after a design was found not to be your own, or a question was answered yes. The function that saves a design is reached only through that one, Undo, Redo, Mirror, the four tools that change one piece, and the two that change the size and the opening. | Which designs are your own, that the one that's looked at is the one on the card, that a yes does replace it, what the dialog says, and what its keys and other tabs do. |
-| Damage to one card's saved design never costs another's. | Once the saved text has been read, a card gets its design exactly when that was readable and can be glued. Putting a design on one card changes nothing that's held for another, readable or not. | Reading and writing the text, which is tried with a slip at every byte of a design, and cut short at every byte. That the card shows its notice. |
-| Mirror adds all of the twins or none, and never changes a piece that's already there. | The design that Mirror gives has the old pieces as they were, and then one twin for the piece and for each that stands on it at any depth, in their order, and no others. Each twin has exactly the settings, crease and letter given above, and the whole design is found to glue. It's refused only if the piece isn't on a foot, the twins would make more than 16 pieces, or the design with them is found not to glue. | That the page saves that design, as one step to undo, selects the first twin and needs a new pull. Which twin a refusal names. That the free letters never run out below 16 pieces. That twins on an even piece across the spine open as mirror images of their originals, which is tried for their tips on random designs. |
-| A size is taken or refused whole. | A size is taken exactly when it's in range and the design is found to glue at it. The pieces and the opening are then unchanged. The nine cards that come with the page are 110 by 160 mm. | That the page passes what was typed, and which piece a refusal names. That it's one step to undo, and needs a new pull. That the whole card is in view, which is tried at every size. |
-| One of my cards never changes another. | Saving or deleting a card writes only to that card's key. No two ids have the same key, and none has that of the nine cards' designs. A card is deleted only after a question was answered yes. | That the page passes the right id, and that a new id is free. What two tabs see, which is compared with a plain list. That the question was about that card, and that an unreadable card stays stored. |
-| A card that's saved as a file opens as exactly that card. | The text that's written for any card that can be glued reads back as that card. A text gives a card only if it spells that card, within every limit, and the card is found to glue. | Downloading, choosing and reading the file, and adding its card to the list. |
-
-The proofs are about calls that return, and none says what a view draws. Page tests cover the controls, saving, undo and printing. They read back the figures and drawings, including half-open cards, the crease that's picked out, the 50 mm bar, and the places on a piece's back with their dotted edges. Nothing tests the page breaks between sheets.
+| Panels stay rigid. | It's checked on every call that no panel is stretched or skewed. It's proved that a panel that passes keeps all its distances to 0.04 mm, within 500 mm of the card's corner. | That no design fails the check. |
+| Glued edges stay joined at every angle shown. | It's checked on every call that both ends of every glue line and ridge meet within 0.001 mm. It's proved that a piece passes at any angle if it's cut accurately and lies within 500 mm of the card's corner, apart from the ridge of a piece on an inside fold. A pleat is proved to be cut accurately, if its crease is laid out accurately. | That V-folds and creases are accurate, and that the ridge of a piece on an inside fold passes. That an outline's corners are on its glue line and ridge. These are tried on random designs, and V-folds at every combination of their angles on the spine. |
+| Every piece holds on to something. | A piece's crease was there before it. It's glued exactly when it straddles that crease, and both tabs are found to lie wholly on earlier paper, clear of the other tabs on that face. Nothing is glued to the outside of the card. | What counts as straddling. |
+| What's judged is what was designed. | The card that's pulled has the design's pieces and no others, in their order and each on its own crease. It has the size, opening and rings that were given. | Just the gaps above. |
+| A collision freezes the motion. | A pull looks for a collision at every quarter of a degree, and on the way to each. It freezes in the first quarter where it finds one, at an angle where it found one, and stops early for nothing else. | That collisions are found at all, and that those found are real. The proofs would still hold if none were ever found. |
+| A design fails if anything sticks out of the closed card, or nothing stands up in the open one. | A design succeeds exactly when no collision is found, every corner is inside the closed card, some corner of a piece stands more than 1 mm off the planes of both open pages, and each ring has a tip within 5 mm. Each limit allows a millionth of a millimeter for rounding. How far pieces stick out is rounded up to whole mm, and is 0 just when nothing does. | Measuring how far a corner sticks out. Which reason the banner gives, and that the checks are all green only for a success. |
+| Every numbered tab has exactly one matching place. | Only a success has a pattern. Each piece has two tabs, numbered from 1, and each number is on exactly one place. That place is on the earlier part that the tab is glued to, just where the tab lies in the closed card. It's marked as on the back exactly when it's inside a piece. The count of sheets leaves no part out, and the two pages share a sheet exactly when the card is at most 116 by 190 mm. | That parts are at full size and the right way up, so that a place faces its tab. That they fit their sheets without overlapping. Which lines are cuts and which are folds, and that every number can be read. Nothing tests the page breaks between sheets. |
+| Show me and Start over never replace your own design unless you agree. | A whole design is replaced only after a design was found not to be your own, or a question was answered yes. Otherwise a card is saved only when it's added or renamed, or by the tools for one piece, Mirror, Undo, Redo, or a change of size or opening. | Which designs are your own, and that the question is about the one on the card. That a yes does replace it, and what other tabs do meanwhile. |
+| Damage to one card's saved design never costs another's. | On the nine cards that come with the page, a card gets its design exactly when that was read and can be glued. Putting a design on one card changes nothing that's held for another, readable or not. | Reading the designs out of damaged text, and writing them back. That's tried with a slip at every byte of a design, and with the text cut short at every byte. |
+| Mirror adds all of the twins or none, and never changes a piece that's already there. | Mirror keeps the old pieces as they were. It adds one twin for the piece and one for each that stands on it at any depth, in order, and no others. Each has exactly the settings, crease and letter given above, and the whole design is found to glue. It's refused only off a foot, past 16 pieces, or when the twins are found not to glue. | That it's saved as one step to undo, selects the first twin and needs a new pull. Which twin a refusal names. That twins' tips are mirror images of their originals', on a symmetrical piece across the spine. |
+| A size is taken or refused whole. | A size is taken exactly when it's in range and the design is found to glue at it. The pieces and the opening are then unchanged. The nine cards that come with the page are 110 by 160 mm. | That it's one step to undo, and needs a new pull. Which piece a refusal names. |
+| One of my cards never changes another. | Each card is stored apart from every other, and from the nine cards' designs. Saving or deleting one writes to no other. A card is deleted only after a question was answered yes. | That a new card never takes an old one's place, and that the question was about the card that's deleted. What two tabs see, and that an unreadable card stays stored. |
+| A card that's saved as a file opens as exactly that card. | The text that's written for any card that can be glued reads back as that card. A text is opened only if it describes a card that's within every limit and is found to glue. | Downloading, choosing and reading the file, and adding its card to the list. |
 
 ## What I decided
 
@@ -67,7 +71,7 @@ The proofs are about calls that return, and none says what a view draws. Page te
 - A pull that fails gives the first reason that applies: a jam, an empty card, sticking out, nothing standing up, or a missed ring.
 - Every piece has one marked tip, and any tip may take any ring.
 - Paper has no thickness, so panels may touch or lie flat on each other. But a panel has to stay on one side of what it lies on, and paper can't get through it at a crease. That's worked out for two panels at a time, so a stack of three that has no possible order could pass. No pattern has been tried in real paper.
-- Between two steps, a pull looks closer wherever two panels seem to have changed places, down to a thousandth of a degree. It would miss a briefer collision, or a graze that turns back within the step and leaves the panels as they stood. On 180,000 random designs of two to four pieces, it missed none that steps of a hundredth of a degree found.
+- Between two steps, a pull looks closer wherever two panels seem to have changed places, down to a thousandth of a degree. It would miss a briefer collision, or a graze that turns back within the step and leaves the panels as they stood. Parallel panels that pass through each other meet for just an instant, so they're missed too, which is a bug (see REVIEWS.md). On 180,000 random designs of two to four pieces, it missed none that steps of a hundredth of a degree found.
 - While you work, the card is laid fully open, even if it couldn't get there. A jam on the way shows only when you pull.
 - A change that would take a tab off its paper, or onto another tab, stops short and says why.
 - If any twin can't be glued with exactly its settings, Mirror adds none, and says whose twin it was and why, scrolling to that if it's out of sight. Too many pieces is said first. Twins that can be glued are added even if they jam or stick out, as any piece is.

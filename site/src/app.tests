@@ -1,5 +1,6 @@
 import test_tabs { BrowserTab, css, open_tab, wait }
-import ./paper/samples { clipped_tip, peak, rampart }
+import ./paper/samples { box, bridge, clipped_tip, peak, rampart, wall }
+import ./paper/support { Support }
 import ./views/helpers { open_design }
 
 with test_tabs
@@ -59,6 +60,32 @@ test "a collision between two steps freezes the card where it happens" {
 
   tab.click("Lay it open")
   expect tab.count(css(".impact")) == 0 and hue(tab, 2) == "354"
+}
+
+test "a roof that comes down flat on another jams the card, with or without slack" {
+  var supports = bridge()
+  supports[1] = supports[1].turned(:rise, each(0, 1))
+  tab = open_design(:blank_flat, supports)
+  expect banner_after_pull(tab) == "Jammed at 138°. C hits B."
+  expect tab.texts(css(".check.failed .title")) == ["Opens freely"]
+  expect tab.is_disabled("Printable pattern")
+  for roof in [5, 7] { expect hue(tab, roof) == "354" }
+
+  for step in ["0", "720"] { tab.type("Opening", step) }
+  expect tab.texts(css(".angle")) == ["138°"]
+}
+
+test "gables that meet face to face jam the card too" {
+  houses = [box(1, :on(0, :base_foot), 40, 20, 75), box(2, :spine, 30, 70, 15, width: 20)].map(
+    it => Support { ..it, cut: :house, is_flipped: true }.turned(:height, 30)
+  )
+  tab = open_design(:blank_upright, [wall(70, 85)] + houses)
+  expect banner_after_pull(tab) == "Jammed at 46°. C hits B."
+}
+
+test "roofs that come level side by side, or stop before they meet, are no jam" {
+  expect banner_after_pull(open_design(:blank_flat, bridge(at: 15))) == "It rises!"
+  expect banner_after_pull(open_design(:blank_upright, bridge(at: 75))) == "It rises!"
 }
 
 test "the cover is red on the outside too, when a piece goes through it" {

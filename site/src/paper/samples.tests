@@ -27,6 +27,16 @@ pub fn clipped_tip() -> List<Support> {
   [pleat, fir.turned(:cover_side, 75)].map(support => Support { ..support, is_flipped: true })
 }
 
+// A wall on the spine, for a pleat to bridge.
+pub fn wall(width: Int, height: Int, sides: Int = 70) -> Support {
+  Support { ..peak(0, :spine, 120, height, width: width, sides: sides), cut: :wall }
+}
+
+// C crosses over B like a bridge, and both their roofs stay level. They come to one height at 138°.
+pub fn bridge(at: Int = 75) -> List<Support> {
+  [wall(65, 25), box(1, :on(0, :base_foot), 15, 80, 15), box(2, :spine, at, 70, 15)]
+}
+
 pub fn glued(supports: [Support], on: CardSize = standard) -> Model {
   Model.of(Design.of(supports), on) catch misfit { panic("the sample doesn't fit") }
 }

@@ -1,9 +1,12 @@
-import vectors { vec2 }
+import vectors { vec2, vec3 }
 import ./card_size { CardSize, standard }
-import ./flat { Point, edges }
+import ./flat { Point, edges, middle }
+import ./goal { Goal }
 import ./pose { Pose }
-import ./samples { box, glued, lined_up_pleats, random_model }
+import ./samples { box, glued, lined_up_pleats, random_bridge, random_model }
 import ./support { Support }
+import ./sweep { crossings_at }
+import ./trial { Trial }
 
 fn pairs(model: Model, degrees: F64) -> List<(Int, Int)> {
   crossings(model, Pose(model, degrees).frames).map(it => (it.first, it.second))
@@ -96,6 +99,71 @@ test "every piercing is found, and every crossing is on both panels" (
       point = vec2(offset.dot(frame.x), offset.dot(frame.y))
       expect offset.dot(frame.normal()).abs() < 0.001
       expect is_inside(outline, point) or distance_to_edge(outline, point) < 0.01
+    }
+  }
+}
+
+// Where a place is as a panel sees it, with z for its height above the paper.
+fn seen_from(frame: Frame, place: Place) -> Place {
+  offset = place - frame.origin
+  vec3(offset.dot(frame.x), offset.dot(frame.y), offset.dot(frame.normal()))
+}
+
+// Whether a dot on one panel goes from one side of another to its other side, and not round an
+// edge. It knows nothing of cuts, or of how long the dot takes or lies on the paper.
+fn goes_through(model: Model, poses: [Pose], panel: Int, dot: Point, cloth: Int) -> Bool {
+  var last: Place? = none
+  for pose in poses {
+    now = seen_from(pose.frames[cloth], pose.frames[panel].place(dot))
+    if now.z.abs() < 1e-6 { continue }
+    if last is some(was) and was.z * now.z < 0.0 {
+      outline = model.outline(cloth)
+      if [was, now].all(it => is_well_inside(outline, vec2(it.x, it.y))) { return true }
+    }
+
+    last = now
+  }
+
+  false
+}
+
+// Dots that are just inside each of a panel's corners and edges, and halfway to its middle.
+fn dots(outline: [Point]) -> List<Point> {
+  center = middle(outline)
+  edges(outline)
+    .flat_map(edge => [edge.from, edge.from.mix(edge.to, 0.5)].map(it => it))
+    .flat_map(point => [0.05, 0.5].map(inward => point.mix(center, inward)))
+    .filter(point => is_well_inside(outline, point))
+}
+
+test "no dot on the paper goes through a panel as far as the card can be pulled" (seed: u32) {
+  set_time_limit(120s)
+  for model in [random_bridge(seed), random_model(seed, 3), glued(lined_up_pleats(seed, 3))] {
+    jam = Trial(model, Goal { opening: :flat }).jam
+    poses = List.filled_by(((jam?.step else 721) + 3) / 4, angle => Pose(model, F64(angle)))
+    for panel in 0..model.panel_count() {
+      for dot in dots(model.outline(panel)) {
+        for cloth in 0..model.panel_count() {
+          expect not goes_through(model, poses, panel, dot, cloth)
+        }
+      }
+    }
+  }
+}
+
+test "where a card jams with nothing cut, paper does go through paper" (seed: u32) {
+  model = random_bridge(seed)
+  jam = Trial(model, Goal { opening: :flat }).jam else return
+  if not pairs(model, jam.degrees).is_empty() { return }
+  poses = [-0.01, 0.0].map(back => Pose(model, jam.degrees + back))
+  for crossing in crossings_at(model, jam.degrees) {
+    place = crossing.from.mix(crossing.to, 0.5)
+    for (panel, cloth) in [(crossing.first, crossing.second), (crossing.second, crossing.first)] {
+      seen = seen_from(poses[1].frames[panel], place)
+      (dot, outline) = (vec2(seen.x, seen.y), model.outline(panel))
+      expect seen.z.abs() < 0.01 and is_inside(outline, dot)
+      heights = poses.map(pose => seen_from(pose.frames[cloth], pose.frames[panel].place(dot)).z)
+      expect heights[0] * heights[1] < 0.0
     }
   }
 }

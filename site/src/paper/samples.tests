@@ -65,6 +65,21 @@ pub fn random_model(seed: u32, size: Int = 6, on: CardSize = standard) -> Model 
   model
 }
 
+// Like `bridge`, with any cuts and other sizes, so that its roofs often come to one height.
+pub fn random_bridge(seed: u32) -> Model {
+  var rng = random.new(seed), model = glued([wall(70, 30, sides: 60 + rng.below(21))])
+  for _ in 0..100 {
+    id = model.pieces.size
+    if id == 3 { break }
+    (seat, at) = if id == 1 { (Seat.on(0, :base_foot), 10) } else { (Seat.spine, 55) }
+    plain = box(id, seat, at + rng.below(20), 60 + rng.below(21), 12 + rng.below(6))
+    cut = [Cut.block, :house, :rampart][rng.below(3)]
+    model.glue(Support { ..plain, cut, is_flipped: rng.below(2) == 0 }) catch _ {}
+  }
+
+  model
+}
+
 // Plain pleats, one behind another, whose sides are 20 or 40 so that their panels often line up.
 pub fn lined_up_pleats(seed: u32, size: Int) -> List<Support> {
   var rng = random.new(seed), model = Model(standard)

@@ -41,8 +41,6 @@ If a card's saved design can't be read or glued, that card alone starts over, an
 
 ## The rules, and how far they're checked
 
-**"It rises!" isn't a proof that a card will open.** Finding collisions is only tested, and one kind is known to be missed: two parallel panels that meet face to face can pass right through each other. REVIEWS.md has an example.
-
 The proofs cover every size of card that's allowed. They share these gaps:
 
 - They're about what's worked out, and not what's shown. That the page passes in the card and the numbers that you see, and draws and words the answers rightly, is only tested.
@@ -55,7 +53,7 @@ The proofs cover every size of card that's allowed. They share these gaps:
 | Glued edges stay joined at every angle shown. | It's checked on every call that both ends of every glue line and ridge meet within 0.001 mm. It's proved that a piece passes at any angle if it's cut accurately and lies within 500 mm of the card's corner, apart from the ridge of a piece on an inside fold. A pleat is proved to be cut accurately, if its crease is laid out accurately. | That V-folds and creases are accurate, and that the ridge of a piece on an inside fold passes. That an outline's corners are on its glue line and ridge. These are tried on random designs, and V-folds at every combination of their angles on the spine. |
 | Every piece holds on to something. | A piece's crease was there before it. It's glued exactly when it straddles that crease, and both tabs are found to lie wholly on earlier paper, clear of the other tabs on that face. Nothing is glued to the outside of the card. | What counts as straddling. |
 | What's judged is what was designed. | The card that's pulled has the design's pieces and no others, in their order and each on its own crease. It has the size, opening and rings that were given. | Just the gaps above. |
-| A collision freezes the motion. | A pull looks for a collision at every quarter of a degree, and on the way to each. It freezes in the first quarter where it finds one, at an angle where it found one, and stops early for nothing else. | That collisions are found at all, and that those found are real. The proofs would still hold if none were ever found. |
+| A collision freezes the motion. | A pull looks for a collision at every quarter of a degree, and on the way to each. It freezes in the first quarter where it finds one, at an angle where it found one, and stops early for nothing else. | That collisions are found at all, and that those found are real. Dots on the paper are followed through random pulls, to see that none gets through a panel. The proofs would still hold if none were ever found. |
 | A design fails if anything sticks out of the closed card, or nothing stands up in the open one. | A design succeeds exactly when no collision is found, every corner is inside the closed card, some corner of a piece stands more than 1 mm off the planes of both open pages, and each ring has a tip within 5 mm. Each limit allows a millionth of a millimeter for rounding. How far pieces stick out is rounded up to whole mm, and is 0 just when nothing does. | Measuring how far a corner sticks out. Which reason the banner gives, and that the checks are all green only for a success. |
 | Every numbered tab has exactly one matching place. | Only a success has a pattern. Each piece has two tabs, numbered from 1, and each number is on exactly one place. That place is on the earlier part that the tab is glued to, just where the tab lies in the closed card. It's marked as on the back exactly when it's inside a piece. The count of sheets leaves no part out, and the two pages share a sheet exactly when the card is at most 116 by 190 mm. | That parts are at full size and the right way up, so that a place faces its tab. That they fit their sheets without overlapping. Which lines are cuts and which are folds, and that every number can be read. Nothing tests the page breaks between sheets. |
 | Show me and Start over never replace your own design unless you agree. | A whole design is replaced only after a design was found not to be your own, or a question was answered yes. Otherwise a card is saved only when it's added or renamed, or by the tools for one piece, Mirror, Undo, Redo, or a change of size or opening. | Which designs are your own, and that the question is about the one on the card. That a yes does replace it, and what other tabs do meanwhile. |
@@ -71,7 +69,8 @@ The proofs cover every size of card that's allowed. They share these gaps:
 - A pull that fails gives the first reason that applies: a jam, an empty card, sticking out, nothing standing up, or a missed ring.
 - Every piece has one marked tip, and any tip may take any ring.
 - Paper has no thickness, so panels may touch or lie flat on each other. But a panel has to stay on one side of what it lies on, and paper can't get through it at a crease. That's worked out for two panels at a time, so a stack of three that has no possible order could pass. No pattern has been tried in real paper.
-- Between two steps, a pull looks closer wherever two panels seem to have changed places, down to a thousandth of a degree. It would miss a briefer collision, or a graze that turns back within the step and leaves the panels as they stood. Parallel panels that pass through each other meet for just an instant, so they're missed too, which is a bug (see REVIEWS.md). On 180,000 random designs of two to four pieces, it missed none that steps of a hundredth of a degree found.
+- Between two steps, a pull looks closer wherever two panels seem to have changed places, down to a thousandth of a degree. It would miss a corner that clips an edge for less than that, or a graze that turns back within the step and leaves the panels as they stood. On 180,000 random designs of two to four pieces, it missed none that steps of a hundredth of a degree found.
+- Panels that meet face to face jam the card as soon as they'd change sides. They don't if they come level side by side, or if the card is fully open just as they touch.
 - While you work, the card is laid fully open, even if it couldn't get there. A jam on the way shows only when you pull.
 - A change that would take a tab off its paper, or onto another tab, stops short and says why.
 - If any twin can't be glued with exactly its settings, Mirror adds none, and says whose twin it was and why, scrolling to that if it's out of sight. Too many pieces is said first. Twins that can be glued are added even if they jam or stick out, as any piece is.
@@ -88,7 +87,7 @@ The proofs cover every size of card that's allowed. They share these gaps:
 It's in site/src.
 
 - **paper/** has the rules and their claims, with no page in them. Start at piece.stet and linkage.stet. Every point is kept where it lies in the closed card, so that opening it only ever turns a panel about its glue line.
-- **paper/collision.stet** finds the panels that cut each other, and seam.stet and tangle.stet find those that cross at a crease.
+- **paper/collision.stet** finds the panels that cut each other, and seam.stet and tangle.stet find those that cross at a crease. press.stet finds those that go through each other face to face.
 - **paper/joints/** has only the proof that edges stay joined, and none of it runs on the page. It goes from the formula (linkage), through one hinge and one ridge (hinge, joint), to how a piece is cut (piece) and a whole pose (pose).
 - **paper/mirror.stet** works out a piece's twins.
 - **portfolio.stet** reads and writes the nine cards' saved designs.

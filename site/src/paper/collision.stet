@@ -15,7 +15,7 @@ const graze = 1e-4
 // Two panels, and a stretch of the line along which they cut each other.
 pub data Crossing { first: Int, second: Int, from: Place, to: Place }
 
-pub type Sheet { corners: List<Place>, normal: Place, level: F64, bounds: Bounds }
+pub type Sheet { pub readonly corners: List<Place>, normal: Place, level: F64, bounds: Bounds }
 
 // The sides of a plane that a sheet has paper on.
 data Sides { is_above: Bool, is_below: Bool }
@@ -51,7 +51,7 @@ type Standing =
 
 // The panels in one pose, with how every two of them stand, and where any cut each other.
 pub type Survey {
-  sheets: List<Sheet>,
+  pub readonly sheets: List<Sheet>,
   standings: List<Standing>,
   pub readonly crossings: List<Crossing>,
 }
@@ -60,14 +60,17 @@ pub fn crossings(model: Model, frames: [Frame]) -> List<Crossing> {
   Survey(model, frames).crossings
 }
 
-pub fn Survey.new(model: Model, frames: [Frame]) -> Survey {
-  sheets = List.filled_by(frames.size, panel => {
+pub fn sheets_of(model: Model, frames: [Frame]) -> List<Sheet> {
+  List.filled_by(frames.size, panel => {
     frame = frames[panel]
     corners = model.outline(panel).map(point => frame.place(point))
     normal = frame.normal()
     Sheet { corners, normal, level: normal.dot(frame.origin), bounds: Bounds.of(corners) }
   })
+}
 
+pub fn Survey.new(model: Model, frames: [Frame]) -> Survey {
+  sheets = sheets_of(model, frames)
   var standings = List<Standing>(), found = List<Crossing>()
   for second, b in sheets {
     for first, a in sheets[..second] {
@@ -124,6 +127,21 @@ pub fn Survey.misses_as(self, next: Survey) -> Bool {
   true
 }
 
+// Whether two panels that lie flat on each other here have parted in a nearby pose. Neither pose
+// shows the side that they came from.
+pub fn Survey.parts_by(self, next: Survey) -> Bool {
+  var pair = 0
+  for second, b in @sheets {
+    for first, a in @sheets[..second] {
+      is_flat = @standings[pair] is :first_beside(_) and a.is_level_with(b)
+      if is_flat and not next.sheets[first].is_level_with(next.sheets[second]) { return true }
+      pair += 1
+    }
+  }
+
+  false
+}
+
 // A standing gives just the first way in which two sheets miss, and there may be others.
 fn share_a_miss(a: Sheet, b: Sheet, next_a: Sheet, next_b: Sheet) -> Bool {
   a.bounds.joined(next_a.bounds).gap_to(b.bounds.joined(next_b.bounds)) is not none
@@ -134,7 +152,7 @@ fn share_a_miss(a: Sheet, b: Sheet, next_a: Sheet, next_b: Sheet) -> Bool {
 fn Sheet.sides_of(self, other: Sheet) -> Sides {
   var sides = Sides { is_above: false, is_below: false }
   for corner in @corners {
-    height = other.normal.dot(corner) - other.level
+    height = other.height_of(corner)
     if height > touching { sides.is_above = true }
     if height < -touching { sides.is_below = true }
   }
@@ -148,7 +166,20 @@ fn Sides.joined(self, other: Sides) -> Sides {
 
 fn Sides.are_both(self) -> Bool { @is_above and @is_below }
 
-pub fn Sheet.distance_to(self, place: Place) -> F64 { (@normal.dot(place) - @level).abs() }
+pub fn Sheet.height_of(self, place: Place) -> F64 { @normal.dot(place) - @level }
+pub fn Sheet.distance_to(self, place: Place) -> F64 { @height_of(place).abs() }
+
+// Whether all of this sheet is in the other's plane.
+pub fn Sheet.lies_in(self, other: Sheet) -> Bool {
+  @corners.all(corner => other.distance_to(corner) <= touching)
+}
+
+pub fn Sheet.is_level_with(self, other: Sheet) -> Bool { @lies_in(other) and other.lies_in(self) }
+
+// Whether this sheet has paper straight above or below a place. `way` is any that runs along it.
+pub fn Sheet.faces(self, place: Place, way: Place) -> Bool {
+  @spans_along(place, way).any(span => span.from.along < place.dot(way) < span.to.along)
+}
 
 // Where a line in this sheet's plane has its paper on both sides.
 pub fn Sheet.spans_along(self, origin: Place, way: Place) -> List<Span> {

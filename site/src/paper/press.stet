@@ -1,0 +1,90 @@
+// Finds panels that meet face to face and go on through each other. They never cut, and they touch
+// for only an instant, so what shows it is that they've changed sides.
+import ./collision { Crossing, Sheet, Span, shared, sheets_of }
+import ./flat { Line, Point, counterclockwise, edges }
+import ./frame { Frame }
+import ./model { Model }
+import ./pose { Pose }
+
+// A pull tells no two angles apart that are closer than this many degrees.
+pub const moment = 0.001
+
+// No paper moves this many millimeters in a moment.
+const reach = 1.0
+
+// A smaller height than this, in millimeters, may have its sign by rounding.
+const rounding = 1e-9
+
+// Panels that overlap by less than this, in millimeters, are side by side.
+const inset = 0.001
+
+// The panels in one pose.
+data Still { frames: [Frame], sheets: [Sheet] }
+
+// The edges of each patch where two panels went through each other a moment ago. If they lay flat
+// on each other then, what counts is the side that they came from.
+pub fn presses(model: Model, degrees: F64, frames: [Frame], sheets: [Sheet]) -> List<Crossing> {
+  now = Still { frames, sheets }
+  var found = List<Crossing>(), pairs = barely_apart(sheets), back = moment
+  while not pairs.is_empty() and back < degrees {
+    pose = Pose(model, degrees - back)
+    earlier = sheets_of(model, pose.frames)
+    before = Still { frames: pose.frames, sheets: earlier }
+    for (a, b) in pairs {
+      found.append(pressed_edges(model, before, now, a, b))
+      found.append(pressed_edges(model, before, now, b, a))
+    }
+
+    if not found.is_empty() { break }
+    pairs.retain(((a, b)) => earlier[a].lies_in(earlier[b]) or earlier[b].lies_in(earlier[a]))
+    back *= 2.0
+  }
+
+  found
+}
+
+// The panels that are nearly in one plane, but not quite.
+fn barely_apart(sheets: [Sheet]) -> List<(Int, Int)> {
+  var pairs = List<(Int, Int)>()
+  for second, b in sheets {
+    for first, a in sheets[..second] {
+      is_near = a.corners.all(corner => b.distance_to(corner) < reach)
+      if is_near and not a.is_level_with(b) { pairs.push((first, second)) }
+    }
+  }
+
+  pairs
+}
+
+// The stretches just inside one panel's edges that faced the other both times, from opposite sides.
+fn pressed_edges(model: Model, before: Still, now: Still, one: Int, other: Int) -> List<Crossing> {
+  outline = model.outline(one)
+  if not outline.any(corner => changes_sides(before, now, one, corner, other)) { return [] }
+
+  (was, frame) = (before.frames[one], now.frames[one])
+  (first, second) = (min(one, other), max(one, other))
+  var found = List<Crossing>()
+  for edge in edges(counterclockwise(outline)) {
+    line = Line.through(edge.from, edge.to)
+    (from, way) = (frame.place(edge.from + line.out * inset), frame.direction(line.along))
+    whole = Span.between(from, frame.place(edge.to + line.out * inset), way)
+    own = shared([whole], now.sheets[one].spans_along(from, way))
+    for span in shared(own, now.sheets[other].spans_along(from, way)) {
+      middle = line.at((span.from.along + span.to.along) / 2.0 - whole.from.along, inset)
+      is_through = changes_sides(before, now, one, middle, other)
+        and before.sheets[other].faces(was.place(middle), was.direction(line.along))
+      if is_through and not span.is_graze() {
+        found.push(Crossing { first, second, from: span.from.at, to: span.to.at })
+      }
+    }
+  }
+
+  found
+}
+
+// Whether a point of one panel has crossed the other's plane.
+fn changes_sides(before: Still, now: Still, one: Int, point: Point, other: Int) -> Bool {
+  from = before.sheets[other].height_of(before.frames[one].place(point))
+  to = now.sheets[other].height_of(now.frames[one].place(point))
+  min(from, to) < -rounding and max(from, to) > rounding
+}

@@ -1,5 +1,8 @@
 import random
 import test_tabs { BrowserTab, css, open_tab }
+import ../paper/samples { box }
+import ../paper/support { Support }
+import ./helpers { open_design, piece_count, verdict }
 
 with test_tabs
 
@@ -140,6 +143,43 @@ test "a crease with no room is refused, and another can be chosen" {
   expect tab.texts(css(".notice")) == ["There's no room to glue one there. Try another crease."]
   tab.click("A's base-side foot")
   expect tab.texts(css(".notice")) == [""] and tab.texts(css("h3")) == ["Box pleat B"]
+}
+
+test "a pleat is added over a low step that runs along the whole spine" {
+  step = Support { ..box(0, :spine, 80, 20, 10, width: 150), cut: :rampart }
+  tab = open_design(:blank_upright, [step])
+  for button in ["Add a Box pleat", "The spine"] { tab.click(button) }
+  expect tab.texts(css("h3")) == ["Box pleat B"] and verdict(tab) == "It rises!"
+  tab.click("A · Rampart spine")
+  sizes: List<Text> = ["80 mm", "20 mm", "10 mm", "0 mm", "150 mm", "5 mm"]
+  expect tab.texts(css(".amount")) == sizes
+  tab.click("Undo")
+  expect piece_count(tab) == 1 and tab.texts(css(".amount")) == sizes
+}
+
+test "Castle refuses a piece on just the ten creases that have no room for it" {
+  set_time_limit(120s)
+  tab = open_tab("/")
+  var refused = List<Text>()
+  for kind in ["Box pleat", "V-fold"] {
+    tab.click("Add a {kind}")
+    creases = tab.texts(css(".creases button"))
+    expect creases.size == 28
+    for crease in creases {
+      if tab.count(css(".creases")) == 0 { tab.click("Add a {kind}") }
+      tab.click(crease)
+      if piece_count(tab) == 10 { tab.click("Undo") } else { refused.push("{kind}: {crease}") }
+      expect piece_count(tab) == 9 and tab.is_disabled("Undo")
+    }
+  }
+
+  expect refused == [
+    "Box pleat: B's cover-side foot", "Box pleat: C's base-side foot",
+    "Box pleat: D's cover-side foot", "Box pleat: E's base-side foot",
+    "Box pleat: G's cover-side foot", "Box pleat: H's base-side foot",
+    "V-fold: D's inside fold", "V-fold: E's inside fold",
+    "V-fold: G's inside fold", "V-fold: H's inside fold",
+  ]
 }
 
 test "a flip that would take a tab off the card is refused" {

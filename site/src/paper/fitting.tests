@@ -1,6 +1,6 @@
 import ./card_size { standard }
 import ./goal { Goal }
-import ./samples { box, glued, random_model }
+import ./samples { box, bridge, glued, random_model }
 import ./trial { Trial }
 
 test "a dial stops where a tab would leave the paper" {
@@ -33,6 +33,24 @@ test "a suggestion can always be glued" (seed: u32, pick: u8, cut: Cut, on: Card
   if suggest(model, :flat, plain_support(9, seat, cut)) is some(found) {
     expect model.glue(found) succeeds
   }
+}
+
+// Each piece of a random model shows that there was room for one, whatever its settings are.
+test "wherever some piece can be glued, one of its kind is suggested" (seed: u32, on: CardSize) {
+  set_time_limit(120s)
+  var model = Model(on)
+  for piece in random_model(seed, on: on).pieces {
+    known = piece.support
+    found = suggest(model, :flat, plain_support(known.id, known.seat, known.cut))
+    expect found?.id == known.id and found?.seat == known.seat and found?.cut == known.cut
+    model.glue(known)
+  }
+}
+
+test "a suggestion doesn't meet a roof face to face, when another would do" {
+  [under, low, high] = bridge(at: each(70, 80)) else { panic("a bridge has three pieces") }
+  found = suggest(glued([under, high]), :flat, low) else panic("no room")
+  expect Trial(glued([under, high, found]), Goal { opening: :flat }).is_success()
 }
 
 test "the first suggestion works on the smallest and the largest cards too" {

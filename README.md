@@ -52,6 +52,7 @@ The proofs cover every size of card that's allowed. They share these gaps:
 | Panels stay rigid. | It's checked on every call that no panel is stretched or skewed. It's proved that a panel that passes keeps all its distances to 0.04 mm, within 500 mm of the card's corner. | That no design fails the check. |
 | Glued edges stay joined at every angle shown. | It's checked on every call that both ends of every glue line and ridge meet within 0.001 mm. It's proved that a piece passes at any angle if it's cut accurately and lies within 500 mm of the card's corner, apart from the ridge of a piece on an inside fold. A pleat is proved to be cut accurately, if its crease is laid out accurately. | That V-folds and creases are accurate, and that the ridge of a piece on an inside fold passes. That an outline's corners are on its glue line and ridge. These are tried on random designs, and V-folds at every combination of their angles on the spine. |
 | Every piece holds on to something. | A piece's crease was there before it. It's glued exactly when it straddles that crease, and both tabs are found to lie wholly on earlier paper, clear of the other tabs on that face. Nothing is glued to the outside of the card. | What counts as straddling. |
+| "There's no room" is said only when no piece of that kind can be glued on that crease. | A tab is found to have room by the very rule that gluing uses. Adding a piece puts it last and changes no other. | That no room is overlooked. Every position, side and direction is tried, but only at the least width, whose tabs lie within any wider piece's. That a refusal changes nothing. |
 | What's judged is what was designed. | The card that's pulled has the design's pieces and no others, in their order and each on its own crease. It has the size, opening and rings that were given. | Just the gaps above. |
 | A collision freezes the motion. | A pull looks for a collision at every quarter of a degree, and on the way to each. It freezes in the first quarter where it finds one, at an angle where it found one, and stops early for nothing else. | That collisions are found at all, and that those found are real. Dots on the paper are followed through random pulls, to see that none gets through a panel. The proofs would still hold if none were ever found. |
 | A design fails if anything sticks out of the closed card, or nothing stands up in the open one. | A design succeeds exactly when no collision is found, every corner is inside the closed card, some corner of a piece stands more than 1 mm off the planes of both open pages, and each ring has a tip within 5 mm. Each limit allows a millionth of a millimeter for rounding. How far pieces stick out is rounded up to whole mm, and is 0 just when nothing does. | Measuring how far a corner sticks out. Which reason the banner gives, and that the checks are all green only for a success. |
@@ -72,6 +73,7 @@ The proofs cover every size of card that's allowed. They share these gaps:
 - Between two steps, a pull looks closer wherever two panels seem to have changed places, down to a thousandth of a degree. It would miss a corner that clips an edge for less than that, or a graze that turns back within the step and leaves the panels as they stood. On 180,000 random designs of two to four pieces, it missed none that steps of a hundredth of a degree found.
 - Panels that meet face to face jam the card as soon as they'd change sides. They don't if they come level side by side, or if the card is fully open just as they touch.
 - While you work, the card is laid fully open, even if it couldn't get there. A jam on the way shows only when you pull.
+- A new piece is the largest of a few usual sizes that hides and seems to hit nothing, or else the largest of them that can be glued, even if that jams. If none of them can be glued, or the one that's picked would meet a panel face to face, pieces of the least width and height are tried wherever they fit. One that hides and hits nothing is preferred, but only 200 are tried, so a rare one can be missed.
 - A change that would take a tab off its paper, or onto another tab, stops short and says why.
 - If any twin can't be glued with exactly its settings, Mirror adds none, and says whose twin it was and why, scrolling to that if it's out of sight. Too many pieces is said first. Twins that can be glued are added even if they jam or stick out, as any piece is.
 - A name's characters are counted as a reader would, so a flag or a letter with its accents is one. Renaming isn't a step to undo, and needs no new pull. A file whose name field isn't trimmed is refused.
@@ -89,6 +91,7 @@ It's in site/src.
 - **paper/** has the rules and their claims, with no page in them. Start at piece.stet and linkage.stet. Every point is kept where it lies in the closed card, so that opening it only ever turns a panel about its glue line.
 - **paper/collision.stet** finds the panels that cut each other, and seam.stet and tangle.stet find those that cross at a crease. press.stet finds those that go through each other face to face.
 - **paper/joints/** has only the proof that edges stay joined, and none of it runs on the page. It goes from the formula (linkage), through one hinge and one ridge (hinge, joint), to how a piece is cut (piece) and a whole pose (pose).
+- **paper/fitting.stet** picks a new piece's settings, from the room that room.stet finds and what forecast.stet expects of each.
 - **paper/mirror.stet** works out a piece's twins.
 - **portfolio.stet** reads and writes the nine cards' saved designs.
 - **named_card.stet** is one of my cards, as it's stored or in a file, and state/card_store.stet stores them.

@@ -1,13 +1,14 @@
 // Changes to a design that keep every tab on paper.
+import random
 import ./card_size { CardSize, max_length }
 import ./design { Design }
-import ./goal { Opening, overhangs }
+import ./forecast { first_hit, is_pressed, seems_sound }
+import ./goal { Opening }
 import ./model { Misfit, Model, panel_of }
 import ./piece { Crease }
 import ./pose { Pose }
-import ./support { Color, Cut, Dial, Seat, Sizes, Support }
-import ./sweep { crossings_at }
-import ./trial { degrees, last_step }
+import ./room { Spot, spots }
+import ./support { Color, Cut, Dial, Seat, Sizes, Support, limits }
 
 // Why a design can't be glued, or none if it can.
 pub fn misfit(design: Design, size: CardSize) -> Misfit? {
@@ -45,22 +46,16 @@ pub fn turn(design: Design, size: CardSize, support: Support, dial: Dial, value:
   Turn { design, stopped_by }
 }
 
-// A new support for a crease, or none if there's no room for one. If it can, it picks one that
-// hides in the closed card and seems to hit nothing.
+// A new support for a crease, or none if there's no room for one of its kind at any settings. If it
+// can, it picks one that hides in the closed card and seems to hit nothing.
 pub fn suggest(model: Model, opening: Opening, plain: Support) -> Support? {
   crease = try model.crease(plain.seat)
-  var fallback: Support? = none
-  for candidate in candidates(plain, crease) {
-    var tried = model
-    tried.glue(candidate) catch _ { continue }
-    posed = stood_up(candidate, tried, opening)
-    tried = model
-    tried.glue(posed) catch _ { continue }
-    if is_newest_sound(tried, opening) { return posed }
-    if fallback is none { fallback = posed }
-  }
+  sized = candidates(plain, crease).filter_map(it => stood_up(model, opening, it))
+  usual = sized.first_where(it => seems_sound(with_piece(model, it), opening)) else sized.first()
+  if usual is some(found) and not is_pressed(with_piece(model, found), opening) { return found }
 
-  fallback
+  choices = squeezed(model, opening, spots(model, crease, plain))
+  first_sound(model, opening, choices) else usual else choices.first()
 }
 
 // The largest come first, and of those the nearest to the middle of the crease.
@@ -93,9 +88,41 @@ fn resized(plain: Support, percent: Int) -> Support {
   sized
 }
 
+// These two keep an answer well within a second, on a full card. They limit only the search for a
+// support that's sound, and never the search for room.
+const max_squeezed = 200
+const max_pulls = 10
+
+// Supports of the least width and height, drawn from all that fit, and the same ones every time.
+// The first quarter stand as a usual one would. The rest lean, sag or turn to get out of the way.
+fn squeezed(model: Model, opening: Opening, free: [Spot]) -> List<Support> {
+  if free.is_empty() { return [] }
+  var rng = random.new(0)
+  List.filled_by(max_squeezed, i => {
+    spot = free[rng.below(free.size)]
+    kind = spot.support.cut.kind
+
+    // Drawing twice favors the small sides, which are the likeliest to hit nothing.
+    var small = spot.support.turned(:height, limits(kind, :height).0)
+    for (dial, sides) in [(Dial.base_side, spot.base_sides), (Dial.cover_side, spot.cover_sides)] {
+      small = small.turned(dial, sides[min(rng.below(sides.size), rng.below(sides.size))])
+    }
+
+    if i < max_squeezed / 4 {
+      return stood_up(model, opening, small) else panic("it has no room")
+    }
+
+    if kind == :pleat { small.is_flipped = rng.below(2) == 0 }
+    (low, high) = limits(kind, :rise)
+    small.turned(:rise, [low, high, low + rng.below(high - low + 1)][rng.below(3)])
+  })
+}
+
 // A pleat is given its trim on whichever half is more upright, and some slack if its crease would
-// pull it flat. It is the newest piece of `glued`.
-fn stood_up(support: Support, glued: Model, opening: Opening) -> Support {
+// pull it flat. This is none if the support can't be glued.
+fn stood_up(model: Model, opening: Opening, support: Support) -> Support? {
+  var glued = copy model
+  glued.glue(support) catch _ { return none }
   if support.cut.kind != :pleat { return support }
   pose = Pose(glued, F64(opening.degrees))
   newest = glued.pieces.size - 1
@@ -108,14 +135,23 @@ fn stood_up(support: Support, glued: Model, opening: Opening) -> Support {
   Support { ..support, is_flipped: cover_tilt < base_tilt }
 }
 
-// This only samples the motion, since a pull will check all of it.
-fn is_newest_sound(model: Model, opening: Opening) -> Bool {
-  first = panel_of(model.pieces.size - 1, :base)
-  last = last_step(opening)
-  overhangs(model).all(panel => panel < first)
-    and [1, last / 4, last / 2, last * 3 / 4, last].all(step => {
-      crossings_at(model, degrees(step)).all(crossing => crossing.second < first)
-    })
+fn with_piece(model: Model, support: Support) -> Model {
+  var glued = model
+  glued.glue(support) catch _ { panic("a suggestion can't be glued") }
+  glued
+}
+
+fn first_sound(model: Model, opening: Opening, choices: [Support]) -> Support? {
+  var pulls = 0
+  for choice in choices {
+    tried = with_piece(model, choice)
+    if not seems_sound(tried, opening) { continue }
+    if first_hit(tried, opening) is none { return choice }
+    pulls += 1
+    if pulls == max_pulls { break }
+  }
+
+  none
 }
 
 // A full-sized support, for `suggest` to shrink and place.

@@ -1,3 +1,4 @@
+import ../designs { castle }
 import ./card_size { standard }
 import ./goal { Goal }
 import ./samples { box, bridge, glued, random_model }
@@ -45,6 +46,35 @@ test "wherever some piece can be glued, one of its kind is suggested" (seed: u32
     expect found?.id == known.id and found?.seat == known.seat and found?.cut == known.cut
     model.glue(known)
   }
+}
+
+test "Castle still rises with whatever has to be squeezed onto it" {
+  set_time_limit(120s)
+  model = glued(castle().supports)
+  var count = 0
+  for seat in model.seats() {
+    for cut in [Cut.rampart, :wall] {
+      plain = plain_support(9, seat, cut)
+      crease = model.crease(seat) else panic("it has no crease")
+      if candidates(plain, crease).any(it => stood_up(model, :flat, it) is not none) { continue }
+      found = suggest(model, :flat, plain) else continue
+      expect Trial(with_piece(model, found), Goal { opening: :flat }).is_success()
+      count += 1
+    }
+  }
+
+  expect count == 16
+}
+
+test "a usual size that can be glued is kept, even if a squeezed one would do better" {
+  (seat, cut, sizes) = each(
+    (Seat.spine, Cut.rampart, [146, 10, 10, 18, 19, 5]),
+    (Seat.on(0, :base_foot), Cut.wall, [26, 62, 62, 0, 35, 35]),
+    (Seat.on(5, :inside), Cut.rampart, [33, 24, 24, 0, 44, 5]),
+  )
+  found =
+    suggest(glued(castle().supports), :flat, plain_support(9, seat, cut)) else panic("no room")
+  expect Dial.all.map(dial => found.sizes.get(dial)) == sizes
 }
 
 test "a suggestion doesn't meet a roof face to face, when another would do" {

@@ -136,6 +136,14 @@ pub fn Model.glue(edit self, support: Support) fails Misfit {
   @pieces.push(piece)
 }
 
+// Whether one half's tab could be glued, whatever becomes of the other's.
+pub fn Model.has_room_for(self, half: Half) -> Bool {
+  claim result == has_room(@page, @pieces, half)
+
+  is_on_paper(@page, @pieces, half)
+    and not @pieces.any(other => share_paper(other.half(half.side), half))
+}
+
 pub fn Model.panel_count(self) -> Int { panel_of(@pieces.size, :base) }
 pub fn Model.outline(self, panel: Int) -> [Point] { outline_of(@page, @pieces, panel) }
 

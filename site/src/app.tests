@@ -1,7 +1,7 @@
-import test_tabs { BrowserTab, css, open_tab, wait }
+import test_tabs { BoundingBox, BrowserTab, css, open_tab, wait }
 import ./paper/samples { box, bridge, clipped_tip, peak, rampart, wall }
 import ./paper/support { Support }
-import ./views/helpers { open_design }
+import ./views/helpers { act_on, open_design, piece_count }
 
 with test_tabs
 
@@ -269,4 +269,43 @@ test "clicking and typing at random breaks nothing on a card of my own" {
   for button in ["The snag", "Copy to my cards", "A5"] { tab.click(button) }
   tab.run_random_steps(60)
   expect tab.count(css(".scene")) == 1
+}
+
+// Presses whatever is on top at the middle of a control.
+fn click_middle(tab: BrowserTab, control: Str) {
+  at = tab.bounding_box(control)
+  tab.point_at(control, at.width / 2.0, at.height / 2.0)
+  tab.pointer_down()
+  tab.pointer_up()
+}
+
+fn is_under_notice(tab: BrowserTab, target: Str) -> Bool {
+  tab.bounding_boxes(css(".toast"))
+    .any(toast => { tab.bounding_boxes(target).any(it => it.overlaps(toast)) })
+}
+
+test "Undo, Start over and the angle are clear of a notice" {
+  (width, height) = each((1400, 900), (1024, 700))
+  tab = open_tab("/")
+  tab.resize(width, height)
+  act_on(tab, "C", "Remove")
+  expect tab.is_visible("Peeled off C and 1 piece on it.")
+    and not is_under_notice(tab, css(".angle"))
+  click_middle(tab, "Undo")
+  expect piece_count(tab) == 9
+
+  tab.click("Copy to my cards")
+  click_middle(tab, "Start over")
+  expect tab.is_visible("Keep mine") and tab.is_visible("You're now working on a copy.")
+}
+
+test "a refusal is clear of a notice on a phone" {
+  tab = open_tab("/")
+  tab.resize(390, 800)
+  for (name, tool) in [("C", "Remove"), ("B", "Mirror"), ("C", "Mirror")] {
+    act_on(tab, name, tool)
+  }
+
+  expect tab.texts(css(".notice")) == ["The glue tabs of C's twin and of B would overlap."]
+  expect tab.count(css(".toast")) == 1 and not is_under_notice(tab, css(".notice"))
 }

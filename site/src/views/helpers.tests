@@ -33,6 +33,23 @@ pub fn open_mine(tab: BrowserTab, row: Int) {
   tab.click(css("li:nth-child({row}) > .entry"))
 }
 
+// Picks a piece from the list, which draws only the rows that are near the screen.
+pub fn pick(tab: BrowserTab, name: Str) {
+  tab.press_in(css("[role=tree]"), "home")
+  for _ in 0..16 {
+    tab.press("enter")
+    if tab.name_of(css(".inspector")) == "Piece {name}" { return }
+    tab.press("down")
+  }
+
+  panic("there's no piece {name}")
+}
+
+pub fn act_on(tab: BrowserTab, name: Str, tool: Str) {
+  pick(tab, name)
+  tab.click(tool)
+}
+
 pub fn title(tab: BrowserTab) -> Text { tab.texts(css(".report h2")).join("") }
 pub fn piece_count(tab: BrowserTab) -> Int { tab.count(css(".folded")) / 2 }
 

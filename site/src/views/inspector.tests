@@ -3,28 +3,11 @@ import ../designs { castle }
 import ../named_card { NamedCard }
 import ../paper/samples { box }
 import ../state/card_store
-import ./helpers { new_card, open_design, piece_count, verdict }
+import ./helpers { act_on, new_card, open_design, pick, piece_count, verdict }
 
 with test_tabs
 
 const full = "A card holds 16 pieces at most."
-
-// Picks a piece from the list, which draws only the rows that are near the screen.
-fn pick(tab: BrowserTab, name: Str) {
-  tab.press_in(css("[role=tree]"), "home")
-  for _ in 0..16 {
-    tab.press("enter")
-    if tab.name_of(css(".inspector")) == "Piece {name}" { return }
-    tab.press("down")
-  }
-
-  panic("there's no piece {name}")
-}
-
-fn act_on(tab: BrowserTab, name: Str, tool: Str) {
-  pick(tab, name)
-  tab.click(tool)
-}
 
 // The selected piece's row in the list, its paper and its sliders.
 fn selected(tab: BrowserTab) -> Text {

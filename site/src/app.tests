@@ -309,3 +309,53 @@ test "a refusal is clear of a notice on a phone" {
   expect tab.texts(css(".notice")) == ["The glue tabs of C's twin and of B would overlap."]
   expect tab.count(css(".toast")) == 1 and not is_under_notice(tab, css(".notice"))
 }
+
+fn is_within(inner: BoundingBox, outer: BoundingBox) -> Bool {
+  outer.x <= inner.x
+    and inner.x + inner.width <= outer.x + outer.width
+    and outer.y <= inner.y
+    and inner.y + inner.height <= outer.y + outer.height
+}
+
+const needed =
+  "button:not(.toast *), input, [role=tab], [role=treeitem], .angle, .banner, [role=alert]"
+
+// On a narrow screen the rest of the page scrolls behind the stage, which hides it anyway.
+fn covers_something(tab: BrowserTab) -> Bool {
+  if tab.count(css("dialog")) > 0 { return is_under_notice(tab, css("dialog :is({needed})")) }
+  stage = tab.bounding_box(css(".stage"))
+  is_on_stage = tab.bounding_boxes(css(".toast")).all(toast => is_within(toast, stage))
+  is_under_notice(tab, css(if is_on_stage { ".stage :is({needed})" } else { needed }))
+}
+
+test "notices are in view and cover nothing that's needed, on any screen and however it's scrolled" {
+  set_time_limit(120s)
+  (width, height) = each((1400, 900), (1024, 700), (768, 1024), (390, 800), (320, 600), (844, 390))
+  window = BoundingBox { x: 0.0, y: 0.0, width: F64(width), height: F64(height) }
+  tab = open_tab("/")
+  tab.resize(width, height)
+  for name in ["", "C", "B"] {
+    if name == "" { tab.click("Copy to my cards") } else { act_on(tab, name, "Remove") }
+    wait(300ms)
+    toasts = tab.bounding_boxes(css(".toast"))
+    expect not toasts.is_empty() and toasts.all(toast => is_within(toast, window))
+    expect not covers_something(tab)
+  }
+
+  // The stage has the most on it after a pull, and when it's seen from the side.
+  expect banner_after_pull(tab) == "It rises!"
+  tab.press_in(css(".scene"), "left")
+  for control in ["My cards", "Add a V-fold", "Undo", "Delete"] {
+    tab.hover(control)
+    expect not covers_something(tab)
+  }
+
+  for opener in ["How it works", "My cards", "Printable pattern", "Start over"] {
+    tab.click(opener)
+    wait(300ms)
+    expect not covers_something(tab)
+    tab.press("escape")
+  }
+
+  expect tab.count(css(".toast")) > 0
+}

@@ -1,6 +1,5 @@
 // The piece that's in hand, and the things that can be done to it.
 import widgets/dialog
-import widgets/toasts
 import ../cards { is_own, usual_cut }
 import ../named_card { Draft }
 import ../paper/design { Design }
@@ -9,6 +8,7 @@ import ../paper/mirror { mirrored }
 import ../paper/support { Dial, Id, Kind, Seat, Support, letter }
 import ../wording
 import ./motion
+import ./notices
 import ./workshop
 
 type Hand = empty | holding(Id) | placing(Kind)
@@ -110,7 +110,7 @@ pub fn remove() {
   workshop.change(rest)
   put_down()
   if others > 0 {
-    toasts.show("Peeled off {letter(support.id)} and {others.with_noun("piece", "pieces")} on it.")
+    notices.show("Peeled off {letter(support.id)} and {others.with_noun("piece", "pieces")} on it.")
   }
 }
 

@@ -1,10 +1,10 @@
 // The things that can be done to a card as a whole.
 import browser
 import widgets/dialog
-import widgets/toasts
 import ../named_card { NamedCard }
 import ../wording
 import ./card_store
+import ./notices
 import ./workshop
 
 // Adds a card of one's own, and opens it.
@@ -17,7 +17,7 @@ pub fn add(card: NamedCard) {
 // A copy looks just like its original, so the page says that something has happened.
 pub fn copy_open_card() {
   add(workshop.shown)
-  toasts.show("You're now working on a copy.")
+  notices.show("You're now working on a copy.")
 }
 
 pub fn save_as_file() {

@@ -1,6 +1,7 @@
 .stage {
   grid-area: stage;
   position: relative;
+  anchor-name: --stage;
   display: grid;
   grid-template: minmax(0, 1fr) auto / minmax(0, 1fr);
   background: radial-gradient(ellipse at 50% 45%, #27615a, var(--mat) 60%, #0f302d);

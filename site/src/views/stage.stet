@@ -52,7 +52,7 @@ pub view Stage() {
     workshop.end_gesture()
   }
 
-  <section class="stage" aria-label="The card">
+  <section id="stage" class="stage" aria-label="The card">
     <svg
       class="scene"
       viewBox="{-view_width / 2.0} {-view_height / 2.0} {view_width} {view_height}"

@@ -1,7 +1,7 @@
 import test_tabs { BoundingBox, BrowserTab, css, open_tab, wait }
 import ./paper/samples { box, bridge, clipped_tip, peak, rampart, wall }
 import ./paper/support { Support }
-import ./views/helpers { act_on, open_design, piece_count }
+import ./views/helpers { act_on, click_middle, open_design, piece_count }
 
 with test_tabs
 
@@ -269,14 +269,6 @@ test "clicking and typing at random breaks nothing on a card of my own" {
   for button in ["The snag", "Copy to my cards", "A5"] { tab.click(button) }
   tab.run_random_steps(60)
   expect tab.count(css(".scene")) == 1
-}
-
-// Presses whatever is on top at the middle of a control.
-fn click_middle(tab: BrowserTab, control: Str) {
-  at = tab.bounding_box(control)
-  tab.point_at(control, at.width / 2.0, at.height / 2.0)
-  tab.pointer_down()
-  tab.pointer_up()
 }
 
 fn is_under_notice(tab: BrowserTab, target: Str) -> Bool {

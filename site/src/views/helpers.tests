@@ -50,6 +50,14 @@ pub fn act_on(tab: BrowserTab, name: Str, tool: Str) {
   tab.click(tool)
 }
 
+// Presses whatever is on top at the middle of a control.
+pub fn click_middle(tab: BrowserTab, control: Str) {
+  at = tab.bounding_box(control)
+  tab.point_at(control, at.width / 2.0, at.height / 2.0)
+  tab.pointer_down()
+  tab.pointer_up()
+}
+
 pub fn title(tab: BrowserTab) -> Text { tab.texts(css(".report h2")).join("") }
 pub fn piece_count(tab: BrowserTab) -> Int { tab.count(css(".folded")) / 2 }
 

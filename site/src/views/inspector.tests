@@ -1,9 +1,9 @@
-import test_tabs { BrowserTab, css, open_tab }
+import test_tabs { BrowserTab, css, open_tab, wait }
 import ../designs { castle }
 import ../named_card { NamedCard }
 import ../paper/samples { box }
 import ../state/card_store
-import ./helpers { act_on, new_card, open_design, pick, piece_count, verdict }
+import ./helpers { act_on, click_middle, new_card, open_design, pick, piece_count, verdict }
 
 with test_tabs
 
@@ -206,6 +206,67 @@ test "a refusal is brought into view on a small screen" {
   expect notice(tab) == "The glue tabs of B's twin and of C would overlap."
   expect shown.y + shown.height <= F64(height)
     and not shown.overlaps(tab.bounding_box(css(".stage")))
+}
+
+fn is_notice_in_view(tab: BrowserTab, height: Int) -> Bool {
+  shown = tab.bounding_box(css(".notice"))
+  0.0 <= shown.y
+    and shown.y + shown.height <= F64(height)
+    and not shown.overlaps(tab.bounding_box(css(".stage")))
+}
+
+// Scrolls until a control is only just in view, at the bottom of the screen.
+fn bring_to_bottom(tab: BrowserTab, control: Str, height: Int) {
+  tab.hover(control)
+  at = tab.bounding_box(control)
+  is_narrow = tab.bounding_box(css(".stage")).x == 0.0
+  tab.scroll_by(
+    css(if is_narrow { "html" } else { ".bench" }),
+    0.0,
+    at.y + at.height - F64(height - 2),
+  )
+}
+
+fn on_a_phone() -> BrowserTab {
+  tab = open_tab("/")
+  tab.resize(390, 800)
+  tab
+}
+
+test "on a phone, the reason for a refused flip, cut or crease comes into view" {
+  (control, why) = each(
+    ("Flip", "One of A's glue tabs would hang off the paper."),
+    ("Peak", "One of B's glue tabs would hang off the paper."),
+    ("B's cover-side foot", "There's no room to glue one there. Try another crease."),
+  )
+  tab = on_a_phone()
+  if control.ends_with("foot") { tab.click("Add a Box pleat") } else { pick(tab, "A") }
+
+  // The second time, the reason is already there, but out of sight again.
+  for _ in 0..2 {
+    bring_to_bottom(tab, control, 800)
+    expect not is_notice_in_view(tab, 800)
+    click_middle(tab, control)
+    expect notice(tab) == why and is_notice_in_view(tab, 800)
+  }
+}
+
+test "on a phone, a slider that stops short stays under the finger, and then says why" {
+  tab = on_a_phone()
+  pick(tab, "A")
+  bring_to_bottom(tab, "Base side", 800)
+  at = tab.bounding_box("Base side")
+  tab.point_at("Base side", at.width * 0.72, at.height / 2.0)
+  tab.pointer_down()
+  for part in [0.65, 0.6, 0.55, 0.5] {
+    tab.point_at("Base side", at.width * part, at.height / 2.0)
+    wait(100ms)
+    expect tab.bounding_box("Base side") == at
+  }
+
+  tab.pointer_up()
+  expect tab.value("Base side") == "56"
+  expect notice(tab) == "The glue tabs of A and G would overlap." and is_notice_in_view(tab, 800)
 }
 
 test "Mirror can be reached and pressed by the keys alone" {

@@ -58,6 +58,13 @@ pub fn click_middle(tab: BrowserTab, control: Str) {
   tab.pointer_up()
 }
 
+pub fn is_notice_in_view(tab: BrowserTab, height: Int) -> Bool {
+  shown = tab.bounding_box(css(".notice"))
+  0.0 <= shown.y
+    and shown.y + shown.height <= F64(height)
+    and not shown.overlaps(tab.bounding_box(css(".stage")))
+}
+
 pub fn title(tab: BrowserTab) -> Text { tab.texts(css(".report h2")).join("") }
 pub fn piece_count(tab: BrowserTab) -> Int { tab.count(css(".folded")) / 2 }
 

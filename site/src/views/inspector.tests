@@ -3,7 +3,9 @@ import ../designs { castle }
 import ../named_card { NamedCard }
 import ../paper/samples { box }
 import ../state/card_store
-import ./helpers { act_on, click_middle, new_card, open_design, pick, piece_count, verdict }
+import ./helpers {
+  act_on, click_middle, is_notice_in_view, new_card, open_design, pick, piece_count, verdict,
+}
 
 with test_tabs
 
@@ -208,13 +210,6 @@ test "a refusal is brought into view on a small screen" {
     and not shown.overlaps(tab.bounding_box(css(".stage")))
 }
 
-fn is_notice_in_view(tab: BrowserTab, height: Int) -> Bool {
-  shown = tab.bounding_box(css(".notice"))
-  0.0 <= shown.y
-    and shown.y + shown.height <= F64(height)
-    and not shown.overlaps(tab.bounding_box(css(".stage")))
-}
-
 // Scrolls until a control is only just in view, at the bottom of the screen.
 fn bring_to_bottom(tab: BrowserTab, control: Str, height: Int) {
   tab.hover(control)
@@ -267,6 +262,40 @@ test "on a phone, a slider that stops short stays under the finger, and then say
   tab.pointer_up()
   expect tab.value("Base side") == "56"
   expect notice(tab) == "The glue tabs of A and G would overlap." and is_notice_in_view(tab, 800)
+}
+
+test "no slider moves while it's held, and any reason is in view once it's let go" {
+  set_time_limit(120s)
+  (width, height) = each((390, 800), (1024, 560), (1024, 700), (844, 390))
+  tab = open_tab("/")
+  tab.resize(width, height)
+  pick(tab, "A")
+  var reasons = 0
+  for dial in ["Position", "Base side", "Cover side", "Lean", "Width", "Height"] {
+    bring_to_bottom(tab, dial, height)
+    at = tab.bounding_box(dial)
+    tab.point_at(dial, at.width / 2.0, at.height / 2.0)
+    tab.pointer_down()
+
+    // The pointer is let go well away from the slider.
+    for (x, y) in [(at.width, 0.0), (0.0, 0.0), (-20.0, -80.0)] {
+      tab.point_at(dial, x, y)
+      wait(100ms)
+      expect tab.bounding_box(dial) == at
+    }
+
+    tab.pointer_up()
+    if not notice(tab).is_empty() { reasons += 1 }
+    expect notice(tab).is_empty() or is_notice_in_view(tab, height)
+
+    // A key leaves nothing to let go of.
+    bring_to_bottom(tab, dial, height)
+    tab.press("home")
+    expect notice(tab).is_empty() or is_notice_in_view(tab, height)
+    tab.press("ctrl+z")
+  }
+
+  expect reasons >= 4
 }
 
 test "Mirror can be reached and pressed by the keys alone" {

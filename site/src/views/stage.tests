@@ -1,9 +1,9 @@
-import test_tabs { BrowserTab, css, open_tab }
+import test_tabs { BrowserTab, css, open_tab, wait }
 import vectors { vec2, vec3 }
 import ../paper/card_size { CardSize, standard }
 import ../paper/goal { Opening }
 import ../paper/samples { box, clipped_tip }
-import ./helpers { new_card, open_design }
+import ./helpers { is_notice_in_view, new_card, open_design, pick }
 
 with test_tabs
 
@@ -95,6 +95,33 @@ test "dragging a handle sizes the piece, as one step to undo" {
   point(tab, seen(:upright, 70.0, 50.0, 0.0))
   tab.click("Undo")
   expect (tab.value("Base side"), tab.value("Position")) == ("24", "80")
+}
+
+// The end of the glue line on the base of Castle's A, if it had this angle and width.
+fn foot_of_a(degrees: F64, width: F64) -> Point {
+  angle = degrees.to_radians()
+  seen(:flat, width * angle.sin(), 38.0 + width * angle.cos(), 0.0)
+}
+
+test "a handle that stops short stays under the finger, and then says why" {
+  tab = open_tab("/")
+  tab.resize(390, 800)
+  pick(tab, "A")
+
+  // The reason is then below the screen, or behind the stage.
+  tab.scroll_by(css(".adders"), 0.0, each(-2000.0, 2000.0))
+  stage = tab.bounding_box(css(".stage"))
+  point(tab, foot_of_a(64.0, 80.0))
+  tab.pointer_down()
+
+  // One of the handle's two dials stops short, and the other goes all the way.
+  point(tab, foot_of_a(50.0, 79.0))
+  wait(100ms)
+  expect tab.bounding_box(css(".stage")) == stage and not is_notice_in_view(tab, 800)
+  tab.pointer_up()
+  expect (tab.value("Base side"), tab.value("Width")) == ("56", "79")
+  expect tab.texts(css(".notice")) == ["The glue tabs of A and G would overlap."]
+  expect is_notice_in_view(tab, 800)
 }
 
 test "a drag that's interrupted lets go of its handle" {

@@ -75,7 +75,8 @@ The proofs cover every size of card that's allowed. They share these gaps:
 - While you work, the card is laid fully open, even if it couldn't get there. A jam on the way shows only when you pull.
 - A new piece is the largest of a few usual sizes that hides and seems to hit nothing, or else the largest of them that can be glued, even if that jams. If none of them can be glued, or the one that's picked would meet a panel face to face, pieces of the least width and height are tried wherever they fit. One that hides and hits nothing is preferred, but only 200 are tried, so a rare one can be missed.
 - A change that would take a tab off its paper, or onto another tab, stops short and says why.
-- If any twin can't be glued with exactly its settings, Mirror adds none, and says whose twin it was and why, scrolling to that if it's out of sight. Too many pieces is said first. Twins that can be glued are added even if they jam or stick out, as any piece is.
+- When a change to a piece is refused or stops short, the page scrolls to the reason if that's out of sight. While a slider or a handle is held, it waits until that's let go.
+- If any twin can't be glued with exactly its settings, Mirror adds none, and says whose twin it was and why. Too many pieces is said first. Twins that can be glued are added even if they jam or stick out, as any piece is.
 - Brief notices appear in the top left corner of the stage, where they cover no control, angle or reason. If the stage has been scrolled away, it's brought back for one. A small stage shows only the newest, and none shows over the guide or My cards.
 - A name's characters are counted as a reader would, so a flag or a letter with its accents is one. Renaming isn't a step to undo, and needs no new pull. A file whose name field isn't trimmed is refused.
 - An empty card fails "Stands up".

@@ -9,6 +9,7 @@
   --gold: #ffd257;
   --jam: hsl(354 92% 58%);
   --overhang: hsl(27 98% 58%);
+  --stage-height: max(min(54dvh, 105vw), 17rem); /* This is on a narrow screen. */
   --desk: light-dark(#faf6ee, #1b1a18);
 }
 

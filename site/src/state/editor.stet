@@ -5,6 +5,7 @@ import ../named_card { Draft }
 import ../paper/design { Design }
 import ../paper/fitting
 import ../paper/mirror { mirrored }
+import ../paper/model { Misfit }
 import ../paper/support { Dial, Id, Kind, Seat, Support, letter }
 import ../wording
 import ./motion
@@ -17,6 +18,11 @@ var hand = Hand.empty
 
 // Why the latest change was refused or cut short, with the draft that it was said of.
 var refusal: (Draft, Text)? = none
+
+// While a slider or a handle is held, nothing may scroll, so a refusal waits to be shown.
+type Grasp = free | held | held_and_refused
+
+var grasp = Grasp.free
 
 // The crease whose name is under the pointer or has the focus.
 pub var pointed_at: Seat? = none
@@ -36,10 +42,22 @@ fn take_up(held: Hand) {
   @hand = held
   @refusal = none
   @pointed_at = none
+  @grasp = :free
   workshop.end_gesture()
 }
 
-fn refuse(why: Str) { @refusal = (workshop.draft, why) }
+// A refusal is said below the sliders, which on a small screen may be out of sight.
+fn refuse(why: Str) {
+  @refusal = (workshop.draft, why)
+  if @grasp == :free { Window.scroll_into_view("notice") } else { @grasp = :held_and_refused }
+}
+
+pub fn hold() { @grasp = :held }
+
+pub fn let_go() {
+  if @grasp == :held_and_refused and not @notice.is_empty() { Window.scroll_into_view("notice") }
+  @grasp = :free
+}
 
 pub fn put_down() { take_up(:empty) }
 
@@ -76,11 +94,16 @@ pub fn place(seat: Seat) {
 }
 
 // Part of a drag, which `workshop.end_gesture` finishes.
-pub fn turn(dial: Dial, value: Int) {
-  support = @selected else return
-  turned = fitting.turn(workshop.design, workshop.size, support, dial, value)
-  workshop.change_in_gesture(turned.design)
-  if turned.stopped_by is some(why) { refuse(wording.misfit(why)) }
+pub fn turn(settings: [(Dial, Int)]) {
+  var stopped_by: Misfit? = none
+  for (dial, value) in settings {
+    support = @selected else return
+    turned = fitting.turn(workshop.design, workshop.size, support, dial, value)
+    workshop.change_in_gesture(turned.design)
+    if turned.stopped_by is some(why) { stopped_by = why }
+  }
+
+  if stopped_by is some(why) { refuse(wording.misfit(why)) }
 }
 
 pub fn restyle(changed: Support) {

@@ -22,7 +22,8 @@
 
 .pieces { flex: 0 1 auto; min-height: 4rem; }
 
-.notice { margin: 0; scroll-margin-block: 0.5rem; min-height: 2.7em; font-size: 0.9rem; color: light-dark(#9a4a00, #ffb878); }
+/* It keeps room for two lines, or a refusal would push the sliders up. */
+.notice { margin: 0; scroll-margin-block: 0.5rem; min-height: 2lh; font-size: 0.9rem; color: light-dark(#9a4a00, #ffb878); }
 
 footer { display: flex; align-items: center; margin-top: auto; }
 .end { margin-inline-start: auto; }
@@ -31,4 +32,9 @@ footer { display: flex; align-items: center; margin-top: auto; }
   .bench { padding-block: 0; overflow: visible; }
   .pieces, .creases { max-height: 12rem; min-height: 0; }
   .notice { min-height: 1.4em; }
+}
+
+/* The stage stays at the top, so a refusal that's scrolled to has to stop below it. */
+@media screen and (max-width: 62rem) and (min-height: 36rem) {
+  .notice { scroll-margin-top: calc(var(--stage-height) + 0.5rem); }
 }

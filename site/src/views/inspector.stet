@@ -20,15 +20,6 @@ table caption(kind: Kind, dial: Dial) -> (Str, Str) {
   _       | :width      => ("Width", " mm")
 }
 
-// A refusal is said below the sliders, which on a small screen may be out of sight.
-action mirror() {
-  restart if running
-
-  editor.mirror()
-  await next_draw()
-  if not editor.notice.is_empty() { Window.scroll_into_view("notice") }
-}
-
 pub view Inspector(support: Support) {
   <div class="inspector" role="group" aria-label="Piece {letter(support.id)}">
     <header>
@@ -41,7 +32,7 @@ pub view Inspector(support: Support) {
           <Icon name={icons.arrow_left_right}/>
           "Flip"
         </button>
-        <button class="small ghost" disabled={not can_mirror(support)} on.click={mirror()}>
+        <button class="small ghost" disabled={not can_mirror(support)} on.click={editor.mirror()}>
           <Icon name={icons.flip_vertical_2}/>"Mirror"
         </button>
         <button class="small ghost" on.click={editor.remove()}>
@@ -94,7 +85,10 @@ view Slider(support: Support, dial: Dial) {
       min={low}
       max={if dial == :position { crease_length } else { high }}
       value={support.sizes.get(dial)}
-      on.input={editor.turn(dial, value)}
+      on.input={editor.turn([(dial, value)])}
+      on.pointerdown={if event.button == 0 { editor.hold() }}
+      on.pointerup={editor.let_go()}
+      on.pointercancel={editor.let_go()}
       on.change={workshop.end_gesture()}
       on.blur={workshop.end_gesture()}
     />

@@ -266,7 +266,7 @@ test "on a phone, a slider that stops short stays under the finger, and then say
 
 test "no slider moves while it's held, and any reason is in view once it's let go" {
   set_time_limit(120s)
-  (width, height) = each((390, 800), (1024, 560), (1024, 700), (844, 390))
+  (width, height) = each((390, 800), (1024, 560), (1400, 830), (844, 390))
   tab = open_tab("/")
   tab.resize(width, height)
   pick(tab, "A")

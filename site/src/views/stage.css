@@ -43,7 +43,7 @@
 .pull:hover { background: #ffe08a; }
 
 @media screen and (max-width: 62rem) {
-  .stage { order: -1; height: min(54dvh, 105vw); min-height: 17rem; }
+  .stage { order: -1; height: var(--stage-height); }
   .pull-bar { padding-block: 0.4rem; }
   .pull { padding-block: 0.3rem; }
 }

@@ -35,6 +35,7 @@ pub view Stage() {
     if event.button == 0 { @pointers.press(event) }
     @held = if @pointers.count() == 1 { @pressed } else { :table }
     @pressed = :table
+    if @held is :handle(_) { editor.hold() }
   }
 
   fn move(event: PointerEvent) {
@@ -49,6 +50,7 @@ pub view Stage() {
 
   fn let_go() {
     @held = :table
+    editor.let_go()
     workshop.end_gesture()
   }
 
@@ -106,7 +108,7 @@ fn tap(grab: Grab) {
 fn drag(handle: Handle, lens: Lens, pointer: Point) {
   support = editor.selected else return
   wanted = handles.dragged(workshop.model, motion.open_pose, lens, support, handle, pointer)
-  for dial in handles.dials(support.cut.kind, handle) { editor.turn(dial, wanted.sizes.get(dial)) }
+  editor.turn(handles.dials(support.cut.kind, handle).map(dial => (dial, wanted.sizes.get(dial))))
 }
 
 view PullBar() {

@@ -54,7 +54,7 @@
   padding: 0;
 }
 
-/* Notices go in the stage's top corner, where there are no controls, and stop short of Front view. */
+/* Notices go in the stage's top corner, where there are no buttons, and stop short of Front view. */
 .toasts {
   position-anchor: --stage;
   --toasts-inset: anchor(top, 6rem) auto auto anchor(left, 0px);
@@ -62,13 +62,13 @@
   margin-inline: 0.5rem;
 }
 
-/* They're drawn over a dialog too. The pattern has no controls at its foot, but these two do. */
-:root:has(.printout) .toasts { --toasts-inset: auto auto 1rem 1rem; }
-:root:has(.guide, .card-list) .toasts { visibility: hidden; }
+/* They move into an open dialog. The pattern has no controls at its foot, but these two do. */
+.printout .toasts { --toasts-inset: auto auto 1rem 1rem; }
+:is(.guide, .card-list) .toasts { visibility: hidden; }
 
 /* A small stage has room for only the newest. */
 @media screen and (max-width: 62rem) and (max-height: 44rem), screen and (max-width: 22rem) {
-  .toast:not(:last-child) { display: none; }
+  .toast:not(:first-child) { display: none; }
 }
 
 /* On a narrow screen the page scrolls, and the stage stays in view above the controls. */

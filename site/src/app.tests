@@ -337,6 +337,8 @@ test "notices are in view and cover nothing that's needed, on any screen and how
     expect not covers_something(tab)
   }
 
+  expect tab.is_visible("Peeled off B and 1 piece on it.")
+
   // The stage has the most on it after a pull, and when it's seen from the side.
   expect banner_after_pull(tab) == "It rises!"
   tab.press_in(css(".scene"), "left")

@@ -1,0 +1,33 @@
+import test_tabs { BrowserTab, css, open_tab }
+
+with test_tabs
+
+fn is_in_dialog(tab: BrowserTab, part: Str) -> Bool {
+  (it, frame) = (tab.bounding_box(css("dialog {part}")), tab.bounding_box(css("dialog")))
+  max(frame.y, 0.0) <= it.y and it.y + it.height <= frame.y + frame.height
+}
+
+fn is_at_title(tab: BrowserTab) -> Bool {
+  is_in_dialog(tab, "> h2") and is_in_dialog(tab, "> h2 + p")
+}
+
+test "the guide opens at its title every time, and the keys alone can close it" {
+  (width, height) = each((390, 800), (1024, 700))
+  tab = open_tab("/")
+  tab.resize(width, height)
+  tab.click("How it works")
+  expect is_at_title(tab)
+  tab.scroll_by(css(".guide"), 0.0, 3000.0)
+  expect not is_at_title(tab)
+  tab.click("Got it")
+
+  tab.press("?")
+  expect is_at_title(tab)
+  tab.press("escape")
+  expect tab.count(css(".guide")) == 0
+
+  for key in ["?", "tab"] { tab.press(key) }
+  expect tab.is_focused("Got it")
+  tab.press("enter")
+  expect tab.count(css(".guide")) == 0
+}

@@ -1,4 +1,5 @@
 import test_tabs { BrowserTab, css, open_tab }
+import ./helpers { verdict }
 
 with test_tabs
 
@@ -30,4 +31,14 @@ test "the guide opens at its title every time, and the keys alone can close it" 
   expect tab.is_focused("Got it")
   tab.press("enter")
   expect tab.count(css(".guide")) == 0
+}
+
+test "every dialog opens at its heading, even in a window that it doesn't fit" {
+  opener = each("How it works", "My cards", "Printable pattern", "Start over", "Delete")
+  tab = open_tab("/")
+  tab.click("Copy to my cards")
+  expect verdict(tab) == "It rises!"
+  tab.resize(390, 320)
+  tab.click(opener)
+  expect is_in_dialog(tab, "h2")
 }

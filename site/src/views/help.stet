@@ -49,7 +49,8 @@ pub view Help() {
   </button>
   if @is_open {
     <dialog.Dialog class="guide" aria-label="Guide" on.close={@is_open = false}>
-      <h2>"How it works"</h2>
+      // Otherwise the focus would start on Got it, and scroll the guide to its end.
+      <h2 tabindex="-1" autofocus>"How it works"</h2>
       <p>
         "The card's base stays on the table, and its cover swings open. Every piece straddles a crease, with one half glued on the base's side and the other on the cover's."
       </p>

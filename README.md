@@ -86,6 +86,14 @@ The proofs cover every size of card that's allowed. They share these gaps:
 - The table zooms out for a large card, and doesn't zoom in for a small one.
 - A card that's shut or flat is drawn 0.05° from that, so that its layers have an order.
 
+## Limits
+
+- The table is no obstacle. A piece can hang below it, past the card's end, and the card still rises.
+- Trim can read more than is cut, since it always leaves 4 mm of the half that it's cut from.
+- A name can be invisible, such as a zero-width space alone.
+- Another tab's work on any of the nine cards can close the pattern of one of them, which then needs a new pull.
+- A slider's drag can take two Undos.
+
 ## The code
 
 It's in site/src.

@@ -77,7 +77,7 @@ The proofs cover every size of card that's allowed. They share these gaps:
 - A change that would take a tab off its paper, or onto another tab, stops short and says why.
 - When a change to a piece is refused or stops short, the page scrolls to the reason if that's out of sight. While a slider or a handle is held, it waits until that's let go.
 - If any twin can't be glued with exactly its settings, Mirror adds none, and says whose twin it was and why. Too many pieces is said first. Twins that can be glued are added even if they jam or stick out, as any piece is.
-- Brief notices appear in the top left corner of the stage, where they cover no button, slider, field, angle or reason. If the stage has been scrolled away, it's brought back for one. A small stage shows only the newest, and none shows over the guide or My cards.
+- Brief notices appear in the top left corner of the stage, where they cover no button, slider, field, angle or reason. If the stage has been scrolled away, it's brought back for one. A small stage shows only the newest, and none shows over the guide or My cards. A browser without CSS anchor positioning shows them in the window's bottom right corner.
 - A name's characters are counted as a reader would, so a flag or a letter with its accents is one. Renaming isn't a step to undo, and needs no new pull. A file whose name field isn't trimmed is refused.
 - An empty card fails "Stands up".
 - Each of my cards has its own key in the browser's storage, which holds some 1,500 full cards. If that's full, work goes on, and the card says that it isn't saved.

@@ -55,11 +55,13 @@
 }
 
 /* Notices go in the stage's top corner, where there are no buttons, and stop short of Front view. */
-.toasts {
-  position-anchor: --stage;
-  --toasts-inset: anchor(top, 6rem) auto auto anchor(left, 0px);
-  width: min(21rem, anchor-size(width, 100vw) - 9rem);
-  margin-inline: 0.5rem;
+@supports (position-anchor: --stage) {
+  .toasts {
+    position-anchor: --stage;
+    --toasts-inset: anchor(top, 6rem) auto auto anchor(left, 0px);
+    width: min(21rem, anchor-size(width, 100vw) - 9rem);
+    margin-inline: 0.5rem;
+  }
 }
 
 /* They move into an open dialog. The pattern has no controls at its foot, but these two do. */

@@ -93,6 +93,7 @@ The proofs cover every size of card that's allowed. They share these gaps:
 - A name can be invisible, such as a zero-width space alone.
 - Another tab's work on any of the nine cards can close the pattern of one of them, which then needs a new pull.
 - A slider's drag can take two Undos.
+- On a phone, a notice can lie over a handle or the grip until it goes or is dismissed.
 
 ## The code
 

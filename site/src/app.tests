@@ -1,7 +1,9 @@
 import test_tabs { BoundingBox, BrowserTab, css, open_tab, wait }
 import ./paper/samples { box, bridge, clipped_tip, peak, rampart, wall }
 import ./paper/support { Support }
-import ./views/helpers { act_on, click_middle, open_design, piece_count }
+import ./views/helpers {
+  act_on, banner, click_middle, failures, open_design, piece_count, pull, verdict,
+}
 
 with test_tabs
 
@@ -53,7 +55,7 @@ test "a collision between two steps freezes the card where it happens" {
 
   tab.type("Opening", "720")
   expect tab.value("Opening") == "567" and tab.is_disabled("Printable pattern")
-  expect tab.texts(css(".banner p")) == ["Jammed at 142°. B hits A."]
+  expect banner(tab) == "Jammed at 142°. B hits A."
   expect tab.count(css(".impact")) == 2
   for panel in [2, 4, 5] { expect hue(tab, panel) == "354" }
   expect hue(tab, 3) != "354"
@@ -66,8 +68,8 @@ test "a roof that comes down flat on another jams the card, with or without slac
   var supports = bridge()
   supports[1] = supports[1].turned(:rise, each(0, 1))
   tab = open_design(:blank_flat, supports)
-  expect banner_after_pull(tab) == "Jammed at 138°. C hits B."
-  expect tab.texts(css(".check.failed .title")) == ["Opens freely"]
+  expect verdict(tab) == "Jammed at 138°. C hits B."
+  expect failures(tab) == ["Opens freely C hits B at 138°"]
   expect tab.is_disabled("Printable pattern")
   for roof in [5, 7] { expect hue(tab, roof) == "354" }
 
@@ -80,19 +82,19 @@ test "gables that meet face to face jam the card too" {
     it => Support { ..it, cut: :house, is_flipped: true }.turned(:height, 30)
   )
   tab = open_design(:blank_upright, [wall(70, 85)] + houses)
-  expect banner_after_pull(tab) == "Jammed at 46°. C hits B."
+  expect verdict(tab) == "Jammed at 46°. C hits B."
 }
 
 test "roofs that come level side by side, or stop before they meet, are no jam" {
-  expect banner_after_pull(open_design(:blank_flat, bridge(at: 15))) == "It rises!"
-  expect banner_after_pull(open_design(:blank_upright, bridge(at: 75))) == "It rises!"
+  expect verdict(open_design(:blank_flat, bridge(at: 15))) == "It rises!"
+  expect verdict(open_design(:blank_upright, bridge(at: 75))) == "It rises!"
 }
 
 test "the cover is red on the outside too, when a piece goes through it" {
   past_the_spine = peak(1, :on(0, :base_foot), 10, 40, width: 12)
   tab = open_design(:blank_flat, [peak(0, :spine, 100, 60), past_the_spine])
   tab.type("Opening", "700")
-  expect tab.texts(css(".banner p")) == ["Jammed at 0.25°. B hits the cover."]
+  expect banner(tab) == "Jammed at 0.25°. B hits the cover."
   expect hue(tab, 1) == "354"
 }
 
@@ -120,8 +122,8 @@ test "the report says what's wrong with the snag, once it has been pulled" {
   expect tab.texts(css(".check small")) == ["Pull to find out"]
 
   tab.type("Opening", "700")
-  expect tab.texts(css(".check.failed small")) == ["B hits A at 80°"]
-  expect tab.texts(css(".banner p")) == ["Jammed at 80°. B hits A."]
+  expect failures(tab) == ["Opens freely B hits A at 80°"]
+  expect banner(tab) == "Jammed at 80°. B hits A."
   expect tab.count(css(".target.reached")) == 0
 
   tab.click("Lay it open")
@@ -132,45 +134,37 @@ test "the report says what's wrong with the snag, once it has been pulled" {
 test "an empty card opens, but is no success" {
   tab = open_tab("/")
   tab.click("Blank 90°")
-  tab.type("Opening", "0")
-  tab.type("Opening", "360")
-  expect tab.texts(css(".banner p")) == ["It opens, but there's nothing in it yet."]
+  expect verdict(tab) == "It opens, but there's nothing in it yet."
 }
 
 const lies_flat = "It opens, but nothing stands up. Give a pleat some slack, or add a V-fold."
-
-fn banner_after_pull(tab: BrowserTab) -> Text {
-  tab.type("Opening", "0")
-  tab.press_in("Opening", "end")
-  tab.texts(css(".banner p")).join("")
-}
 
 test "a pleat that lies flat is no success, and has no pattern" {
   tab = open_tab("/")
   tab.click("Blank 180°")
   tab.click("Add a Box pleat")
   tab.type("Slack", "0")
-  expect banner_after_pull(tab) == lies_flat and tab.is_disabled("Printable pattern")
+  expect verdict(tab) == lies_flat and tab.is_disabled("Printable pattern")
   tab.type("Slack", "1")
-  expect banner_after_pull(tab) == "It rises!" and tab.is_enabled("Printable pattern")
+  expect verdict(tab) == "It rises!" and tab.is_enabled("Printable pattern")
 
   tab.type("Slack", "0")
   for side in ["Base side", "Cover side"] { tab.type(side, "60") }
-  expect banner_after_pull(tab) == "It opens, but A sticks out when it's closed."
+  expect verdict(tab) == "It opens, but A sticks out when it's closed."
 }
 
 test "one piece that stands up is enough" {
   tab = open_design(:blank_flat, [rampart(0, 30, slack: 0), rampart(1, 100, slack: 18)])
-  expect banner_after_pull(tab) == "It rises!"
+  expect verdict(tab) == "It rises!"
   tab.click("Printable pattern")
   expect tab.texts(css(".tab text:not(.letter)")) == ["1", "2", "3", "4"]
   tab.close()
 
-  expect banner_after_pull(open_design(:blank_upright, [rampart(0, 80, slack: 0)])) == "It rises!"
+  expect verdict(open_design(:blank_upright, [rampart(0, 80, slack: 0)])) == "It rises!"
 }
 
 test "that nothing stands up is said before a missed ring" {
-  expect banner_after_pull(open_design(:pine, [rampart(0, 80, slack: 0)])) == lies_flat
+  expect verdict(open_design(:pine, [rampart(0, 80, slack: 0)])) == lies_flat
 }
 
 test "a challenge that's met is ticked for good, and leads to the next" {
@@ -178,13 +172,11 @@ test "a challenge that's met is ticked for good, and leads to the next" {
   tab.click("Doorstep")
   tab.click("Show me")
   expect tab.count(css(".solved")) == 0
-  tab.type("Opening", "0")
-  tab.type("Opening", "360")
+  pull(tab)
   tab.click("Next challenge")
   expect tab.texts(css("h2")) == ["Lone pine"]
 
-  tab.type("Opening", "0")
-  tab.type("Opening", "720")
+  pull(tab)
   tab.reload()
   expect tab.texts(css("[role=tab]:has(.solved)")) == ["Doorstep"]
 }
@@ -193,9 +185,7 @@ test "a pull that opens but misses a ring doesn't tick its challenge" {
   tab = open_tab("/")
   tab.click("Doorstep")
   tab.click("Add a Box pleat")
-  tab.type("Opening", "0")
-  tab.type("Opening", "360")
-  expect tab.texts(css(".banner p")) == ["It opens, but 1 ring has no tip."]
+  expect verdict(tab) == "It opens, but 1 ring has no tip."
   expect tab.count(css(".solved")) == 0 and tab.is_disabled("Printable pattern")
 }
 
@@ -203,9 +193,7 @@ test "one card's verdict isn't carried over to the next" {
   tab = open_tab("/")
   tab.click("Doorstep")
   tab.click("Show me")
-  tab.type("Opening", "0")
-  tab.type("Opening", "360")
-  expect tab.texts(css(".banner p")) == ["It rises!"]
+  expect verdict(tab) == "It rises!"
   tab.click("The snag")
   expect tab.count(css(".banner")) == 0 and tab.count(css(".jammed")) == 0
   expect tab.texts(css(".check small")) == ["Pull to find out"]
@@ -220,7 +208,7 @@ test "the keys do what the guide says" {
   tab.press("ctrl+z")
   expect tab.value("Height") == "50"
   tab.press("delete")
-  expect tab.count(css(".folded")) == 0
+  expect piece_count(tab) == 0
   tab.press("ctrl+z")
   tab.press("b")
   expect tab.count(css(".crease")) == 4
@@ -340,7 +328,7 @@ test "notices are in view and cover nothing that's needed, on any screen and how
   expect tab.is_visible("Peeled off B and 1 piece on it.")
 
   // The stage has the most on it after a pull, and when it's seen from the side.
-  expect banner_after_pull(tab) == "It rises!"
+  expect verdict(tab) == "It rises!"
   tab.press_in(css(".scene"), "left")
   for control in ["My cards", "Add a V-fold", "Undo", "Delete"] {
     tab.hover(control)

@@ -1,4 +1,5 @@
 import test_tabs { BrowserTab, css, open_tab }
+import ../views/helpers { piece_count }
 
 with test_tabs
 
@@ -18,7 +19,7 @@ test "Show me asks before it replaces my design, as one step to undo" {
   tab.click("Show me")
   expect is_asking(tab) and tab.is_focused("Keep mine")
   tab.press("delete")
-  expect tab.count(css(".folded")) == 2
+  expect piece_count(tab) == 1
 
   tab.click("Keep mine")
   expect not is_asking(tab)
@@ -43,7 +44,7 @@ test "Start over asks only about my own design, and Escape keeps it" {
   tab.click("Show me")
   expect not is_asking(tab) and tab.is_visible("Ring 1 has tip A")
   tab.click("Start over")
-  expect not is_asking(tab) and tab.count(css(".folded")) == 0
+  expect not is_asking(tab) and piece_count(tab) == 0
 
   tab.click("Blank 180°")
   tab.click("Add a V-fold")
@@ -76,9 +77,9 @@ test "the question stays while another tab works on another card" {
   other.click("Add a Box pleat")
 
   tab.click("Replace it")
-  expect tab.count(css(".folded")) == 0 and other.count(css(".folded")) == 2
+  expect piece_count(tab) == 0 and piece_count(other) == 1
   tab.press("ctrl+z")
-  expect tab.count(css(".folded")) == 2
+  expect piece_count(tab) == 1
 }
 
 test "a design that this tab hasn't heard of is never replaced" {

@@ -1,6 +1,6 @@
 import random
 import test_tabs { BrowserTab, css, open_tab, wait }
-import ../views/helpers { enter, listed, new_card, open_mine, piece_count, title, verdict }
+import ../views/helpers { enter, listed, new_card, open_mine, piece_count, pull, title, verdict }
 
 with test_tabs
 
@@ -34,8 +34,7 @@ test "a copy has the pieces and the opening but no rings, and goes its own way" 
   expect tab.count(css(".target")) == 0 and not tab.is_visible("Show me")
 
   // It ticks no challenge, and leads to none.
-  tab.type("Opening", "0")
-  tab.type("Opening", "360")
+  pull(tab)
   expect tab.texts(css(".banner")) == ["It rises! Get the pattern"]
   expect tab.count(css(".solved")) == 0 and tab.is_disabled("Undo")
 
@@ -79,8 +78,7 @@ test "each tab comes back to its own card, and isn't disturbed by work on anothe
   other = open_tab("/")
   tab.click("J · Tower spine")
   tab.click("Remove")
-  tab.type("Opening", "0")
-  tab.type("Opening", "720")
+  pull(tab)
 
   if each(true, false) { new_card(other) } else { other.click("Doorstep") }
   other.click("Add a V-fold")
@@ -94,8 +92,7 @@ test "another tab's change to my card shows at once, and clears its undo history
   tab = open_tab("/")
   new_card(tab)
   tab.click("Add a V-fold")
-  tab.type("Opening", "0")
-  tab.type("Opening", "720")
+  pull(tab)
 
   other = open_tab("/")
   other.click("A · Wall spine")

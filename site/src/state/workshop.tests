@@ -1,5 +1,6 @@
 import random
-import test_tabs { BrowserTab, css, open_blank_tab }
+import test_tabs { BrowserTab, open_blank_tab }
+import ../views/helpers { piece_count }
 
 with test_tabs
 
@@ -25,7 +26,7 @@ fn stored(tab: BrowserTab) -> Text { tab.stored(:local, "one-pull.designs") else
 // How many pieces a card has, and whether it says that it has started over.
 fn look_at(tab: BrowserTab, title: Str) -> (Int, Bool) {
   tab.click(title)
-  (tab.count(css(".folded")) / 2, tab.is_visible(started_over))
+  (piece_count(tab), tab.is_visible(started_over))
 }
 
 test "designs that the first release saved still open" {
@@ -81,7 +82,7 @@ test "no damage to one card's design costs the card that's saved before it, or t
     before.store(:local, "one-pull.designs", both(pleat, damaged + `,"blank_upright":` + pleat))
     before.click("A · House spine")
     before.click("gold paper")
-    expect before.count(css(".folded")) == 2 and after.count(css(".folded")) == 2
+    expect piece_count(before) == 1 and piece_count(after) == 1
     expect not before.is_visible(started_over) and not after.is_visible(started_over)
 
     // Text that isn't JSON can only be kept inside a string.

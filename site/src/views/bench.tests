@@ -2,7 +2,7 @@ import random
 import test_tabs { BrowserTab, css, open_tab }
 import ../paper/samples { box }
 import ../paper/support { Support }
-import ./helpers { open_design, piece_count, verdict }
+import ./helpers { failures, open_design, piece_count, verdict }
 
 with test_tabs
 
@@ -18,15 +18,11 @@ test "the doorstep is solved by following the directions" {
   tab.type("Base side", "46")
   tab.type("Cover side", "36")
   expect tab.is_visible("From tip A: 6 mm back")
-  tab.type("Opening", "0")
-  tab.type("Opening", "360")
-  expect tab.texts(css(".banner p")) == ["It opens, but 1 ring has no tip."]
+  expect verdict(tab) == "It opens, but 1 ring has no tip."
 
   tab.type("Base side", "45")
   expect tab.count(css(".banner")) == 0
-  tab.type("Opening", "0")
-  tab.type("Opening", "360")
-  expect tab.texts(css(".banner p")) == ["It rises!"]
+  expect verdict(tab) == "It rises!"
 }
 
 test "a piece that sticks out is colored, and fails" {
@@ -39,10 +35,8 @@ test "a piece that sticks out is colored, and fails" {
   // 80 + 26 + a trim of 5 is 1 mm more than the page.
   tab.type("Cover side", "26")
   expect tab.count(css(".folded.outside")) == 1
-  expect tab.texts(css(".check.failed small")) == ["A sticks out by 1 mm"]
-  tab.type("Opening", "0")
-  tab.type("Opening", "360")
-  expect tab.texts(css(".banner p")) == ["It opens, but A sticks out when it's closed."]
+  expect failures(tab) == ["Hides when closed A sticks out by 1 mm"]
+  expect verdict(tab) == "It opens, but A sticks out when it's closed."
 }
 
 test "a second piece goes on the crease that's chosen, and holds the first one's size" {
@@ -65,9 +59,9 @@ test "a second piece goes on the crease that's chosen, and holds the first one's
 
   tab.click("Remove")
   expect tab.is_visible("Peeled off A and 1 piece on it.")
-  expect tab.count(css(".folded")) == 0
+  expect piece_count(tab) == 0
   tab.click("Undo")
-  expect tab.count(css(".folded")) == 4
+  expect piece_count(tab) == 2
 }
 
 test "undo takes back one change at a time, and only on this card" {
@@ -92,12 +86,12 @@ test "designs outlast a reload, and another tab's change clears the undo history
   tab.click("Terraces")
   tab.click("Show me")
   tab.reload()
-  expect tab.texts(css("h2")) == ["Terraces"] and tab.count(css(".folded")) == 6
+  expect tab.texts(css("h2")) == ["Terraces"] and piece_count(tab) == 3
 
   tab.click("Start over")
   expect not tab.is_disabled("Undo")
   open_tab("/").click("Add a V-fold")
-  expect tab.count(css(".folded")) == 2 and tab.is_disabled("Undo")
+  expect piece_count(tab) == 1 and tab.is_disabled("Undo")
 }
 
 test "a saved design that can't be glued is set aside" {
@@ -106,9 +100,9 @@ test "a saved design that can't be glued is set aside" {
   tab.click("Show me")
   saved = tab.stored(:local, "one-pull.designs") else panic("nothing was saved")
   tab.store(:local, "one-pull.designs", saved.replace(`"position":100`, `"position":0`))
-  expect tab.count(css(".folded")) == 0
+  expect piece_count(tab) == 0
   tab.click("Add a Box pleat")
-  expect tab.count(css(".folded")) == 2
+  expect piece_count(tab) == 1
 }
 
 test "work goes on when the browser's storage is full" {
@@ -117,7 +111,7 @@ test "work goes on when the browser's storage is full" {
   tab.set_storage_full(true)
   tab.click("Add a Box pleat")
   tab.type("Width", "60")
-  expect tab.count(css(".folded")) == 2 and tab.value("Width") == "60"
+  expect piece_count(tab) == 1 and tab.value("Width") == "60"
 }
 
 test "a card takes 16 pieces, and no more" {
@@ -128,7 +122,7 @@ test "a card takes 16 pieces, and no more" {
     tab.click(crease)
   }
 
-  expect tab.count(css(".folded")) == 32 and tab.is_disabled("Add a V-fold")
+  expect piece_count(tab) == 16 and tab.is_disabled("Add a V-fold")
   tab.press("v")
   expect tab.count(css(".crease")) == 0
 }
@@ -261,7 +255,7 @@ data Stacks { past: List<Text> = [], future: List<Text> = [] }
 
 // The color of the card's only piece, or "" if it has none.
 fn color_on(tab: BrowserTab) -> Text {
-  if tab.count(css(".folded")) == 0 { return "" }
+  if piece_count(tab) == 0 { return "" }
   tab.click(css("[role=treeitem]"))
   tab.name_of(css(`.swatch[aria-pressed="true"]`))
 }

@@ -1,6 +1,6 @@
 import test_tabs { BrowserTab, css, open_tab }
 import ../cards { Card, first_design }
-import ./helpers { enter, listed, new_card, open_mine, piece_count, title }
+import ./helpers { enter, listed, new_card, open_mine, piece_count, saved_file, title }
 
 with test_tabs
 
@@ -11,11 +11,6 @@ fn open_file(tab: BrowserTab, contents: [u8]) {
   tab.add_file("card.json", "application/json", contents)
   if tab.count(css(".card-list")) == 0 { tab.click("My cards") }
   tab.type(css("input[type=file]"), "card.json")
-}
-
-fn saved_file(tab: BrowserTab) -> Text {
-  tab.click("Save as file")
-  tab.downloads().last()?.text() else panic("nothing was downloaded")
 }
 
 test "a file opens as the card that was saved, in another browser, as often as it's opened" {

@@ -1,5 +1,5 @@
 import test_tabs { BrowserTab, css, open_tab }
-import ./helpers { enter, listed, new_card, piece_count, title, verdict }
+import ./helpers { enter, failures, listed, new_card, piece_count, pull, title, verdict }
 
 with test_tabs
 
@@ -23,8 +23,7 @@ test "typing a name runs no shortcut, and neither Undo nor a pull is about the n
   tab = open_tab("/")
   new_card(tab)
   tab.click("Add a V-fold")
-  tab.type("Opening", "0")
-  tab.type("Opening", "720")
+  pull(tab)
   enter(tab, "Name", "pbv?")
   tab.press_in("Name", "delete")
   expect piece_count(tab) == 1 and tab.is_enabled("Printable pattern")
@@ -45,7 +44,6 @@ test "a name that's still being typed goes to its own card, and not to the next"
 }
 
 fn size(tab: BrowserTab) -> Text { "{tab.value("Card width")} by {tab.value("Card length")}" }
-fn failures(tab: BrowserTab) -> List<Text> { tab.texts(css(".check.failed")) }
 
 test "a size at which pieces stick out is taken, and one that would unglue a piece isn't" {
   tab = open_tab("/")

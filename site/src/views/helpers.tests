@@ -2,6 +2,7 @@
 import json
 import test_tabs { BrowserTab, css, open_tab }
 import ../cards { Card }
+import ../named_card { NamedCard }
 import ../paper/design { Design }
 import ../paper/support { Support }
 
@@ -66,16 +67,42 @@ pub fn is_notice_in_view(tab: BrowserTab, height: Int) -> Bool {
 }
 
 pub fn title(tab: BrowserTab) -> Text { tab.texts(css(".report h2")).join("") }
-pub fn piece_count(tab: BrowserTab) -> Int { tab.count(css(".folded")) / 2 }
+
+// The picture of the closed card has both halves of each piece.
+pub fn piece_count(tab: BrowserTab) -> Int {
+  halves = tab.count(css(".folded"))
+  expect halves % 2 == 0
+  halves / 2
+}
+
+// Each check that has failed, by its title and then its reason.
+pub fn failures(tab: BrowserTab) -> List<Text> { tab.texts(css(".check.failed")) }
 
 pub fn enter(tab: BrowserTab, field: Str, text: Str) {
   tab.type(field, text)
   tab.press("enter")
 }
 
-// Pulls the card as far as it goes, and returns what the banner says.
-pub fn verdict(tab: BrowserTab) -> Text {
+// Shuts the card, and pulls it as far as it goes.
+pub fn pull(tab: BrowserTab) {
   tab.type("Opening", "0")
   tab.press_in("Opening", "end")
-  tab.texts(css(".banner p")).join("")
+}
+
+pub fn banner(tab: BrowserTab) -> Text { tab.texts(css(".banner p")).join("") }
+
+// Pulls the card, and returns what the banner then says.
+pub fn verdict(tab: BrowserTab) -> Text {
+  pull(tab)
+  banner(tab)
+}
+
+pub fn saved_file(tab: BrowserTab) -> Text {
+  tab.click("Save as file")
+  tab.downloads().last()?.text() else panic("nothing was downloaded")
+}
+
+// The pieces on the card, as its file has them.
+pub fn saved_pieces(tab: BrowserTab) -> List<Support> {
+  NamedCard.from_text(saved_file(tab))?.draft.design.supports else panic("the file can't be read")
 }

@@ -1,10 +1,10 @@
 import test_tabs { BrowserTab, css, open_tab, wait }
 import ../designs { castle }
-import ../named_card { NamedCard }
 import ../paper/samples { box }
 import ../state/card_store
 import ./helpers {
-  act_on, click_middle, is_notice_in_view, new_card, open_design, pick, piece_count, verdict,
+  act_on, click_middle, is_notice_in_view, new_card, open_design, pick, piece_count, saved_pieces,
+  verdict,
 }
 
 with test_tabs
@@ -20,13 +20,6 @@ fn selected(tab: BrowserTab) -> Text {
 }
 
 fn notice(tab: BrowserTab) -> Text { tab.texts(css(".notice")).join("") }
-
-// The pieces on the card, as its file has them.
-fn pieces(tab: BrowserTab) -> List<Support> {
-  tab.click("Save as file")
-  text = tab.downloads().last()?.text() else panic("nothing was downloaded")
-  NamedCard.from_text(text)?.draft.design.supports else panic("the file can't be read")
-}
 
 test "Mirror finishes the gatehouse" {
   tab = open_tab("/")
@@ -59,7 +52,7 @@ test "Mirror takes along what stands on a piece, needs a new pull, and is one st
 
   tab.click("Close")
   tab.click("Undo")
-  expect pieces(tab) == castle().without(2).supports and piece_count(tab) == 7
+  expect saved_pieces(tab) == castle().without(2).supports and piece_count(tab) == 7
   tab.click("Redo")
   expect piece_count(tab) == 9
   tab.reload()
@@ -71,7 +64,7 @@ test "a twin goes from the cover's side to the base's too, and has no link to it
   act_on(tab, "G", "Remove")
   act_on(tab, "H", "Mirror")
   expect selected(tab) == "G · House base-side foot, sky paper: 45 18 56 0 20 14"
-  twin = pieces(tab)[8]
+  twin = saved_pieces(tab)[8]
   expect twin.seat == :on(5, :base_foot) and not twin.is_flipped
 
   tab.type("Width", "16")
@@ -96,17 +89,17 @@ test "a V-fold is mirrored with what's in its fold, and only a piece on a foot c
   for button in ["Add a V-fold", "A's base-side foot", "Peak"] { tab.click(button) }
   set_dials(tab, [("Width", "30"), ("Height", "40"), ("Base side", "50"), ("Cover side", "45")])
   set_dials(tab, [("Lean", "-10"), ("Position", "55")])
-  if pieces(tab)[1].is_flipped { tab.click("Flip") }
+  if saved_pieces(tab)[1].is_flipped { tab.click("Flip") }
   for button in ["Add a Box pleat", "B's inside fold", "Block"] { tab.click(button) }
   set_dials(tab, [("Width", "12"), ("Base side", "8"), ("Cover side", "10")])
   set_dials(tab, [("Slack", "0"), ("Position", "20")])
-  if pieces(tab)[2].is_flipped { tab.click("Flip") }
+  if saved_pieces(tab)[2].is_flipped { tab.click("Flip") }
 
   act_on(tab, "B", "Mirror")
   expect selected(tab) == "D · Peak cover-side foot, lilac paper: 55 45 50 -10 30 40"
   pick(tab, "E")
   expect selected(tab) == "E · Block inside fold, sky paper: 20 10 8 0 12"
-  expect pieces(tab).map(piece => piece.is_flipped) == [false, false, false, false, true]
+  expect saved_pieces(tab).map(piece => piece.is_flipped) == [false, false, false, false, true]
   expect verdict(tab) == "It rises!"
 
   disabled = ["A", "B", "C", "D", "E"].filter(name => {
@@ -127,10 +120,12 @@ test "twins may make 16 pieces, and no more" {
     set_dials(tab, [("Width", "12"), ("Base side", "8"), ("Cover side", "8")])
   }
 
-  before = pieces(tab)
+  before = saved_pieces(tab)
   expect before.size == 15 and not tab.is_visible(full)
   act_on(tab, "B", "Mirror")
-  expect notice(tab) == full and pieces(tab) == before and tab.texts(css("h3")) == ["Box pleat B"]
+  expect notice(tab) == full
+    and saved_pieces(tab) == before
+    and tab.texts(css("h3")) == ["Box pleat B"]
 
   act_on(tab, "Q", "Remove")
   act_on(tab, "B", "Mirror")
@@ -145,7 +140,7 @@ test "twins that can't be glued aren't added, and cost neither the pull nor a st
   expect verdict(tab) == "It rises!"
   tab.click("Mirror")
   expect notice(tab) == "The glue tabs of B's twin and of C would overlap."
-  expect pieces(tab) == castle().supports and tab.texts(css("h3")) == ["Box pleat B"]
+  expect saved_pieces(tab) == castle().supports and tab.texts(css("h3")) == ["Box pleat B"]
   expect tab.is_enabled("Printable pattern") and tab.is_disabled("Undo")
   tab.close()
 
@@ -164,7 +159,7 @@ test "another tab sees the twins at once, and can't add them again" {
   for both in [tab, other] { pick(both, "B") }
   for both in [tab, other] { both.click("Mirror") }
   expect notice(other) == "The glue tabs of B's twin and of C would overlap."
-  expect piece_count(tab) == 9 and pieces(other) == pieces(tab)
+  expect piece_count(tab) == 9 and saved_pieces(other) == saved_pieces(tab)
 }
 
 test "Mirror gives way to a change that this tab hadn't heard of" {
@@ -176,7 +171,7 @@ test "Mirror gives way to a change that this tab hadn't heard of" {
   pick(tab, "B")
   tab.store(:local, key, whole_castle, is_heard: false)
   tab.click("Mirror")
-  expect pieces(tab) == castle().supports and tab.texts(css("h3")) == ["Box pleat B"]
+  expect saved_pieces(tab) == castle().supports and tab.texts(css("h3")) == ["Box pleat B"]
 }
 
 test "a piece's name and its three tools are all in view, and none covers another" {

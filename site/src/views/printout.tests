@@ -3,14 +3,9 @@ import vectors { vec2 }
 import ../paper/goal { Goal }
 import ../paper/samples { box, glued, peak }
 import ../paper/support { Cut, Support }
-import ./helpers { enter, listed, new_card, open_design, piece_count, verdict }
+import ./helpers { enter, listed, new_card, open_design, piece_count, pull, verdict }
 
 with test_tabs
-
-fn pull(tab: BrowserTab) {
-  tab.type("Opening", "0")
-  tab.press_in("Opening", "end")
-}
 
 fn numbers(tab: BrowserTab, target: Str) -> List<Int> {
   tab.texts(css(target)).filter_map(text => text.to_int()).sorted()

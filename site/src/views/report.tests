@@ -1,10 +1,8 @@
 import test_tabs { BrowserTab, css, open_tab }
 import ../paper/samples { box, lined_up_pleats, peak, random_model }
-import ./helpers { open_design }
+import ./helpers { failures, open_design, verdict }
 
 with test_tabs
-
-fn failures(tab: BrowserTab) -> List<Text> { tab.texts(css(".check.failed small")) }
 
 // Whether the page and every piece are inside the picture of the closed card.
 fn is_all_pictured(tab: BrowserTab) -> Bool {
@@ -22,9 +20,9 @@ test "the check says how far a piece sticks out, and the picture shows all of it
   tab.click("Blank 180°")
   tab.click("Add a V-fold")
   tab.type("Height", "120")
-  expect failures(tab) == ["A sticks out by 26 mm"] and is_all_pictured(tab)
+  expect failures(tab) == ["Hides when closed A sticks out by 26 mm"] and is_all_pictured(tab)
   tab.click("Flip")
-  expect failures(tab) == ["A sticks out by 26 mm"] and is_all_pictured(tab)
+  expect failures(tab) == ["Hides when closed A sticks out by 26 mm"] and is_all_pictured(tab)
 }
 
 test "when several pieces stick out, the check gives the farthest" {
@@ -33,17 +31,18 @@ test "when several pieces stick out, the check gives the farthest" {
     box(0, :spine, 140, 80, 80).turned(:rise, 30),
     peak(1, :spine, 83, 100),
   ])
-  expect failures(tab).has("A and B stick out by up to 80 mm") and is_all_pictured(tab)
+  expect failures(tab).has("Hides when closed A and B stick out by up to 80 mm")
+    and is_all_pictured(tab)
 }
 
 test "whether anything stands up is known before a pull" {
   tab = open_tab("/")
   tab.click("Blank 180°")
-  expect tab.texts(css(".check.failed")) == ["Stands up No piece yet"]
+  expect failures(tab) == ["Stands up No piece yet"]
   tab.click("Add a Box pleat")
   expect tab.texts(css(".check.passed")) == ["Hides when closed", "Stands up"]
   tab.type("Slack", "0")
-  expect tab.texts(css(".check.failed")) == ["Stands up Everything lies flat"]
+  expect failures(tab) == ["Stands up Everything lies flat"]
 }
 
 test "after a pull, the checks are all green just when the design rises" {
@@ -57,9 +56,7 @@ test "after a pull, the checks are all green just when the design rises" {
     }
 
     tab = open_design(if seed % 4 < 2 { :blank_flat } else { :blank_upright }, supports)
-    tab.type("Opening", "0")
-    tab.press_in("Opening", "end")
-    rises = tab.texts(css(".banner p")) == ["It rises!"]
+    rises = verdict(tab) == "It rises!"
     expect (tab.count(css(".check:not(.passed)")) == 0) == rises
     outcomes.add(rises)
     tab.close()

@@ -3,7 +3,7 @@ import vectors { vec2, vec3 }
 import ../paper/card_size { CardSize, standard }
 import ../paper/goal { Opening }
 import ../paper/samples { box, clipped_tip }
-import ./helpers { is_notice_in_view, new_card, open_design, pick }
+import ./helpers { banner, is_notice_in_view, new_card, open_design, pick }
 
 with test_tabs
 
@@ -158,7 +158,7 @@ test "the grip opens and closes the card by hand" {
   expect tab.texts(css(".angle")) == ["30°"] and tab.count(css(".handle")) == 0
   point(tab, seen(:upright, -20.0, 80.0, 110.0))
   tab.pointer_up()
-  expect tab.texts(css(".banner p")) == ["It rises!"]
+  expect banner(tab) == "It rises!"
 }
 
 test "the keys look around, and a button comes back" {

@@ -1,5 +1,5 @@
 import test_tabs { BoundingBox, BrowserTab, css, open_tab, wait }
-import ./paper/samples { box, bridge, clipped_tip, peak, rampart, wall }
+import ./paper/samples { box, bridge, clipped_tip, flipped, peak, rampart, wall }
 import ./paper/support { Support }
 import ./views/helpers {
   act_on, banner, click_middle, failures, open_design, piece_count, pull, verdict,
@@ -79,7 +79,7 @@ test "a roof that comes down flat on another jams the card, with or without slac
 
 test "gables that meet face to face jam the card too" {
   houses = [box(1, :on(0, :base_foot), 40, 20, 75), box(2, :spine, 30, 70, 15, width: 20)].map(
-    it => Support { ..it, cut: :house, is_flipped: true }.turned(:height, 30)
+    it => flipped(Support { ..it, cut: :house }).turned(:height, 30)
   )
   tab = open_design(:blank_upright, [wall(70, 85)] + houses)
   expect verdict(tab) == "Jammed at 46°. C hits B."

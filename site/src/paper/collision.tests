@@ -3,7 +3,7 @@ import ./card_size { CardSize, standard }
 import ./flat { Point, edges, middle }
 import ./goal { Goal }
 import ./pose { Pose }
-import ./samples { box, glued, lined_up_pleats, random_bridge, random_model }
+import ./samples { box, flipped, glued, lined_up_pleats, random_bridge, random_model }
 import ./support { Support }
 import ./sweep { crossings_at }
 import ./trial { Trial }
@@ -182,7 +182,7 @@ test "a piece that stands through a lining hits the lining, whichever was glued 
 test "a trim can't get out through a ridge that it's nested in" {
   // The third piece doubles back, and lies against both halves of the first. It has two teeth.
   under = [box(0, :spine, 80, 20, 40), box(1, :on(0, :inside), 15, 20, 20)]
-  nested = Support { ..box(2, :on(1, :inside), 15, 20, 20), is_flipped: true }
+  nested = flipped(box(2, :on(1, :inside), 15, 20, 20))
   expect pairs(glued(under + [nested]), 90.0) == []
   expect pairs(glued(under + [Support { ..nested, cut: :rampart }]), 90.0) == [(2, 7), (2, 7)]
 }

@@ -1,6 +1,5 @@
 import vectors { vec3 }
-import ./samples { box, glued, peak, random_model }
-import ./support { Support }
+import ./samples { box, flipped, glued, peak, random_model }
 
 test "a corner is raised only if it's more than 1 mm from each page" {
   expect is_raised(vec3(0.0, 80.0, 1.01), :flat) and not is_raised(vec3(30.0, 80.0, 1.0), :flat)
@@ -15,7 +14,7 @@ test "how far a piece sticks out is rounded up, past whichever edge" {
 
   // The tip falls 86.6 from the apex.
   expect overhang(glued([peak(0, :spine, 86, 100)])) == 1
-  expect overhang(glued([Support { ..peak(0, :spine, 80, 100), is_flipped: true }])) == 7
+  expect overhang(glued([flipped(peak(0, :spine, 80, 100))])) == 7
 
   // B's apex is 8.66 from the spine, and its tip falls back by half its height.
   expect overhang(glued([peak(0, :spine, 100, 60), peak(1, :on(0, :base_foot), 10, 40, width: 12)]))

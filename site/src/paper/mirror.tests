@@ -2,7 +2,7 @@ import ../designs { castle, gatehouse }
 import ./card_size { Preset, standard }
 import ./model { Model }
 import ./pose { Pose }
-import ./samples { box, glued, peak, random_model }
+import ./samples { box, flipped, glued, peak, random_model }
 import ./support { Dial }
 
 fn mirror(design: Design, id: Id, on: CardSize = standard) -> Design fails Refusal {
@@ -14,8 +14,6 @@ fn with_dials(plain: Support, dials: [Int]) -> Support {
   for i, value in dials { support = support.turned(Dial.all[i], value) }
   support
 }
-
-fn flipped(support: Support) -> Support { Support { ..support, is_flipped: true } }
 
 test "either of the gatehouse's houses is the other's twin" {
   [wall, left, right] = gatehouse().supports else panic("the gatehouse has three pieces")
@@ -68,7 +66,7 @@ test "if a later twin has no room, the first isn't added either" {
   expect mirror(Design.of(tower[..2] + [over]), 1) succeeds
 }
 
-// The ticket's words, a piece at a time. It's none if the letters run out.
+// README.md's rules for Mirror, a piece at a time. It's none if the letters run out.
 fn plainly_mirrored(design: Design, chosen: Support) -> Design? {
   var whole = design, twin_of = Map<Id, Id>()
   for original in design.supports {

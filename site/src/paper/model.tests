@@ -1,4 +1,4 @@
-import ./samples { box, glued, peak }
+import ./samples { box, flipped, glued, peak }
 
 fn rounded(polygon: [Point]) -> List<(F64, F64)> {
   polygon.map(point => (point.x.round_to(2), point.y.round_to(2)))
@@ -15,8 +15,8 @@ test "a pleat lies flat between its glue lines and its ridge" {
 test "an upright V-fold lies with its ridge at a right angle to its glue lines" {
   model = glued([peak(0, :spine, 100, 50)])
   expect rounded(model.outline(2)) == [(0.0, 100.0), (34.64, 120.0), (25.0, 56.7)]
-  flipped = glued([Support { ..peak(0, :spine, 100, 50), is_flipped: true }])
-  expect rounded(flipped.outline(2)) == [(0.0, 100.0), (34.64, 80.0), (25.0, 143.3)]
+  turned_round = glued([flipped(peak(0, :spine, 100, 50))])
+  expect rounded(turned_round.outline(2)) == [(0.0, 100.0), (34.64, 80.0), (25.0, 143.3)]
 }
 
 test "a gable is cut out of the roof behind it, and leaves some of that" {

@@ -20,11 +20,13 @@ pub fn peak(id: Id, seat: Seat, at: Int, height: Int, width: Int = 40, sides: In
   Support { id, seat, cut: :peak, sizes }
 }
 
+pub fn flipped(support: Support) -> Support { Support { ..support, is_flipped: true } }
+
 // The fir's tip goes through the rampart at 141.52°, and is out past its edge by 141.63°.
 pub fn clipped_tip() -> List<Support> {
   pleat = Support { ..box(0, :spine, 66, 17, 39, width: 39), cut: :rampart }.turned(:height, 8)
   fir = Support { ..peak(1, :spine, 30, 20, width: 12, sides: 80), cut: :fir }
-  [pleat, fir.turned(:cover_side, 75)].map(support => Support { ..support, is_flipped: true })
+  [pleat, fir.turned(:cover_side, 75)].map(flipped)
 }
 
 // A wall on the spine, for a pleat to bridge.

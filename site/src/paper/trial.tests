@@ -1,7 +1,7 @@
 import vectors { vec3 }
 import ./card_size { CardSize }
 import ./goal { nearest }
-import ./samples { box, clipped_tip, glued, lined_up_pleats, peak, random_model }
+import ./samples { box, clipped_tip, flipped, glued, lined_up_pleats, peak, random_model }
 import ./support { Cut, Support }
 
 const step_goal = Goal { opening: :upright, targets: [vec3(20.0, 80.0, 50.0)] }
@@ -45,7 +45,7 @@ test "it's the card's own size that a piece has to hide in" {
   expect not Trial(glued([step], on: CardSize { width: 99, length: 210 }), free).is_success()
 
   // This one's tip falls 86.6 toward the far end.
-  hill = Support { ..peak(0, :spine, 100, 100), is_flipped: true }
+  hill = flipped(peak(0, :spine, 100, 100))
   expect overhangs(glued([hill], on: CardSize { width: 60, length: 187 })) == []
   expect overhangs(glued([hill], on: CardSize { width: 150, length: 186 })) == [2, 3]
 }
@@ -110,7 +110,7 @@ test "the nearest tip is found" {
 test "a jam can come partway, and stops the card there" {
   // The two peaks fall apart when the card is shut, and lean into each other as it opens.
   near = peak(0, :spine, 40, 60).turned(:rise, -40)
-  far = Support { ..peak(1, :spine, 100, 60), is_flipped: true }.turned(:rise, -40)
+  far = flipped(peak(1, :spine, 100, 60)).turned(:rise, -40)
   trial = Trial(glued([near.turned(:width, 20), far.turned(:width, 20)]), Goal { opening: :flat })
 
   // By hand, the ridges meet halfway when cos(angle / 2) = (sin 40° / 2 - 1/4) / (3/4), at 169.07°.

@@ -268,7 +268,7 @@ test "the page opens at Castle if the open card was damaged while it was closed"
   expect title(tab) == "Castle" and listed(tab) == ["Unreadable card"]
 }
 
-// What one of my cards should be, by the ticket's words alone.
+// What one of my cards should be, going only by what has been done to it.
 data Expected { number: Int, size: Text = "110 by 160", pieces: Int = 0, is_damaged: Bool = false }
 
 fn Expected.row(self) -> Text {

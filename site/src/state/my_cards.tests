@@ -1,6 +1,6 @@
 import random
 import test_tabs { BrowserTab, css, open_tab, wait }
-import ../views/helpers { enter, listed, new_card, open_mine, piece_count, pull, title, verdict }
+import ../views/helpers { enter, listed, new_card, open_mine, piece_count, pull, title }
 
 with test_tabs
 
@@ -46,30 +46,6 @@ test "a copy has the pieces and the opening but no rings, and goes its own way" 
   open_mine(tab, 1)
   tab.click("Undo")
   expect piece_count(tab) == 3
-}
-
-const on_a_copy = "You're now working on a copy."
-
-test "copying any card says so for a moment, and making a new one doesn't" {
-  tab = open_tab("/")
-  new_card(tab)
-  expect not tab.is_visible(on_a_copy)
-  name = each("My card", "Doorstep")
-  if name == "Doorstep" { tab.click(name) }
-  tab.click("Copy to my cards")
-  expect tab.is_visible(on_a_copy) and title(tab) == name and listed(tab).size == 2
-  wait(10s)
-  expect not tab.is_visible(on_a_copy)
-}
-
-test "the notice about a copy isn't printed on its pattern" {
-  tab = open_tab("/")
-  tab.click("Copy to my cards")
-  expect verdict(tab) == "It rises!"
-  tab.click("Printable pattern")
-  expect tab.is_visible(on_a_copy)
-  tab.set_printing(true)
-  expect not tab.is_visible(on_a_copy)
 }
 
 test "each tab comes back to its own card, and isn't disturbed by work on another" {

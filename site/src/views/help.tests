@@ -1,5 +1,5 @@
 import test_tabs { BrowserTab, css, open_tab }
-import ./helpers { verdict }
+import ./helpers { piece_count, verdict }
 
 with test_tabs
 
@@ -41,4 +41,33 @@ test "every dialog opens at its heading, even in a window that it doesn't fit" {
   tab.resize(390, 320)
   tab.click(opener)
   expect is_in_dialog(tab, "h2")
+}
+
+test "the keys do what the guide says" {
+  tab = open_tab("/")
+  tab.click("Blank 180°")
+  tab.press("v")
+  expect tab.texts(css("h3")) == ["V-fold A"]
+  tab.press_in("Height", "right")
+  tab.press("ctrl+z")
+  expect tab.value("Height") == "50"
+  tab.press("delete")
+  expect piece_count(tab) == 0
+  tab.press("ctrl+z")
+  tab.press("b")
+  expect tab.count(css(".crease")) == 4
+  tab.press("escape")
+  expect tab.count(css(".crease")) == 0
+
+  // Nothing behind the guide hears a key.
+  tab.press("?")
+  tab.press("b")
+  tab.click("Got it")
+  expect tab.count(css(".crease")) == 0
+}
+
+test "the guide says what Mirror does" {
+  tab = open_tab("/")
+  tab.press("?")
+  expect tab.has_text(css(".guide"), "Mirror gives a piece on one foot a twin on the other")
 }

@@ -106,3 +106,12 @@ pub fn saved_file(tab: BrowserTab) -> Text {
 pub fn saved_pieces(tab: BrowserTab) -> List<Support> {
   NamedCard.from_text(saved_file(tab))?.draft.design.supports else panic("the file can't be read")
 }
+
+// The hue of the paper in the first fragment that's drawn of a panel.
+pub fn hue(tab: BrowserTab, panel: Int) -> Text {
+  fill = tab.attribute(
+    css(`:nth-child(1 of [data-panel="` + "{panel}" + `"]) > :first-child`),
+    "fill",
+  ) else ""
+  fill.replace("hsl(", "").cut(' ').0
+}

@@ -304,9 +304,3 @@ test "Mirror can be reached and pressed by the keys alone" {
   tab.press("ctrl+z")
   expect piece_count(tab) == 7
 }
-
-test "the guide says what Mirror does" {
-  tab = open_tab("/")
-  tab.press("?")
-  expect tab.has_text(css(".guide"), "Mirror gives a piece on one foot a twin on the other")
-}

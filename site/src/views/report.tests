@@ -1,6 +1,6 @@
 import test_tabs { BrowserTab, css, open_tab }
 import ../paper/samples { box, lined_up_pleats, peak, random_model }
-import ./helpers { failures, open_design, verdict }
+import ./helpers { banner, failures, open_design, verdict }
 
 with test_tabs
 
@@ -63,4 +63,21 @@ test "after a pull, the checks are all green just when the design rises" {
   }
 
   expect outcomes.size == 2
+}
+
+test "the report says what's wrong with the snag, once it has been pulled" {
+  tab = open_tab("/")
+  tab.click("The snag")
+  expect tab.texts(css(".check.passed .title"))
+    == ["Hides when closed", "Stands up", "Ring 1 has tip A", "Ring 2 has tip B"]
+  expect tab.texts(css(".check small")) == ["Pull to find out"]
+
+  tab.type("Opening", "700")
+  expect failures(tab) == ["Opens freely B hits A at 80°"]
+  expect banner(tab) == "Jammed at 80°. B hits A."
+  expect tab.count(css(".target.reached")) == 0
+
+  tab.click("Lay it open")
+  expect tab.texts(css(".angle")) == ["180°"]
+  expect tab.count(css(".jammed")) > 0 and tab.count(css(".target.reached")) == 2
 }

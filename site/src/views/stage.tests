@@ -202,3 +202,13 @@ test "my card is drawn at its own size, and the view goes back to the front when
   expect ["width", "height"].map(side => tab.attribute(css("figure .page"), side) else "")
     == ["148", "210"]
 }
+
+test "a card that's a hair from open doesn't read as open" {
+  tab = open_tab("/")
+  tab.click("Doorstep")
+  tab.type("Opening", "0")
+  tab.type("Opening", "359")
+  expect tab.texts(css(".angle")) == ["89°"] and tab.count(css(".banner")) == 0
+  tab.type("Opening", "360")
+  expect tab.texts(css(".angle")) == ["90°"] and tab.count(css(".banner")) == 1
+}

@@ -35,3 +35,17 @@ test "how far pieces stick out is the farthest past any one edge" (seed: u32, on
   expect F64(overhang(model)) == farthest.round_to(6).ceil()
   expect (overhang(model) == 0) == overhangs(model).is_empty()
 }
+
+test "a piece can stick out past the spine" {
+  // B's apex is 8.66 from the spine, and its tip falls back by half its height.
+  under = peak(0, :spine, 100, 60)
+  expect overhangs(glued([under, peak(1, :on(0, :base_foot), 10, 17, width: 12)])) == []
+  expect overhangs(glued([under, peak(1, :on(0, :base_foot), 10, 18, width: 12)])) == [4, 5]
+}
+
+test "the nearest tip is found" {
+  tips = [vec3(0.0, 0.0, 0.0), vec3(3.0, 4.0, 10.0), vec3(0.0, 0.0, 30.0)]
+  found = nearest(tips, vec3(0.0, 0.0, 10.0))
+  expect found?.piece == 1 and found?.distance == 5.0
+  expect nearest([], vec3(0.0, 0.0, 10.0)) is none
+}

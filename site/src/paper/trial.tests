@@ -1,6 +1,5 @@
 import vectors { vec3 }
 import ./card_size { CardSize }
-import ./goal { nearest }
 import ./samples { box, clipped_tip, flipped, glued, lined_up_pleats, peak, random_model }
 import ./support { Cut, Support }
 
@@ -50,13 +49,6 @@ test "it's the card's own size that a piece has to hide in" {
   expect overhangs(glued([hill], on: CardSize { width: 150, length: 186 })) == [2, 3]
 }
 
-test "a piece can stick out past the spine" {
-  // B's apex is 8.66 from the spine, and its tip falls back by half its height.
-  under = peak(0, :spine, 100, 60)
-  expect overhangs(glued([under, peak(1, :on(0, :base_foot), 10, 17, width: 12)])) == []
-  expect overhangs(glued([under, peak(1, :on(0, :base_foot), 10, 18, width: 12)])) == [4, 5]
-}
-
 // How far the open card's highest corner is from the nearer page, going by the pages' own frames.
 fn height(model: Model, opening: Opening) -> F64 {
   frames = Pose(model, F64(opening.degrees)).frames
@@ -98,13 +90,6 @@ test "crossed steps jam at once, and can't be pulled further" {
 
 test "a card opens no further than its goal" {
   expect Trial(glued([box(0, :spine, 80, 20, 50)]), step_goal).pulled_to(720) == 360
-}
-
-test "the nearest tip is found" {
-  tips = [vec3(0.0, 0.0, 0.0), vec3(3.0, 4.0, 10.0), vec3(0.0, 0.0, 30.0)]
-  found = nearest(tips, vec3(0.0, 0.0, 10.0))
-  expect found?.piece == 1 and found?.distance == 5.0
-  expect nearest([], vec3(0.0, 0.0, 10.0)) is none
 }
 
 test "a jam can come partway, and stops the card there" {

@@ -1,5 +1,5 @@
 import random
-import test_tabs { BrowserTab, open_blank_tab }
+import test_tabs { BrowserTab, css, open_blank_tab, open_tab }
 import ../views/helpers { piece_count }
 
 with test_tabs
@@ -91,3 +91,149 @@ test "no damage to one card's design costs the card that's saved before it, or t
 }
 
 fn escaped(text: Str) -> Text { text.replace(`\`, `\\`).replace(`"`, `\"`) }
+
+test "designs outlast a reload, and another tab's change clears the undo history" {
+  tab = open_tab("/")
+  tab.click("Terraces")
+  tab.click("Show me")
+  tab.reload()
+  expect tab.texts(css("h2")) == ["Terraces"] and piece_count(tab) == 3
+
+  tab.click("Start over")
+  expect not tab.is_disabled("Undo")
+  open_tab("/").click("Add a V-fold")
+  expect piece_count(tab) == 1 and tab.is_disabled("Undo")
+}
+
+test "a saved design that can't be glued is set aside" {
+  tab = open_tab("/")
+  tab.click("Doorstep")
+  tab.click("Show me")
+  tab.store(:local, "one-pull.designs", stored(tab).replace(`"position":100`, `"position":0`))
+  expect piece_count(tab) == 0
+  tab.click("Add a Box pleat")
+  expect piece_count(tab) == 1
+}
+
+test "work goes on when the browser's storage is full" {
+  tab = open_tab("/")
+  tab.click("Doorstep")
+  tab.set_storage_full(true)
+  tab.click("Add a Box pleat")
+  tab.type("Width", "60")
+  expect piece_count(tab) == 1 and tab.value("Width") == "60"
+}
+
+test "undo takes back one change at a time, and only on this card" {
+  tab = open_tab("/")
+  tab.click("Blank 180°")
+  tab.click("Add a V-fold")
+  tab.type("Height", "40")
+  tab.type("Width", "30")
+  tab.click("Undo")
+  expect (tab.value("Height"), tab.value("Width")) == ("40", "50")
+  tab.click("Undo")
+  expect tab.value("Height") == "50"
+  tab.click("Redo")
+  expect tab.value("Height") == "40"
+
+  tab.click("Lone pine")
+  expect tab.is_disabled("Undo") and tab.is_disabled("Redo") and tab.count(css("h3")) == 0
+}
+
+test "a design that Show me replaced can be brought back after other cards are used" {
+  tab = open_tab("/")
+  tab.click("Doorstep")
+  tab.click("Add a Box pleat")
+  tab.type("Width", "61")
+  tab.click("Show me")
+  tab.click("Replace it")
+
+  if each(false, true) {
+    tab.click("Lone pine")
+    tab.click("Doorstep")
+  } else {
+    other = open_tab("/")
+    other.click("Lone pine")
+    other.click("Add a V-fold")
+  }
+
+  expect tab.is_enabled("Undo")
+  tab.click("Undo")
+  tab.click("A · House spine")
+  expect tab.value("Width") == "61"
+}
+
+type Move = recolor | start_over | undo | redo | switch_card
+
+// What one browser tab can go back and forward to, on one card.
+data Stacks { past: List<Text> = [], future: List<Text> = [] }
+
+// The color of the card's only piece, or "" if it has none.
+fn color_on(tab: BrowserTab) -> Text {
+  if piece_count(tab) == 0 { return "" }
+  tab.click(css("[role=treeitem]"))
+  tab.name_of(css(`.swatch[aria-pressed="true"]`))
+}
+
+test "each tab can undo its work on a card, until the other changes that card" {
+  set_time_limit(120s)
+  cards = ["Blank 90°", "Blank 180°"]
+  tabs = [open_tab("/"), open_tab("/")]
+  for tab in tabs { tab.click(cards[0]) }
+  var colors: List<Text> = ["", ""], showing = [0, 0]
+  var stacks = List.filled(2, List.filled(2, Stacks {}))
+
+  var rng = random.new(u32(each(0..3)))
+  for _ in 0..40 {
+    (who, move) = (rng.below(2), Move.all[rng.below(Move.all.size)])
+    (tab, which) = (tabs[who], showing[who])
+    was = copy colors[which]
+    edit mine = stacks[who][which]
+    match move {
+      :recolor | :start_over => {
+        colors[which] = change_color(tab, was, starts_over: move == :start_over)
+        mine = Stacks { past: mine.past + [was] }
+      }
+      :undo => if mine.past.pop() is some(earlier) {
+        tab.click("Undo")
+        mine.future.push(was)
+        colors[which] = earlier
+      }
+      :redo => if mine.future.pop() is some(later) {
+        tab.click("Redo")
+        mine.past.push(was)
+        colors[which] = later
+      }
+      :switch_card => {
+        showing[who] = 1 - which
+        tab.click(cards[1 - which])
+      }
+    }
+
+    if colors[which] != was { stacks[1 - who][which] = Stacks {} }
+    for i, shown in tabs {
+      expect color_on(shown) == colors[showing[i]]
+      expect shown.is_disabled("Undo") == stacks[i][showing[i]].past.is_empty()
+      expect shown.is_disabled("Redo") == stacks[i][showing[i]].future.is_empty()
+    }
+  }
+}
+
+// Makes one change to a card whose piece has this color, and returns the color after it.
+fn change_color(tab: BrowserTab, color: Str, starts_over: Bool = false) -> Text {
+  if color.is_empty() {
+    tab.click("Add a Box pleat")
+    return "sand paper"
+  }
+
+  if starts_over {
+    tab.click("Start over")
+    tab.click("Replace it")
+    return ""
+  }
+
+  next = if color == "sky paper" { "gold paper" } else { "sky paper" }
+  tab.click(next)
+  next
+}

@@ -304,3 +304,14 @@ test "Mirror can be reached and pressed by the keys alone" {
   tab.press("ctrl+z")
   expect piece_count(tab) == 7
 }
+
+test "a flip that would take a tab off the card is refused" {
+  tab = open_tab("/")
+  tab.click("Blank 180°")
+  tab.click("Add a V-fold")
+  tab.type("Position", "10")
+  tab.click("Flip")
+  expect tab.texts(css(".notice")) == ["One of A's glue tabs would hang off the paper."]
+  tab.click("Undo")
+  expect tab.value("Position") == "80"
+}

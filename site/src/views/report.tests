@@ -81,3 +81,50 @@ test "the report says what's wrong with the snag, once it has been pulled" {
   expect tab.texts(css(".angle")) == ["180°"]
   expect tab.count(css(".jammed")) > 0 and tab.count(css(".target.reached")) == 2
 }
+
+test "the doorstep is solved by following the directions" {
+  tab = open_tab("/")
+  tab.click("Doorstep")
+  expect tab.texts(css(".check small")) == ["Pull to find out", "No piece yet", "No tip yet"]
+  tab.click("Add a Box pleat")
+
+  // The new house is 24 deep and 24 high with a gable of 14, at 80. The ring is at (40, 100, 50).
+  expect tab.is_visible("From tip A: 12 mm up, 20 mm right, 16 mm forward")
+  tab.type("Position", "100")
+  tab.type("Base side", "46")
+  tab.type("Cover side", "36")
+  expect tab.is_visible("From tip A: 6 mm back")
+  expect verdict(tab) == "It opens, but 1 ring has no tip."
+
+  tab.type("Base side", "45")
+  expect tab.count(css(".banner")) == 0
+  expect verdict(tab) == "It rises!"
+}
+
+test "directions on a flat card are as they look from its front" {
+  tab = open_tab("/")
+  tab.click("Gatehouse")
+  tab.click("Add a V-fold")
+  tab.type("Position", "70")
+
+  // The wall's tip is at (0, 70, 50), and the rings are at (∓57, 80, 50) and (0, 80, 56).
+  expect tab.texts(css(".check small"))[1..] == [
+    "From tip A: 57 mm left, 10 mm back",
+    "From tip A: 6 mm up, 10 mm back",
+    "From tip A: 57 mm right, 10 mm back",
+  ]
+}
+
+test "a piece that sticks out is colored, and fails" {
+  tab = open_tab("/")
+  tab.click("Blank 90°")
+  tab.click("Add a Box pleat")
+  tab.type("Base side", "80")
+  expect tab.count(css(".folded.outside")) == 0
+
+  // 80 + 26 + a trim of 5 is 1 mm more than the page.
+  tab.type("Cover side", "26")
+  expect tab.count(css(".folded.outside")) == 1
+  expect failures(tab) == ["Hides when closed A sticks out by 1 mm"]
+  expect verdict(tab) == "It opens, but A sticks out when it's closed."
+}

@@ -212,3 +212,19 @@ test "a card that's a hair from open doesn't read as open" {
   tab.type("Opening", "360")
   expect tab.texts(css(".angle")) == ["90°"] and tab.count(css(".banner")) == 1
 }
+
+test "a piece is drawn in its paper, or in orange where it sticks out of the closed card" {
+  tab = open_tab("/")
+  tab.click("Blank 90°")
+  tab.click("Add a Box pleat")
+  tab.click("Block")
+  tab.click("sky paper")
+  front = css(`[data-panel="2"] > :first-child`)
+  expect (tab.attribute(front, "fill") else "").starts_with("hsl(200 ")
+
+  tab.type("Base side", "80")
+  tab.type("Cover side", "40")
+  expect (tab.attribute(front, "fill") else "").starts_with("hsl(27 ")
+  expect tab.attribute(css(".folded:nth-of-type(2)"), "d")
+    == "M40.00 58.00L40.00 102.00L120.00 102.00L120.00 58.00Z"
+}

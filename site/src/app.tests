@@ -1,5 +1,5 @@
-import test_tabs { css, open_tab, wait }
-import ./views/helpers { hue }
+import test_tabs { css, open_blank_tab, open_tab, wait }
+import ./views/helpers { banner, hue }
 
 with test_tabs
 
@@ -12,6 +12,23 @@ test "the castle opens by itself" {
   expect tab.texts(css(".angle")) == ["180°"]
   expect hue(tab, 1) == "44"
   expect tab.count(css(".jammed")) == 0
+}
+
+test "the castle waits to be pulled in a browser that asks for reduced motion" {
+  tab = open_blank_tab()
+  tab.set_reduced_motion(true)
+  tab.visit("/")
+  tab.set_frame_rate(10)
+  for _ in 0..2 {
+    expect tab.texts(css(".angle")) == ["180°"] and banner(tab) == ""
+    expect tab.texts(css(".check.unknown")) == ["Opens freely Pull to find out"]
+    expect tab.is_disabled("Printable pattern")
+    wait(4s)
+  }
+
+  tab.click("Pull")
+  wait(6s)
+  expect banner(tab) == "It rises!"
 }
 
 test "taking hold of the slider, or of another card, stops a pull" {

@@ -1,5 +1,7 @@
 import test_tabs { BoundingBox, BrowserTab, css, open_tab, wait }
-import ../views/helpers { act_on, click_middle, listed, new_card, piece_count, title, verdict }
+import ../views/helpers {
+  act_on, click_middle, listed, new_card, notice, piece_count, title, verdict,
+}
 
 with test_tabs
 
@@ -30,7 +32,7 @@ test "a refusal is clear of a notice on a phone" {
     act_on(tab, name, tool)
   }
 
-  expect tab.texts(css(".notice")) == ["The glue tabs of C's twin and of B would overlap."]
+  expect notice(tab) == "The glue tabs of C's twin and of B would overlap."
   expect tab.count(css(".toast")) == 1 and not is_under_notice(tab, css(".notice"))
 }
 
@@ -111,4 +113,12 @@ test "the notice about a copy isn't printed on its pattern" {
   expect tab.is_visible(on_a_copy)
   tab.set_printing(true)
   expect not tab.is_visible(on_a_copy)
+}
+
+test "removing a piece shows a notice only if others stood on it" {
+  tab = open_tab("/")
+  act_on(tab, "J", "Remove")
+  expect piece_count(tab) == 8 and tab.count(css(".toast")) == 0
+  act_on(tab, "A", "Remove")
+  expect piece_count(tab) == 3 and tab.is_visible("Peeled off A and 4 pieces on it.")
 }

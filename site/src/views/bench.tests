@@ -2,7 +2,7 @@ import random
 import test_tabs { BrowserTab, css, open_tab }
 import ../paper/samples { box }
 import ../paper/support { Support }
-import ./helpers { open_design, piece_count, verdict }
+import ./helpers { notice, open_design, piece_count, saved_pieces, selected, verdict }
 
 with test_tabs
 
@@ -20,9 +20,9 @@ test "a second piece goes on the crease that's chosen, and holds the first one's
   tab.click("A · Rampart spine")
   tab.type("Cover side", "8")
   expect tab.value("Cover side") == "15"
-  expect tab.texts(css(".notice")) == ["One of B's glue tabs would hang off the paper."]
+  expect notice(tab) == "One of B's glue tabs would hang off the paper."
   tab.type("Cover side", "30")
-  expect tab.texts(css(".notice")) == [""]
+  expect notice(tab) == ""
 
   tab.click("Remove")
   expect tab.is_visible("Peeled off A and 1 piece on it.")
@@ -51,9 +51,9 @@ test "a crease with no room is refused, and another can be chosen" {
   tab.type("Base side", "8")
   tab.click("Add a Box pleat")
   tab.click("A's cover-side foot")
-  expect tab.texts(css(".notice")) == ["There's no room to glue one there. Try another crease."]
+  expect notice(tab) == "There's no room to glue one there. Try another crease."
   tab.click("A's base-side foot")
-  expect tab.texts(css(".notice")) == [""] and tab.texts(css("h3")) == ["Box pleat B"]
+  expect notice(tab) == "" and tab.texts(css("h3")) == ["Box pleat B"]
 }
 
 test "a pleat is added over a low step that runs along the whole spine" {
@@ -147,4 +147,43 @@ test "no crease is ever picked out unless its button has the focus or the pointe
 
     if picked_out(tab) is some(crease) { expect crease == hovered or tab.is_focused(crease) }
   }
+}
+
+test "a piece that's added to Castle always has the same settings, even if it then jams" {
+  (kind, crease, piece, is_flipped, outcome) = each(
+    (
+      "Box pleat",
+      "B's base-side foot",
+      "K · Rampart base-side foot, slate paper: 17 19 22 0 12 3",
+      false,
+      "It rises!",
+    ),
+    (
+      "V-fold",
+      "G's base-side foot",
+      "K · Wall base-side foot, slate paper: 11 23 47 0 12 15",
+      true,
+      "It rises!",
+    ),
+    (
+      "Box pleat",
+      "F's inside fold",
+      "K · Rampart inside fold, slate paper: 33 24 24 0 44 5",
+      true,
+      "Jammed at 0.25°. K hits J.",
+    ),
+  )
+  tab = open_tab("/")
+  for button in ["Add a {kind}", crease] { tab.click(button) }
+  expect selected(tab) == piece and saved_pieces(tab)[9].is_flipped == is_flipped
+  expect verdict(tab) == outcome
+}
+
+test "the other button changes the kind that's being placed, and the same one gives up" {
+  tab = open_tab("/")
+  for button in ["Add a V-fold", "Add a Box pleat"] { tab.click(button) }
+  expect tab.count(css(".crease .glow")) == 28
+  expect tab.texts(css(`.adder[aria-pressed="true"]`)) == ["+ Box pleat"]
+  tab.click("Add a Box pleat")
+  expect tab.count(css(".crease")) == 0 and piece_count(tab) == 9 and tab.is_disabled("Undo")
 }

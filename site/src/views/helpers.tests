@@ -115,3 +115,13 @@ pub fn hue(tab: BrowserTab, panel: Int) -> Text {
   ) else ""
   fill.replace("hsl(", "").cut(' ').0
 }
+
+// The selected piece's row in the list, its paper and its sliders.
+pub fn selected(tab: BrowserTab) -> Text {
+  row = tab.texts(css(`[role=treeitem][aria-selected="true"]`)).join("")
+  paper = tab.name_of(css(`.swatch[aria-pressed="true"]`))
+  dials = tab.texts(css(".amount")).map(amount => amount.replace(" mm", "").replace("°", ""))
+  "{row}, {paper}: {dials.join(" ")}"
+}
+
+pub fn notice(tab: BrowserTab) -> Text { tab.texts(css(".notice")).join("") }

@@ -3,23 +3,13 @@ import ../designs { castle }
 import ../paper/samples { box }
 import ../state/card_store
 import ./helpers {
-  act_on, click_middle, is_notice_in_view, new_card, open_design, pick, piece_count, saved_pieces,
-  verdict,
+  act_on, click_middle, is_notice_in_view, new_card, notice, open_design, pick, piece_count,
+  saved_pieces, selected, verdict,
 }
 
 with test_tabs
 
 const full = "A card holds 16 pieces at most."
-
-// The selected piece's row in the list, its paper and its sliders.
-fn selected(tab: BrowserTab) -> Text {
-  row = tab.texts(css(`[role=treeitem][aria-selected="true"]`)).join("")
-  paper = tab.name_of(css(`.swatch[aria-pressed="true"]`))
-  dials = tab.texts(css(".amount")).map(amount => amount.replace(" mm", "").replace("°", ""))
-  "{row}, {paper}: {dials.join(" ")}"
-}
-
-fn notice(tab: BrowserTab) -> Text { tab.texts(css(".notice")).join("") }
 
 test "Mirror finishes the gatehouse" {
   tab = open_tab("/")
@@ -311,7 +301,15 @@ test "a flip that would take a tab off the card is refused" {
   tab.click("Add a V-fold")
   tab.type("Position", "10")
   tab.click("Flip")
-  expect tab.texts(css(".notice")) == ["One of A's glue tabs would hang off the paper."]
+  expect notice(tab) == "One of A's glue tabs would hang off the paper."
   tab.click("Undo")
   expect tab.value("Position") == "80"
+}
+
+test "a refusal goes when another piece is selected" {
+  tab = open_tab("/")
+  act_on(tab, "A", "Flip")
+  expect notice(tab) == "One of A's glue tabs would hang off the paper."
+  tab.click("J · Tower spine")
+  expect notice(tab) == "" and tab.is_disabled("Undo")
 }

@@ -1,4 +1,4 @@
-import test_tabs { css, open_tab, wait }
+import test_tabs { BrowserTab, css, open_tab, wait }
 import ../paper/samples { box, bridge, clipped_tip, flipped, peak, rampart, wall }
 import ../paper/support { Support }
 import ./helpers { banner, failures, hue, open_design, verdict }
@@ -53,6 +53,24 @@ test "a roof that comes down flat on another jams the card, with or without slac
 
   for step in ["0", "720"] { tab.type("Opening", step) }
   expect tab.texts(css(".angle")) == ["138°"]
+}
+
+test "cover-side roofs jam too, and their panels stay red once the card is laid open" {
+  tab = open_design(:blank_flat, [
+    wall(65, 25), box(1, :on(0, :cover_foot), 15, 15, 80), box(2, :spine, 75, 15, 70),
+  ])
+  expect verdict(tab) == "Jammed at 138°. C hits B." and tab.count(css(".impact")) > 0
+  expect red_panels(tab) == [4, 6]
+
+  tab.click("Lay it open")
+  expect tab.texts(css(".angle")) == ["180°"] and tab.count(css(".impact")) == 0
+  expect red_panels(tab) == [4, 6] and failures(tab) == ["Opens freely C hits B at 138°"]
+  expect tab.is_disabled("Printable pattern")
+}
+
+// This is for a card of three pieces.
+fn red_panels(tab: BrowserTab) -> List<Int> {
+  List.filled_by(8, panel => panel).filter(panel => hue(tab, panel) == "354")
 }
 
 test "gables that meet face to face jam the card too" {

@@ -20,6 +20,33 @@ test "the castle's pattern shows each of its 18 numbers on one tab and one place
   expect tab.texts(css(`[aria-label="Sheet 1"] .size`)) == ["110 by 160 mm"]
 }
 
+// The path of each part's cuts and then of its folds, sheet by sheet.
+fn lines(tab: BrowserTab) -> List<Text> {
+  var paths = List<Text>()
+  for sheet in 1..=tab.count(css(".sheet")) {
+    for nth in 1..=tab.count(css(on_sheet(sheet, ":is(.cut, .fold)"))) {
+      line = css(on_sheet(sheet, ":nth-child({nth} of .cut, .fold)"))
+      paths.push(tab.attribute(line, "d") else panic("the path has no outline"))
+    }
+  }
+
+  paths
+}
+
+test "a pattern that isn't in color has no paper drawn, and is otherwise the same" {
+  tab = open_tab("/")
+  pull(tab)
+  tab.click("Printable pattern")
+  (paper, in_color) = (css(".sheet > path[fill]"), lines(tab))
+
+  // There are cuts and folds for each of the 20 parts, and a bar on each sheet.
+  expect tab.count(paper) > 0 and in_color.size == 2 * 20 + 3
+
+  tab.click("In color")
+  expect tab.count(paper) == 0 and tab.count(css(".sheet")) == 3 and lines(tab) == in_color
+  expect tab.count(css(".sheet .tab")) == 18 and tab.count(css(".sheet .place")) == 18
+}
+
 test "the instructions say where each tab goes, and the sheets print at full size" {
   tab = open_tab("/")
   tab.click("Terraces")

@@ -3,7 +3,7 @@ import vectors { vec2, vec3 }
 import ../paper/card_size { CardSize, standard }
 import ../paper/goal { Opening }
 import ../paper/samples { box, clipped_tip }
-import ./helpers { banner, is_notice_in_view, new_card, open_design, pick }
+import ./helpers { banner, is_notice_in_view, new_card, notice, open_design, pick, selected }
 
 with test_tabs
 
@@ -17,6 +17,14 @@ fn point(tab: BrowserTab, at: Point) { tab.point_at(css(".scene"), at.x, at.y) }
 fn click(tab: BrowserTab, at: Point) {
   point(tab, at)
   tab.pointer_down()
+  tab.pointer_up()
+}
+
+// Drags through each of these points in turn.
+fn drag_through(tab: BrowserTab, points: [Point]) {
+  point(tab, points[0])
+  tab.pointer_down()
+  for at in points[1..] { point(tab, at) }
   tab.pointer_up()
 }
 
@@ -84,17 +92,31 @@ test "a card that jams between two steps is drawn at the angle of its jam" {
 
 test "dragging a handle sizes the piece, as one step to undo" {
   tab = with_one_pleat()
-  point(tab, seen(:upright, 24.0, 80.0, 0.0))
-  tab.pointer_down()
-  point(tab, seen(:upright, 40.0, 90.0, 0.0))
-  point(tab, seen(:upright, 55.0, 100.0, 0.0))
-  tab.pointer_up()
+  spots = [(24.0, 80.0), (40.0, 90.0), (55.0, 100.0)]
+  drag_through(tab, spots.map(((x, y)) => seen(:upright, x, y, 0.0)))
   expect (tab.value("Base side"), tab.value("Position")) == ("55", "100")
   expect not tab.is_visible("Front view")
 
   point(tab, seen(:upright, 70.0, 50.0, 0.0))
   tab.click("Undo")
   expect (tab.value("Base side"), tab.value("Position")) == ("24", "80")
+}
+
+test "a V-fold's apex changes only its position, as one step to undo" {
+  tab = open_tab("/")
+  for button in ["Blank 180°", "Add a V-fold"] { tab.click(button) }
+  drag_through(tab, [80.0, 90.0, 100.0].map(y => seen(:flat, 0.0, y, 0.0)))
+  expect selected(tab) == "A · Wall spine, sand paper: 100 62 62 0 50 50"
+  tab.click("Undo")
+  expect selected(tab) == "A · Wall spine, sand paper: 80 62 62 0 50 50"
+}
+
+test "the end of a pleat's ridge changes only its width, as one step to undo" {
+  tab = with_one_pleat()
+  drag_through(tab, [102.0, 110.0, 120.0].map(y => seen(:upright, 24.0, y, 24.0)))
+  expect selected(tab) == "A · Rampart spine, sand paper: 80 24 24 0 80 5"
+  tab.click("Undo")
+  expect selected(tab) == "A · Rampart spine, sand paper: 80 24 24 0 44 5"
 }
 
 // The end of the glue line on the base of Castle's A, if it had this angle and width.
@@ -120,7 +142,7 @@ test "a handle that stops short stays under the finger, and then says why" {
   expect tab.bounding_box(css(".stage")) == stage and not is_notice_in_view(tab, 800)
   tab.pointer_up()
   expect (tab.value("Base side"), tab.value("Width")) == ("56", "79")
-  expect tab.texts(css(".notice")) == ["The glue tabs of A and G would overlap."]
+  expect notice(tab) == "The glue tabs of A and G would overlap."
   expect is_notice_in_view(tab, 800)
 }
 
@@ -227,4 +249,14 @@ test "a piece is drawn in its paper, or in orange where it sticks out of the clo
   expect (tab.attribute(front, "fill") else "").starts_with("hsl(27 ")
   expect tab.attribute(css(".folded:nth-of-type(2)"), "d")
     == "M40.00 58.00L40.00 102.00L120.00 102.00L120.00 58.00Z"
+}
+
+test "the P key pulls the card, and so does a tap on the grip" {
+  tab = open_tab("/")
+  tab.set_frame_rate(10)
+  for button in ["Gatehouse", "Add a V-fold"] { tab.click(button) }
+  if each(true, false) { tab.press("p") } else { click(tab, seen(:flat, -110.0, 80.0, 0.0)) }
+  expect banner(tab) == ""
+  wait(6s)
+  expect banner(tab) == "It opens, but 3 rings have no tip."
 }

@@ -1,7 +1,7 @@
 // Puts what the rules find into words.
 import ./named_card { BadSize, NamedCard }
 import ./paper/card_size { CardSize, max_length, max_width, min_length, min_width }
-import ./paper/collision { Crossing }
+import ./paper/collision/kinds { Crossing }
 import ./paper/design { Design }
 import ./paper/frame { Place }
 import ./paper/goal { Opening, overhang }

@@ -1,6 +1,7 @@
 import vectors { vec2, vec3 }
 import ./card_size { CardSize, standard }
 import ./flat { Point, edges, middle }
+import ./frame { Place }
 import ./goal { Goal }
 import ./pose { Pose }
 import ./samples { box, flipped, glued, lined_up_pleats, random_bridge, random_model }

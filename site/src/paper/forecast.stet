@@ -1,5 +1,5 @@
 // Quick looks at how a model's newest piece would fare. Only a pull checks all of the motion.
-import ./collision { Crossing }
+import ./collision/kinds { Crossing }
 import ./goal { Opening, overhangs }
 import ./model { Model, panel_of }
 import ./sweep { Glimpse, collision_between, crossings_at }

@@ -1,8 +1,9 @@
 // Looks for a collision that begins and ends between two angles, as when a tip clips an edge.
-import ./collision { Crossing, Survey }
+import ./collision { Survey }
+import ./collision/kinds { Crossing }
+import ./collision/press { moment, presses }
 import ./model { Model }
 import ./pose { Pose }
-import ./press { moment, presses }
 
 pub fn crossings_at(model: Model, degrees: F64) -> List<Crossing> {
   glimpse = Glimpse(model, degrees)
@@ -20,7 +21,7 @@ pub fn Glimpse.new(model: Model, degrees: F64) -> Glimpse {
 
   pose = Pose(model, degrees)
   survey = Survey(model, pose.frames)
-  pressed = presses(model, degrees, pose.frames, survey.sheets)
+  pressed = presses(model, degrees, pose.frames, survey.plates)
   Glimpse { degrees, survey, presses: pressed }
 }
 

@@ -1,5 +1,5 @@
 // What's wrong with the design, and the panels that are at fault, which every view colors alike.
-import ../paper/collision { Crossing }
+import ../paper/collision/kinds { Crossing }
 import ../paper/goal { overhangs, stands_up }
 import ../paper/sweep { crossings_at }
 import ./motion

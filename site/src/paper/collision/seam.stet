@@ -1,10 +1,11 @@
 // Finds the places where a crease runs along other paper. Seen end on, each is two V shapes with
 // one corner, though a panel's V is a straight line.
-import ./collision { Sheet, Span, shared }
-import ./flat { edges }
-import ./frame { Frame, Place }
-import ./model { Model, panel_of, spine }
-import ./piece { Crease }
+import ../flat { edges }
+import ../frame { Frame, Place }
+import ../model { Model, panel_of, spine }
+import ../piece { Crease }
+import ./plate { Plate }
+import ./span { Span, shared }
 
 // Lines that are this close, in millimeters, are the same line.
 const same_line = 1e-9
@@ -24,20 +25,20 @@ pub data Meeting { axis: Place, span: Span, ours: (Leaf, Leaf), theirs: (Leaf, L
 // A crease, as it lies in space.
 data Seam { crease: Crease, from: Place, to: Place, axis: Place, leaves: (Leaf, Leaf) }
 
-pub fn meetings(model: Model, frames: [Frame], sheets: [Sheet]) -> List<Meeting> {
+pub fn meetings(model: Model, frames: [Frame], plates: [Plate]) -> List<Meeting> {
   var found = List<Meeting>()
   open = seams(model, frames).filter(seam => not seam.leaves.0.lies_on(seam.leaves.1))
   for i, seam in open {
     (axis, ours) = (seam.axis, seam.leaves)
-    for panel, sheet in sheets {
+    for panel, plate in plates {
       if panel == ours.0.panel or panel == ours.1.panel { continue }
-      if sheet.distance_to(seam.from) > same_line or sheet.distance_to(seam.to) > same_line {
+      if plate.distance_to(seam.from) > same_line or plate.distance_to(seam.to) > same_line {
         continue
       }
 
       across = axis.cross(frames[panel].normal())
       theirs = (Leaf { panel, way: across }, Leaf { panel, way: -across })
-      for span in shared(seam.spans(model, frames, axis), sheet.spans_along(seam.from, axis)) {
+      for span in shared(seam.spans(model, frames, axis), plate.spans_along(seam.from, axis)) {
         found.push(Meeting { axis, span, ours, theirs })
       }
     }

@@ -1,5 +1,5 @@
 // The box round a panel, which tells quickly that two panels are nowhere near each other.
-import ./frame { Place }
+import ../frame { Place }
 
 // Boxes that are closer than this, in millimeters, may only seem apart because of rounding.
 const margin = 1e-6

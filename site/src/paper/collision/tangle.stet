@@ -2,9 +2,10 @@
 // shapes that meet mustn't cross. Where arms lie on each other, that settles which one is on top,
 // and it has to be the same one wherever those two panels meet.
 import math { pi }
-import ./collision { Crossing, Span }
-import ./frame { Frame, Place }
+import ../frame { Frame, Place }
+import ./kinds { Crossing }
 import ./seam { Leaf, Meeting }
+import ./span { Span }
 
 // Which way round two panels lie on each other. Up is the way of the first one's normal.
 data Order { first: Int, second: Int, is_second_up: Bool }

@@ -1,7 +1,7 @@
 // Puts what the rules find into words.
 import ./named_card { BadSize, NamedCard }
 import ./paper/card_size { CardSize, max_length, max_width, min_length, min_width }
-import ./paper/collision/kinds { Crossing }
+import ./paper/collision/kinds { Collision }
 import ./paper/design { Design }
 import ./paper/frame { Place }
 import ./paper/goal { Opening, overhang }
@@ -31,8 +31,8 @@ fn without_repeats(names: [Text]) -> List<Text> {
   kept
 }
 
-pub fn collisions(model: Model, crossings: [Crossing]) -> Text {
-  listed(crossings.map(it => "{panel_name(model, it.second)} hits {panel_name(model, it.first)}"))
+pub fn collisions(model: Model, found: [Collision]) -> Text {
+  listed(found.map(it => "{panel_name(model, it.second)} hits {panel_name(model, it.first)}"))
 }
 
 pub fn sticking_out(model: Model, panels: [Int]) -> Text {

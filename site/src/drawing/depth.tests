@@ -1,11 +1,11 @@
 import vectors { vec2, vec3 }
 import ../paper/card_size { standard }
+import ../paper/collision { is_clear }
 import ../paper/flat { overlaps, rectangle, signed_area }
 import ../paper/goal { Opening }
 import ../paper/model { base, cover }
 import ../paper/pose { Pose }
 import ../paper/samples { box, glued, lined_up_pleats, random_model }
-import ../paper/sweep { is_clear }
 import ./camera { Camera }
 
 // Whether there's paper within a few millionths of a millimeter of a point.

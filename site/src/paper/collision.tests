@@ -1,25 +1,27 @@
 import vectors { vec2, vec3 }
 import ./card_size { CardSize, standard }
+import ./collision/kinds { Kind }
 import ./flat { Point, edges, middle }
 import ./frame { Place }
 import ./goal { Goal }
-import ./pose { Pose }
-import ./samples { box, flipped, glued, lined_up_pleats, random_bridge, random_model }
+import ./samples { box, bridge, flipped, glued, lined_up_pleats, random_bridge, random_model }
 import ./support { Support }
-import ./sweep { crossings_at }
 import ./trial { Trial }
 
 fn pairs(model: Model, degrees: F64) -> List<(Int, Int)> {
-  crossings(model, Pose(model, degrees).frames).map(it => (it.first, it.second))
+  cuts_and_tangles(model, Pose(model, degrees).frames).map(it => (it.first, it.second))
 }
 
 test "a tall step and a deep one cut each other where they overlap" {
   model = glued([box(0, :spine, 80, 20, 40), box(1, :spine, 100, 40, 20)])
-  [crossing] = crossings(model, Pose(model, 90.0).frames) else { panic("expected one crossing") }
-  expect (crossing.first, crossing.second) == (2, 5)
-  middle = crossing.from.mix(crossing.to, 0.5)
+  [collision] = cuts_and_tangles(model, Pose(model, 90.0).frames) else {
+    panic("expected one collision")
+  }
+
+  expect (collision.first, collision.second) == (2, 5)
+  middle = collision.from.mix(collision.to, 0.5)
   expect (middle.x.round(), middle.y.round(), middle.z.round()) == (20.0, 90.0, 20.0)
-  expect (crossing.to - crossing.from).length().is_near(10.0, 1e-3)
+  expect (collision.to - collision.from).length().is_near(10.0, 1e-3)
 }
 
 test "steps that are side by side, nested or stacked don't collide" {
@@ -77,14 +79,14 @@ fn is_well_inside(polygon: [Point], point: Point) -> Bool {
   is_inside(polygon, point) and distance_to_edge(polygon, point) > 0.5
 }
 
-test "every piercing is found, and every crossing is on both panels" (
+test "every piercing is found, and every collision is on both panels" (
   seed: u32,
   turn: u16,
   on: CardSize,
 ) {
   model = random_model(seed, on: on)
   frames = Pose(model, F64(turn % 721) / 4.0).frames
-  found = crossings(model, frames)
+  found = cuts_and_tangles(model, frames)
   for second in 0..frames.size {
     for first in 0..second {
       if pierces(model, frames, first, second) or pierces(model, frames, second, first) {
@@ -93,10 +95,10 @@ test "every piercing is found, and every crossing is on both panels" (
     }
   }
 
-  for crossing in found {
-    for panel in [crossing.first, crossing.second] {
+  for collision in found {
+    for panel in [collision.first, collision.second] {
       (frame, outline) = (frames[panel], model.outline(panel))
-      offset = crossing.from.mix(crossing.to, 0.5) - frame.origin
+      offset = collision.from.mix(collision.to, 0.5) - frame.origin
       point = vec2(offset.dot(frame.x), offset.dot(frame.y))
       expect offset.dot(frame.normal()).abs() < 0.001
       expect is_inside(outline, point) or distance_to_edge(outline, point) < 0.01
@@ -157,9 +159,12 @@ test "where a card jams with nothing cut, paper does go through paper" (seed: u3
   jam = Trial(model, Goal { opening: :flat }).jam else return
   if not pairs(model, jam.degrees).is_empty() { return }
   poses = [-0.01, 0.0].map(back => Pose(model, jam.degrees + back))
-  for crossing in crossings_at(model, jam.degrees) {
-    place = crossing.from.mix(crossing.to, 0.5)
-    for (panel, cloth) in [(crossing.first, crossing.second), (crossing.second, crossing.first)] {
+  for collision in collisions_at(model, jam.degrees) {
+    place = collision.from.mix(collision.to, 0.5)
+    for (panel, cloth) in [
+      (collision.first, collision.second),
+      (collision.second, collision.first),
+    ] {
       seen = seen_from(poses[1].frames[panel], place)
       (dot, outline) = (vec2(seen.x, seen.y), model.outline(panel))
       expect seen.z.abs() < 0.01 and is_inside(outline, dot)
@@ -167,6 +172,20 @@ test "where a card jams with nothing cut, paper does go through paper" (seed: u3
       expect heights[0] * heights[1] < 0.0
     }
   }
+}
+
+test "each kind of collision is among those at an angle, and a pose alone shows all but a press" {
+  (outer, standing) = (box(0, :spine, 80, 40, 40, width: 60), box(2, :spine, 80, 20, 20))
+  (kind, model) = each(
+    (Kind.cut, glued([box(0, :spine, 80, 20, 40), box(1, :spine, 100, 40, 20)])),
+    (Kind.tangle, glued([outer, box(1, :on(0, :inside), 30, 40, 40, width: 60), standing])),
+    (Kind.press, glued(bridge())),
+  )
+  jam = Trial(model, Goal { opening: :flat }).jam else panic("it should jam")
+  found = collisions_at(model, jam.degrees)
+  expect not found.is_empty() and found.all(it => it.kind == kind)
+  expect cuts_and_tangles(model, Pose(model, jam.degrees).frames)
+    == found.filter(it => it.kind != :press)
 }
 
 test "a corner that has only just gone through the base is found" {
@@ -213,7 +232,7 @@ fn can_be_eased_apart(model: Model, rest: [Support]) -> Bool {
       nudged = next.turned(:base_side, next.sizes.base_side + base)
       eased.glue(nudged.turned(:cover_side, next.sizes.cover_side + cover)) catch _ { continue }
       frames = Pose(eased, 90.0).frames
-      is_airy = not has_panels_in_one_plane(frames) and crossings(eased, frames).is_empty()
+      is_airy = not has_panels_in_one_plane(frames) and cuts_and_tangles(eased, frames).is_empty()
       if is_airy and can_be_eased_apart(eased, rest[1..]) { return true }
     }
   }

@@ -1,12 +1,13 @@
 // A trial pulls the card open from shut, a quarter of a degree at a time, and looks in between
 // wherever two panels seem to have changed places.
+import ./collision { Glimpse, is_clear }
 import ./frame { Place }
 import ./goal {
   Goal, Opening, is_in_closed_card, is_off_both_pages, is_on_page, is_reached, overhangs, stands_up,
 }
 import ./model { Model }
 import ./pose { Pose }
-import ./sweep { Glimpse, collision_between, is_clear }
+import ./sweep { collision_between }
 
 pub const steps_per_degree = 4
 

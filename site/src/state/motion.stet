@@ -1,8 +1,7 @@
 // How far the card is open, and what pulling it has shown.
 import math { pi }
-import ../paper/collision { crossings }
+import ../paper/collision { collisions_at, cuts_and_tangles }
 import ../paper/pose { Pose }
-import ../paper/sweep { crossings_at }
 import ../paper/trial { Step, Trial, degrees, last_step }
 import ./workshop
 
@@ -41,11 +40,12 @@ pub live pose = Pose(workshop.model, @angle.clamp(0.05, 179.95))
 pub live open_pose = Pose(workshop.model, degrees(@last))
 pub live open_tips = @open_pose.tips(workshop.model)
 
-// Where paper cuts through paper, at the angle that's shown.
-pub live cuts = if @is_frozen {
-  crossings_at(workshop.model, @angle)
+// What collides at the angle that's shown. A card that's laid open didn't move to get there, so it
+// has no presses, and a pull finds nothing before it freezes.
+pub live collisions = if @is_frozen {
+  collisions_at(workshop.model, @angle)
 } else if @step == @last {
-  crossings(workshop.model, @open_pose.frames)
+  cuts_and_tangles(workshop.model, @open_pose.frames)
 } else {
   []
 }

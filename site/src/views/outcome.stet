@@ -14,7 +14,7 @@ pub view Outcome() {
         <div class="banner jam">
           <p>
             <strong>"Jammed at {wording.angle(jam.step)}."</strong>
-            " {wording.collisions(trial.model, faults.jam_crossings)}."
+            " {wording.collisions(trial.model, faults.jam_collisions)}."
           </p>
           if motion.is_pulled {
             <button class="small" on.click={motion.lay_open()}>"Lay it open"</button>

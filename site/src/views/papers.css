@@ -15,5 +15,5 @@
 .traced.jammed { opacity: 0.88; }
 .jammed .edges { stroke: #5c0512; stroke-width: 2; }
 
-.cuts { fill: none; stroke: #fff; stroke-width: 5; stroke-linecap: round; pointer-events: none; }
+.collisions { fill: none; stroke: #fff; stroke-width: 5; stroke-linecap: round; pointer-events: none; }
 .impact { fill: none; stroke: #fff; stroke-width: 2; stroke-dasharray: 4 4; pointer-events: none; }

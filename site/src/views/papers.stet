@@ -29,8 +29,8 @@ pub view Mat(lens: Lens) {
 }
 
 pub view Panels(lens: Lens, on.grab: Id) {
-  live cuts =
-    motion.cuts.map(cut => Segment { from: lens.project(cut.from), to: lens.project(cut.to) })
+  live lines =
+    motion.collisions.map(it => Segment { from: lens.project(it.from), to: lens.project(it.to) })
 
   for i, layer in scene.layers(workshop.model, motion.pose.frames, @looks, @jacket, lens) key i {
     is_jammed = faults.jammed.has(layer.panel)
@@ -51,9 +51,9 @@ pub view Panels(lens: Lens, on.grab: Id) {
       <path class="edges" d={layer.edges}/>
     </g>
   }
-  <path class="cuts" d={path.of_segments(@cuts)}/>
-  for i, cut in @cuts key i {
-    middle = cut.from.mix(cut.to, 0.5)
+  <path class="collisions" d={path.of_segments(@lines)}/>
+  for i, line in @lines key i {
+    middle = line.from.mix(line.to, 0.5)
     <circle class="impact" cx={middle.x} cy={middle.y} r="16"/>
   }
 }

@@ -74,13 +74,13 @@ view MotionCheck() {
   title = "Opens freely"
 
   if motion.verdict?.jam is some(jam) {
-    hits = wording.collisions(workshop.model, faults.jam_crossings)
+    hits = wording.collisions(workshop.model, faults.jam_collisions)
     <Check standing={:failed} title={title} detail="{hits} at {wording.angle(jam.step)}"/>
-  } else if not motion.cuts.is_empty() {
+  } else if not motion.collisions.is_empty() {
     <Check
       standing={:failed}
       title={title}
-      detail={wording.collisions(workshop.model, motion.cuts)}
+      detail={wording.collisions(workshop.model, motion.collisions)}
     />
   } else if motion.verdict is none {
     <Check standing={:unknown} title={title} detail="Pull to find out"/>

@@ -4,7 +4,7 @@ import ../flat { Line, Point, counterclockwise, edges }
 import ../frame { Frame }
 import ../model { Model }
 import ../pose { Pose }
-import ./kinds { Crossing }
+import ./kinds { Collision }
 import ./plate { Plate, plates_of }
 import ./span { Span, shared }
 
@@ -25,9 +25,9 @@ data Still { frames: [Frame], plates: [Plate] }
 
 // The edges of each patch where two panels went through each other a moment ago. If they lay flat
 // on each other then, what counts is the side that they came from.
-pub fn presses(model: Model, degrees: F64, frames: [Frame], plates: [Plate]) -> List<Crossing> {
+pub fn presses(model: Model, degrees: F64, frames: [Frame], plates: [Plate]) -> List<Collision> {
   now = Still { frames, plates }
-  var found = List<Crossing>(), pairs = barely_apart(plates), back = moment
+  var found = List<Collision>(), pairs = barely_apart(plates), back = moment
   while not pairs.is_empty() and back < degrees {
     pose = Pose(model, degrees - back)
     earlier = plates_of(model, pose.frames)
@@ -59,13 +59,12 @@ fn barely_apart(plates: [Plate]) -> List<(Int, Int)> {
 }
 
 // The stretches just inside one panel's edges that faced the other both times, from opposite sides.
-fn pressed_edges(model: Model, before: Still, now: Still, one: Int, other: Int) -> List<Crossing> {
+fn pressed_edges(model: Model, before: Still, now: Still, one: Int, other: Int) -> List<Collision> {
   outline = model.outline(one)
   if not outline.any(corner => changes_sides(before, now, one, corner, other)) { return [] }
 
   (was, frame) = (before.frames[one], now.frames[one])
-  (first, second) = (min(one, other), max(one, other))
-  var found = List<Crossing>()
+  var found = List<Collision>()
   for edge in edges(counterclockwise(outline)) {
     line = Line.through(edge.from, edge.to)
     (from, way) = (frame.place(edge.from + line.out * inset), frame.direction(line.along))
@@ -76,7 +75,7 @@ fn pressed_edges(model: Model, before: Still, now: Still, one: Int, other: Int) 
       is_through = changes_sides(before, now, one, middle, other)
         and before.plates[other].faces(was.place(middle), was.direction(line.along))
       if is_through and not span.is_graze() {
-        found.push(Crossing { first, second, from: span.from.at, to: span.to.at })
+        found.push(Collision.along(span, :press, one, other))
       }
     }
   }

@@ -3,28 +3,25 @@
 // and it has to be the same one wherever those two panels meet.
 import math { pi }
 import ../frame { Frame, Place }
-import ./kinds { Crossing }
+import ./kinds { Collision }
 import ./seam { Leaf, Meeting }
-import ./span { Span }
 
 // Which way round two panels lie on each other. Up is the way of the first one's normal.
 data Order { first: Int, second: Int, is_second_up: Bool }
 
-// An order that two panels have to be in, or there would be this crossing.
-data Need { order: Order, crossing: Crossing }
+// An order that two panels have to be in, or there would be this collision.
+data Need { order: Order, collision: Collision }
 
 // Where two V shapes lie one in the other, the order of one pair of arms gives that of the other.
 data Nesting { given: Order, then: Order }
 
-pub fn tangles(meetings: [Meeting], frames: [Frame]) -> List<Crossing> {
-  var found = List<Crossing>(), needs = List<Need>(), nestings = List<Nesting>()
+pub fn tangles(meetings: [Meeting], frames: [Frame]) -> List<Collision> {
+  var found = List<Collision>(), needs = List<Need>(), nestings = List<Nesting>()
   for meeting in meetings {
     (axis, ours, theirs) = (meeting.axis, meeting.ours, meeting.theirs)
     pairings = both_ways(ours).flat_map(us => both_ways(theirs).map(them => (us, them)))
     flat = pairings.filter(((us, them)) => us.0.lies_on(them.0))
-    if flat.is_empty() and is_crossed(meeting) {
-      found.push(crossing_at(meeting.span, ours.1, theirs.1))
-    }
+    if flat.is_empty() and is_crossed(meeting) { found.push(tangle_at(meeting, ours.1, theirs.1)) }
 
     // A panel has no order with itself.
     if flat.any(((us, them)) => us.0.panel == them.0.panel) { continue }
@@ -36,7 +33,7 @@ pub fn tangles(meetings: [Meeting], frames: [Frame]) -> List<Crossing> {
         nestings.push(Nesting { given: inside.reversed(), then: then.reversed() })
       } else {
         order = if turn(a, b, axis) < turn(a, d, axis) { inside } else { inside.reversed() }
-        needs.push(Need { order, crossing: crossing_at(meeting.span, b, d) })
+        needs.push(Need { order, collision: tangle_at(meeting, b, d) })
       }
     }
   }
@@ -57,9 +54,8 @@ fn is_crossed(meeting: Meeting) -> Bool {
   (turn(a, c, axis) < turn(a, b, axis)) != (turn(a, d, axis) < turn(a, b, axis))
 }
 
-fn crossing_at(span: Span, a: Leaf, b: Leaf) -> Crossing {
-  (first, second) = (min(a.panel, b.panel), max(a.panel, b.panel))
-  Crossing { first, second, from: span.from.at, to: span.to.at }
+fn tangle_at(meeting: Meeting, a: Leaf, b: Leaf) -> Collision {
+  Collision.along(meeting.span, :tangle, a.panel, b.panel)
 }
 
 // The order in which `leaf` is a hair further round the axis than the one that it lies on.
@@ -90,16 +86,16 @@ fn followed(take needs: List<Need>, nestings: [Nesting]) -> List<Need> {
 
 // Of two needs that can't both be met, the one between the later panels is said to fail. So a piece
 // that stands through a lining hits the lining, and the lining doesn't hit the page.
-fn clashes(needs: [Need]) -> List<Crossing> {
-  var found = List<Crossing>()
+fn clashes(needs: [Need]) -> List<Collision> {
+  var found = List<Collision>()
   for need in needs {
-    panels = (need.crossing.first, need.crossing.second)
+    panels = (need.collision.first, need.collision.second)
     is_overruled = needs.any(other => {
       other.order == need.order.reversed()
-        and (other.crossing.first, other.crossing.second) <= panels
+        and (other.collision.first, other.collision.second) <= panels
     })
 
-    if is_overruled and not found.has(need.crossing) { found.push(need.crossing) }
+    if is_overruled and not found.has(need.collision) { found.push(need.collision) }
   }
 
   found

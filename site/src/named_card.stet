@@ -3,9 +3,8 @@ import json { Json }
 import unicode
 import ./paper/card_size { CardSize, Length, Width, standard }
 import ./paper/design { Design }
-import ./paper/fitting { misfit }
 import ./paper/goal { Opening }
-import ./paper/model { Misfit }
+import ./paper/model { Misfit, misfit }
 
 pub const max_name_length = 40
 

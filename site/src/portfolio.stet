@@ -3,7 +3,7 @@
 import json { Json, RawJson }
 import ./paper/card_size { standard }
 import ./paper/design { Design }
-import ./paper/fitting { misfit }
+import ./paper/model { misfit }
 
 pub type Portfolio {
   // The designs that can be read.

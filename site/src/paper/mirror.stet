@@ -1,8 +1,7 @@
 // Mirrors a support, and all that stands on it, onto the other foot of the one that it stands on.
 import ./card_size { CardSize }
 import ./design { Design }
-import ./fitting { misfit }
-import ./model { Misfit }
+import ./model { Misfit, misfit }
 import ./support { Dial, Fold, Id, Seat, Sizes, Support, max_supports }
 
 // Why no twin was added. `original` is the support whose twin couldn't be glued.

@@ -104,6 +104,12 @@ pub fn Model.of(design: Design, size: CardSize) -> Model fails Misfit {
   model
 }
 
+// Why a design can't be glued, or none if it can.
+pub fn misfit(design: Design, size: CardSize) -> Misfit? {
+  _ = Model.of(design, size) catch why { return why }
+  none
+}
+
 pub fn Model.glue(edit self, support: Support) fails Misfit {
   claim if fails { identical(self, old self) }
   claim @size == old @size

@@ -40,7 +40,7 @@ pub fn bridge(at: Int = 75) -> List<Support> {
 }
 
 pub fn glued(supports: [Support], on: CardSize = standard) -> Model {
-  Model.of(Design.of(supports), on) catch misfit { panic("the sample doesn't fit") }
+  Model.of(Design.of(supports), on) catch _ { panic("the sample doesn't fit") }
 }
 
 // Tries many supports of every sort on the newest creases, and keeps the first few that fit.

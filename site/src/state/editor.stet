@@ -3,10 +3,11 @@ import widgets/dialog
 import ../cards { is_own, usual_cut }
 import ../named_card { Draft }
 import ../paper/design { Design }
-import ../paper/fitting
 import ../paper/mirror { mirrored }
-import ../paper/model { Misfit }
+import ../paper/model { Misfit, misfit }
+import ../paper/suggestion { plain_support, suggest }
 import ../paper/support { Dial, Id, Kind, Seat, Support, letter }
+import ../paper/turning
 import ../wording
 import ./motion
 import ./notices
@@ -83,8 +84,8 @@ pub fn point_away(seat: Seat) {
 pub fn place(seat: Seat) {
   kind = @placing else return
   id = workshop.design.free_id() else return
-  plain = fitting.plain_support(id, seat, usual_cut(workshop.card, kind))
-  support = fitting.suggest(workshop.model, workshop.goal.opening, plain)
+  plain = plain_support(id, seat, usual_cut(workshop.card, kind))
+  support = suggest(workshop.model, workshop.goal.opening, plain)
     else return refuse("There's no room to glue one there. Try another crease.")
 
   var design = copy workshop.design
@@ -98,7 +99,7 @@ pub fn turn(settings: [(Dial, Int)]) {
   var stopped_by: Misfit? = none
   for (dial, value) in settings {
     support = @selected else return
-    turned = fitting.turn(workshop.design, workshop.size, support, dial, value)
+    turned = turning.turn(workshop.design, workshop.size, support, dial, value)
     workshop.change_in_gesture(turned.design)
     if turned.stopped_by is some(why) { stopped_by = why }
   }
@@ -109,7 +110,7 @@ pub fn turn(settings: [(Dial, Int)]) {
 pub fn restyle(changed: Support) {
   var design = copy workshop.design
   design.replace(changed)
-  if fitting.misfit(design, workshop.size) is some(why) { return refuse(wording.misfit(why)) }
+  if misfit(design, workshop.size) is some(why) { return refuse(wording.misfit(why)) }
   workshop.change(design)
 }
 

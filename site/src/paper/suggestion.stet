@@ -1,50 +1,13 @@
-// Changes to a design that keep every tab on paper.
+// Picks the settings of a new support, from the room that there is and a forecast of each choice.
 import random
-import ./card_size { CardSize, max_length }
-import ./design { Design }
+import ./card_size { max_length }
 import ./forecast { first_hit, is_pressed, seems_sound }
 import ./goal { Opening }
-import ./model { Misfit, Model, panel_of }
+import ./model { Model, panel_of }
 import ./piece { Crease }
 import ./pose { Pose }
 import ./room { Spot, spots }
 import ./support { Color, Cut, Dial, Seat, Sizes, Support, limits }
-
-// Why a design can't be glued, or none if it can.
-pub fn misfit(design: Design, size: CardSize) -> Misfit? {
-  _ = Model.of(design, size) catch why { return why }
-  none
-}
-
-// How far a dial went, and what stopped it if that was short of where it was sent.
-pub data Turn { design: Design, stopped_by: Misfit? }
-
-// Turns a dial to `value`, or else to the nearest value on the way there at which everything fits.
-pub fn turn(design: Design, size: CardSize, support: Support, dial: Dial, value: Int) -> Turn {
-  claim result.design == design or misfit(result.design, size) is none
-
-  // No piece is lost, and no other piece or other dial is changed.
-  claim result.design.supports.size == design.supports.size
-  claim every i, was in design.supports {
-    now = result.design.supports[i]
-    now == was
-      or (was.id == support.id and now.id == was.id and every other: Dial {
-        other == dial or now.sizes.get(other) == support.sizes.get(other)
-      })
-  }
-
-  from = support.sizes.get(dial)
-  to = support.turned(dial, value).sizes.get(dial)
-  var stopped_by: Misfit? = none
-  for short in 0..(to - from).abs() {
-    var changed = design
-    changed.replace(support.turned(dial, if to > from { to - short } else { to + short }))
-    why = misfit(changed, size) else return Turn { design: changed, stopped_by }
-    stopped_by = why
-  }
-
-  Turn { design, stopped_by }
-}
 
 // A new support for a crease, or none if there's no room for one of its kind at any settings. If it
 // can, it picks one that hides in the closed card and seems to hit nothing.

@@ -9,20 +9,26 @@ import ./pose { Pose }
 import ./room { Spot, spots }
 import ./support { Color, Cut, Dial, Seat, Sizes, Support, limits }
 
-// A new support for a crease, or none if there's no room for one of its kind at any settings. If it
-// can, it picks one that hides in the closed card and seems to hit nothing.
+// A new support for a crease, or none if there's no room for one of its kind at any settings. A
+// support is sound if it hides in the closed card and seems to hit nothing.
 pub fn suggest(model: Model, opening: Opening, plain: Support) -> Support? {
   crease = try model.crease(plain.seat)
-  sized = candidates(plain, crease).filter_map(it => stood_up(model, opening, it))
-  usual = sized.first_where(it => seems_sound(with_piece(model, it), opening)) else sized.first()
+
+  // The first choice is a usual size, unless that would meet a panel face to face.
+  usual = best_usual(model, opening, usual_sizes(plain, crease))
   if usual is some(found) and not is_pressed(with_piece(model, found), opening) { return found }
 
-  choices = squeezed(model, opening, spots(model, crease, plain))
-  first_sound(model, opening, choices) else usual else choices.first()
+  // The second is a squeezed one that's sound.
+  small = squeezed(model, opening, spots(model, crease, plain))
+  if first_sound(model, opening, small) is some(found) { return found }
+
+  // The third is the usual size after all, and the last is anything that can be glued.
+  if usual is some(found) { return found }
+  small.first()
 }
 
 // The largest come first, and of those the nearest to the middle of the crease.
-fn candidates(plain: Support, crease: Crease) -> List<Support> {
+fn usual_sizes(plain: Support, crease: Crease) -> List<Support> {
   var found = List<Support>()
   for percent in [100, 70, 45, 25] {
     for twelfths in [6, 8, 4, 10, 2, 7, 5, 9, 3, 11, 1] {
@@ -51,57 +57,60 @@ fn resized(plain: Support, percent: Int) -> Support {
   sized
 }
 
+// The first that's sound once it's stood up, or else the first that can be glued.
+fn best_usual(model: Model, opening: Opening, choices: [Support]) -> Support? {
+  var first_glued: Support? = none
+  for choice in choices {
+    standing = stood_up(try_piece(model, choice) else continue, opening)
+    if seems_sound(with_piece(model, standing), opening) { return standing }
+    if first_glued is none { first_glued = standing }
+  }
+
+  first_glued
+}
+
 // These two keep an answer well within a second, on a full card. They limit only the search for a
 // support that's sound, and never the search for room.
 const max_squeezed = 200
 const max_pulls = 10
 
 // Supports of the least width and height, drawn from all that fit, and the same ones every time.
-// The first quarter stand as a usual one would. The rest lean, sag or turn to get out of the way.
+// The first quarter stand as a usual one would, and the rest are askew.
 fn squeezed(model: Model, opening: Opening, free: [Spot]) -> List<Support> {
   if free.is_empty() { return [] }
-  var rng = random.new(0)
-  List.filled_by(max_squeezed, i => {
-    spot = free[rng.below(free.size)]
-    kind = spot.support.cut.kind
-
-    // Drawing twice favors the small sides, which are the likeliest to hit nothing.
-    var small = spot.support.turned(:height, limits(kind, :height).0)
-    for (dial, sides) in [(Dial.base_side, spot.base_sides), (Dial.cover_side, spot.cover_sides)] {
-      small = small.turned(dial, sides[min(rng.below(sides.size), rng.below(sides.size))])
-    }
-
-    if i < max_squeezed / 4 {
-      return stood_up(model, opening, small) else panic("it has no room")
-    }
-
-    if kind == :pleat { small.is_flipped = rng.below(2) == 0 }
-    (low, high) = limits(kind, :rise)
-    small.turned(:rise, [low, high, low + rng.below(high - low + 1)][rng.below(3)])
-  })
-}
-
-// A pleat is given its trim on whichever half is more upright, and some slack if its crease would
-// pull it flat. This is none if the support can't be glued.
-fn stood_up(model: Model, opening: Opening, support: Support) -> Support? {
-  var glued = copy model
-  glued.glue(support) catch _ { return none }
-  if support.cut.kind != :pleat { return support }
-  pose = Pose(glued, F64(opening.degrees))
-  newest = glued.pieces.size - 1
-  if pose.angle_under(glued, glued.pieces[newest]).degrees() > 150.0 {
-    return support.turned(:rise, 18)
+  var rng = random.new(0), drawn = List<Support>()
+  while drawn.size < max_squeezed / 4 {
+    drawn.push(stood_up(with_piece(model, draw_small(free, edit rng)), opening))
   }
 
-  base_tilt = pose.frames[panel_of(newest, :base)].normal().z.abs()
-  cover_tilt = pose.frames[panel_of(newest, :cover)].normal().z.abs()
-  Support { ..support, is_flipped: cover_tilt < base_tilt }
+  while drawn.size < max_squeezed {
+    small = draw_small(free, edit rng)
+    drawn.push(draw_askew(small, edit rng))
+  }
+
+  drawn
 }
 
-fn with_piece(model: Model, support: Support) -> Model {
-  var glued = model
-  glued.glue(support) catch _ { panic("a suggestion can't be glued") }
-  glued
+// A support of the least width and height, on any of the spots.
+fn draw_small(free: [Spot], edit rng: random.Rng) -> Support {
+  spot = free[rng.below(free.size)]
+  var small = spot.support.turned(:height, limits(spot.support.cut.kind, :height).0)
+
+  // Drawing twice favors the small sides, which are the likeliest to hit nothing.
+  for (dial, sides) in [(Dial.base_side, spot.base_sides), (Dial.cover_side, spot.cover_sides)] {
+    small = small.turned(dial, sides[min(rng.below(sides.size), rng.below(sides.size))])
+  }
+
+  small
+}
+
+// The support, made to lean, sag or turn so that it may get out of the way. Its tabs don't move.
+fn draw_askew(support: Support, edit rng: random.Rng) -> Support {
+  kind = support.cut.kind
+  is_flipped = if kind == :pleat { rng.below(2) == 0 } else { support.is_flipped }
+  (low, high) = limits(kind, :rise)
+  rise = [low, high, low + rng.below(high - low + 1)][rng.below(3)]
+  Support { ..support, is_flipped }.turned(:rise, rise)
 }
 
 fn first_sound(model: Model, opening: Opening, choices: [Support]) -> Support? {
@@ -115,6 +124,40 @@ fn first_sound(model: Model, opening: Opening, choices: [Support]) -> Support? {
   }
 
   none
+}
+
+// A crease that opens wider than this many degrees pulls a taut pleat nearly flat.
+const nearly_flat = 150.0
+
+// This many millimeters of slack make a tent of a pleat on such a crease.
+const tent_slack = 18
+
+// The model's newest support, restyled to stand up well in the open card. A pleat gets some slack
+// if its crease would pull it flat, and otherwise has its trim on whichever half is more upright.
+fn stood_up(model: Model, opening: Opening) -> Support {
+  newest = model.pieces.size - 1
+  support = model.pieces[newest].support
+  if support.cut.kind != :pleat { return support }
+
+  pose = Pose(model, F64(opening.degrees))
+  if pose.angle_under(model, model.pieces[newest]).degrees() > nearly_flat {
+    return support.turned(:rise, tent_slack)
+  }
+
+  base_tilt = pose.frames[panel_of(newest, :base)].normal().z.abs()
+  cover_tilt = pose.frames[panel_of(newest, :cover)].normal().z.abs()
+  Support { ..support, is_flipped: cover_tilt < base_tilt }
+}
+
+// The model with one more support, or none if that can't be glued.
+fn try_piece(model: Model, support: Support) -> Model? {
+  var glued = model
+  glued.glue(support) catch _ { return none }
+  glued
+}
+
+fn with_piece(model: Model, support: Support) -> Model {
+  try_piece(model, support) else panic("a suggestion can't be glued")
 }
 
 // A full-sized support, for `suggest` to shrink and place.

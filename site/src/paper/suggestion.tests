@@ -40,7 +40,7 @@ test "Castle still rises with whatever has to be squeezed onto it" {
     for cut in [Cut.rampart, :wall] {
       plain = plain_support(9, seat, cut)
       crease = model.crease(seat) else panic("it has no crease")
-      if candidates(plain, crease).any(it => stood_up(model, :flat, it) is not none) { continue }
+      if usual_sizes(plain, crease).any(it => try_piece(model, it) is not none) { continue }
       found = suggest(model, :flat, plain) else continue
       expect Trial(with_piece(model, found), Goal { opening: :flat }).is_success()
       count += 1

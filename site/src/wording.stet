@@ -6,7 +6,8 @@ import ./paper/design { Design }
 import ./paper/frame { Place }
 import ./paper/goal { Opening, overhang }
 import ./paper/mirror { Refusal }
-import ./paper/model { Misfit, Model, base }
+import ./paper/model { Misfit, Model }
+import ./paper/panels { base }
 import ./paper/support { Seat, letter, max_supports }
 import ./paper/trial { Step, degrees, last_step }
 

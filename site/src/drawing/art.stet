@@ -4,7 +4,8 @@ import vectors { vec2 }
 import ../paper/card_size { CardSize }
 import ../paper/flat { Point, Polygon, covers, intersection, middle, rectangle }
 import ../paper/goal { Opening }
-import ../paper/model { Model, base, side_of }
+import ../paper/model { Model }
+import ../paper/panels { base, side_of }
 import ../paper/piece { Half, Piece }
 import ../paper/silhouette { eaves, scaled }
 import ./paint { Paint, hsl, paper, roof }

@@ -3,7 +3,8 @@
 import vectors { vec2 }
 import ../paper/flat { Line, Point, Polygon, Segment, clip, middle }
 import ../paper/frame { Frame, Place }
-import ../paper/model { Model, base, cover }
+import ../paper/model { Model }
+import ../paper/panels { base, cover, other_half }
 
 const touching = 1e-7
 
@@ -76,8 +77,8 @@ fn partition(
 fn way_off(model: Model, frames: [Frame], panel: Int, under: Int) -> Place {
   if under == base { return frames[base].normal() }
   if under == cover { return -frames[cover].normal() }
-  other_half = if panel % 2 == 0 { panel + 1 } else { panel - 1 }
-  frames[other_half].place(middle(model.outline(other_half))) - frames[under].origin
+  other = other_half(panel)
+  frames[other].place(middle(model.outline(other))) - frames[under].origin
 }
 
 fn Fragment.beyond(self, line: Line, margin: F64) -> Fragment {

@@ -3,7 +3,7 @@ import ../paper/card_size { standard }
 import ../paper/collision { is_clear }
 import ../paper/flat { overlaps, rectangle, signed_area }
 import ../paper/goal { Opening }
-import ../paper/model { base, cover }
+import ../paper/panels { base, cover }
 import ../paper/pose { Pose }
 import ../paper/samples { box, glued, lined_up_pleats, random_model }
 import ./camera { Camera }

@@ -2,7 +2,8 @@
 import vectors { vec2, vec3 }
 import ../paper/flat { Point, Polygon, Segment, clip, counterclockwise, edges, intersection }
 import ../paper/frame { Frame, Place, on_table }
-import ../paper/model { Model, base, cover }
+import ../paper/model { Model }
+import ../paper/panels { base, cover, is_page }
 import ./art { Art }
 import ./camera { Lens }
 import ./depth { Fragment, back_to_front }
@@ -38,7 +39,7 @@ fn layer(model: Model, frames: [Frame], look: Art, lens: Lens, fragment: Fragmen
   })
 
   is_sunlit_page =
-    panel <= cover and sees_top(lens, frame) == (panel == base) and facing.dot(sun) > 0.1
+    is_page(panel) and sees_top(lens, frame) == (panel == base) and facing.dot(sun) > 0.1
   shadows: List<Polygon> = if is_sunlit_page {
     shadows_on(model, frames, panel, facing)
   } else {
@@ -55,12 +56,12 @@ fn layer(model: Model, frames: [Frame], look: Art, lens: Lens, fragment: Fragmen
   }
 }
 
-// The shadows that the other panels cast on a page. They all go the same way round, so that SVG
-// fills their union.
+// The shadows that the pieces and the cover cast on a page. They all go the same way round, so
+// that SVG fills their union.
 fn shadows_on(model: Model, frames: [Frame], receiver: Int, facing: Place) -> List<Polygon> {
   var shadows = List<Polygon>()
-  for caster in cover..frames.size {
-    if caster == receiver { continue }
+  for caster in 0..frames.size {
+    if caster == base or caster == receiver { continue }
     shadow = cast(model.outline(caster), frames[caster], frames[receiver], facing)
     shadows.push(counterclockwise(intersection(shadow, model.page)))
   }

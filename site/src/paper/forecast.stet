@@ -2,7 +2,8 @@
 import ./collision { Glimpse, collisions_at }
 import ./collision/kinds { Collision }
 import ./goal { Opening, overhangs }
-import ./model { Model, panel_of }
+import ./model { Model }
+import ./panels { is_page, piece_of }
 import ./sweep { collision_between }
 import ./trial { degrees, last_step }
 
@@ -37,7 +38,9 @@ pub fn is_pressed(model: Model, opening: Opening) -> Bool {
   has_newest(model, hit.collisions.filter(collision => collision.kind == :press))
 }
 
-fn is_newest(model: Model, panel: Int) -> Bool { panel >= panel_of(model.pieces.size - 1, :base) }
+fn is_newest(model: Model, panel: Int) -> Bool {
+  not is_page(panel) and piece_of(panel) == model.pieces.size - 1
+}
 
 fn has_newest(model: Model, collisions: [Collision]) -> Bool {
   collisions.any(collision => is_newest(model, collision.second))

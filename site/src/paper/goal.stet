@@ -3,7 +3,7 @@
 import ./card_size { CardSize }
 import ./flat { Point }
 import ./frame { Frame, Place }
-import ./model { Model, cover }
+import ./model { Model }
 
 // A tip that's within this many millimeters of a target has reached it.
 pub const reach = 5.0
@@ -106,7 +106,7 @@ pub fn stands_up(model: Model, frames: [Frame], opening: Opening) -> Bool {
     any corner in model.outline(panel) { is_off_both_pages(frames[panel].place(corner), opening) }
   }
 
-  for panel in cover + 1..model.panel_count() {
+  for panel in model.piece_panels() {
     if model.outline(panel).any(corner => is_raised(frames[panel].place(corner), opening)) {
       return true
     }

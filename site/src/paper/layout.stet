@@ -3,8 +3,9 @@
 import vectors { vec2 }
 import ./card_size { CardSize }
 import ./flat { Line, Point, Polygon }
-import ./model { Model, base, cover, side_of }
-import ./piece { Piece, Side }
+import ./model { Model }
+import ./panels { base, cover, is_page, side_of }
+import ./piece { Piece }
 
 // This much can be printed on both A4 and Letter paper.
 pub const sheet_width = 190.0
@@ -22,7 +23,7 @@ pub fn Placement.polygon(self, polygon: [Point]) -> Polygon { polygon.map(point 
 
 // The face that's printed is the inside of the card, and the outside of each piece.
 pub fn prints_top_face(panel: Int) -> Bool {
-  panel == base or (panel > cover and side_of(panel) == :cover)
+  panel == base or (not is_page(panel) and side_of(panel) == :cover)
 }
 
 // Whether both pages fit on one sheet, joined at the spine.

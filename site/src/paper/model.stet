@@ -3,13 +3,9 @@ import vectors { vec2 }
 import ./card_size { CardSize }
 import ./design { Design }
 import ./flat { Line, Point, Polygon, covers, overlaps }
-import ./piece { Crease, Half, Piece, Side, straddles }
+import ./panels { base, cover, halves_of, is_page, panels_with, piece_of, side_of }
+import ./piece { Crease, Half, Piece, straddles }
 import ./support { Fold, Id, Seat, Support }
-
-// The card's own pages are the first two panels. Each piece then adds its base half and its cover
-// half.
-pub const base = 0
-pub const cover = 1
 
 pub const spine_line = Line { origin: vec2(0.0, 0.0), along: vec2(0.0, 1.0), out: vec2(1.0, 0.0) }
 
@@ -68,7 +64,7 @@ spec fn has_room(page: [Point], earlier: [Piece], half: Half) -> Bool {
 }
 
 fn is_on_paper(page: [Point], earlier: [Piece], half: Half) -> Bool {
-  0 <= half.host < panel_of(earlier.size, :base)
+  0 <= half.host < panels_with(earlier.size)
     and covers(outline_of(page, earlier, half.host), half.tab)
 }
 
@@ -81,15 +77,7 @@ fn tabs_overlap(a: Piece, b: Piece) -> Bool {
 fn share_paper(a: Half, b: Half) -> Bool { a.host == b.host and overlaps(a.tab, b.tab) }
 
 fn outline_of(page: [Point], pieces: [Piece], panel: Int) -> [Point] {
-  if panel <= cover { page } else { pieces[panel / 2 - 1].half(side_of(panel)).outline }
-}
-
-pub fn panel_of(piece: Size, side: Side) -> Int {
-  2 * piece + if side == :base { 2 } else { 3 }
-}
-
-pub fn side_of(panel: Int) -> Side {
-  if panel % 2 == 0 { :base } else { :cover }
+  if is_page(panel) { page } else { pieces[piece_of(panel)].half(side_of(panel)).outline }
 }
 
 pub fn Model.new(size: CardSize) -> Model { Model { size, page: size.page(), pieces: [] } }
@@ -150,14 +138,15 @@ pub fn Model.has_room_for(self, half: Half) -> Bool {
     and not @pieces.any(other => share_paper(other.half(half.side), half))
 }
 
-pub fn Model.panel_count(self) -> Int { panel_of(@pieces.size, :base) }
+pub fn Model.panel_count(self) -> Int { panels_with(@pieces.size) }
+pub fn Model.piece_panels(self) -> List<Int> { halves_of(@pieces.size) }
 pub fn Model.outline(self, panel: Int) -> [Point] { outline_of(@page, @pieces, panel) }
 
-pub fn Model.half(self, panel: Int) -> read Half { @pieces[panel / 2 - 1].half(side_of(panel)) }
+pub fn Model.half(self, panel: Int) -> read Half { @pieces[piece_of(panel)].half(side_of(panel)) }
 
 // The piece that a panel is half of, or none for a page of the card.
 pub fn Model.owner(self, panel: Int) -> read Piece? {
-  if panel <= cover { none } else { @pieces[panel / 2 - 1] }
+  if is_page(panel) { none } else { @pieces[piece_of(panel)] }
 }
 
 pub fn Model.index_of(self, id: Id) -> Size? { index_among(@pieces, id) }
@@ -175,7 +164,7 @@ fn index_among(pieces: [Piece], id: Id) -> Size? {
 fn crease_among(size: CardSize, pieces: [Piece], seat: Seat) -> Crease? {
   :on(id, fold) = seat else return spine(size)
   index = try index_among(pieces, id)
-  pieces[index].crease(fold, panel_of(index, :base))
+  pieces[index].crease(fold, index)
 }
 
 pub fn Model.seats(self) -> List<Seat> {

@@ -1,7 +1,7 @@
 // The printable pattern: what to cut, where to fold, and which tab goes where.
 import ./flat { Line, Point, Polygon, Segment, edges }
 import ./layout { Placement, arrange, is_one_piece, prints_top_face }
-import ./model { Model, cover, side_of, spine_line }
+import ./model { Model, spine_line }
 import ./piece { Half }
 import ./trial { Trial }
 
@@ -71,12 +71,12 @@ fn draft(model: Model) -> Pattern {
   placements = arrange(model)
   parts = List.filled_by(model.panel_count(), panel => part(model, panel, placements[panel]))
   var tabs = List<Mark>(), places = List<Mark>()
-  for panel in 2..model.panel_count() {
-    invariant every done in 2..panel {
+  for i, panel in model.piece_panels() {
+    invariant every done in 2..i + 2 {
       are_marks_of(model.half(done), tabs[done - 2], places[done - 2], parts)
     }
 
-    (half, number) = (model.half(panel), panel - 1)
+    (half, number) = (model.half(panel), i + 1)
     tabs.push(Mark { number, panel, outline: placements[panel].polygon(half.tab) })
 
     // A base half is glued to its host's top face, and a cover half to the one underneath.
@@ -89,6 +89,13 @@ fn draft(model: Model) -> Pattern {
   }
 
   Pattern { parts, tabs, places }
+}
+
+// The place that a half's tab is glued to.
+pub fn Pattern.place_for(self, panel: Int) -> Mark {
+  claim any tab in @tabs { tab.panel == panel and tab.number == result.number }
+
+  @places[@tabs.find_where(tab => tab.panel == panel) else panic("a page has no tab")]
 }
 
 pub fn Pattern.sheet_count(self) -> Int {

@@ -3,16 +3,11 @@
 // coordinates, and none of them depends on how far the card is open.
 import ./flat { Line, Point, Polygon, Segment }
 import ./linkage { Linkage }
+import ./panels { Side, panel_of }
 import ./silhouette
 import ./support { Fold, Support }
 
 const tab_depth = 6.0
-
-pub type Side = base | cover
-
-pub fn Side.opposite(self) -> Side {
-  if self == :base { :cover } else { :base }
-}
 
 // A valley between two panels, which open on the line's `out` side. Panels are known by number.
 pub data Crease { line: Line, length: F64, below: Int, above: Int }
@@ -61,18 +56,14 @@ pub fn Piece.half(self, side: Side) -> read Half {
   if side == :base { @base_half } else { @cover_half }
 }
 
-// One of the piece's own creases, if its halves are the panels `first` and `first + 1`.
-pub fn Piece.crease(self, fold: Fold, first: Int) -> Crease {
+// One of the piece's own creases, if it's at this position in the order of gluing.
+pub fn Piece.crease(self, fold: Fold, index: Size) -> Crease {
+  (lower, upper) = (panel_of(index, :base), panel_of(index, :cover))
   length = F64(@support.sizes.width)
   match fold {
-    :base_foot => Crease { line: @base_half.foot, length, below: @base_half.host, above: first }
-    :cover_foot => Crease {
-      line: @cover_half.foot,
-      length,
-      below: first + 1,
-      above: @cover_half.host,
-    }
-    :inside => Crease { line: @ridge, length: @ridge_length, below: first, above: first + 1 }
+    :base_foot => Crease { line: @base_half.foot, length, below: @base_half.host, above: lower }
+    :cover_foot => Crease { line: @cover_half.foot, length, below: upper, above: @cover_half.host }
+    :inside => Crease { line: @ridge, length: @ridge_length, below: lower, above: upper }
   }
 }
 

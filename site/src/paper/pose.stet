@@ -6,7 +6,8 @@ import ./frame { Frame, Place, on_table }
 import ./joints/hinge_proof
 import ./joints/joint_proof
 import ./joints/pose_proof { follows, is_joined, is_opened, is_raised, is_well_cut, stays_joined }
-import ./model { Model, base, panel_of, spine_line }
+import ./model { Model, spine_line }
+import ./panels { panel_of }
 import ./piece { Crease, Half, Piece }
 import ./support { Fold }
 
@@ -118,10 +119,10 @@ fn holds_together(model: Model, frames: [Frame]) -> Bool {
 fn is_whole(model: Model, frames: [Frame], index: Size) -> Bool {
   claim if result { is_joined(model, frames, index) }
 
-  (piece, first) = (model.pieces[index], panel_of(index, :base))
-  is_closed(frames, piece.crease(:base_foot, first))
-    and is_closed(frames, piece.crease(:cover_foot, first))
-    and is_closed(frames, piece.crease(:inside, first))
+  piece = model.pieces[index]
+  is_closed(frames, piece.crease(:base_foot, index))
+    and is_closed(frames, piece.crease(:cover_foot, index))
+    and is_closed(frames, piece.crease(:inside, index))
 }
 
 fn is_closed(frames: [Frame], crease: Crease) -> Bool {

@@ -3,7 +3,8 @@ import random
 import ./card_size { max_length }
 import ./forecast { first_hit, is_pressed, seems_sound }
 import ./goal { Opening }
-import ./model { Model, panel_of }
+import ./model { Model }
+import ./panels { panel_of }
 import ./piece { Crease }
 import ./pose { Pose }
 import ./room { Spot, spots }

@@ -5,7 +5,7 @@ import ../drawing/path
 import ../paper/flat { Segment }
 import ../paper/frame { Place }
 import ../paper/goal { is_reached, nearest, reach }
-import ../paper/model { panel_of }
+import ../paper/panels { panel_of }
 import ../paper/support { letter }
 import ../state/editor
 import ../state/faults

@@ -5,7 +5,7 @@ import ../drawing/paint
 import ../drawing/path
 import ../drawing/scene { Fill }
 import ../paper/flat { Segment }
-import ../paper/model { cover }
+import ../paper/panels { cover }
 import ../paper/support { Id }
 import ../state/editor
 import ../state/faults

@@ -7,8 +7,9 @@ import ../drawing/art { Art }
 import ../drawing/path
 import ../drawing/scene { Fill }
 import ../paper/layout { Placement, is_one_piece, sheet_height, sheet_width }
-import ../paper/model { Model, cover, panel_of }
+import ../paper/model { Model }
 import ../paper/numbering { Label, Numbering }
+import ../paper/panels { Side, is_page, panel_of }
 import ../paper/pattern { Mark, Pattern }
 import ../paper/support { letter }
 import ../paper/trial { Trial }
@@ -102,15 +103,15 @@ view Sheet(pattern: Pattern, sheet: Int, looks: List<Art>, is_colored: Bool) {
       }
     }
     for panel in @panels {
-      dashes = if panel <= cover { dotted } else { dashed }
+      dashes = if is_page(panel) { dotted } else { dashed }
       <path class="cut" d={path.of_segments(pattern.parts[panel].cuts)}/>
       <path
         class="fold"
-        class.valley={panel <= cover}
+        class.valley={is_page(panel)}
         stroke-dasharray="{dashes.mark} {dashes.gap}"
         d={path.of_segments(pattern.parts[panel].folds)}
       />
-      if panel <= cover and not is_one_piece(workshop.size) {
+      if is_page(panel) and not is_one_piece(workshop.size) {
         <SpineLabel panel={panel} placement={pattern.parts[panel].placement}/>
       }
     }
@@ -175,10 +176,10 @@ view Instructions(model: Model, pattern: Pattern) {
     <p>"Then glue each tab onto the white place that has its number, in this order:"</p>
     <ol>
       for i, piece in model.pieces key piece.support.id {
-        first = panel_of(i, :base) - 2
+        places = Side.all.map(side => pattern.place_for(panel_of(i, side)))
         <li>
           <strong>"{piece.support.cut.label} {letter(piece.support.id)}: "</strong>
-          "{destination(model, pattern.places[first])}, and {destination(model, pattern.places[first + 1])}."
+          "{places.map(place => destination(model, place)).join(", and ")}."
         </li>
       }
     </ol>

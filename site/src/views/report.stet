@@ -5,7 +5,7 @@ import ../cards { brief }
 import ../drawing/path
 import ../paper/frame { Place }
 import ../paper/goal { is_reached, nearest }
-import ../paper/model { Model, cover }
+import ../paper/model { Model }
 import ../paper/support { letter }
 import ../state/faults
 import ../state/motion
@@ -143,7 +143,7 @@ view ClosedCard() {
     >
       <g transform="translate(0 {length}) scale(1 -1)">
         <rect class="page" width={width} height={length}/>
-        for panel in cover + 1..workshop.model.panel_count() {
+        for panel in workshop.model.piece_panels() {
           <path
             class="folded"
             class.outside={faults.sticking_out.has(panel)}
@@ -161,7 +161,7 @@ view ClosedCard() {
 fn view_box(model: Model) -> Text {
   (width, length) = (F64(model.size.width), F64(model.size.length))
   var low = vec2(-30.0, -20.0), high = vec2(width + 30.0, length + 20.0)
-  for panel in cover + 1..model.panel_count() {
+  for panel in model.piece_panels() {
     for corner in model.outline(panel) {
       drawn = vec2(corner.x, length - corner.y)
       (low, high) = (low.min(drawn - vec2(3.0, 3.0)), high.max(drawn + vec2(3.0, 3.0)))

@@ -2,7 +2,7 @@
 // one corner, though a panel's V is a straight line.
 import ../flat { edges }
 import ../frame { Frame, Place }
-import ../model { Model, panel_of, spine }
+import ../model { Model, spine }
 import ../piece { Crease }
 import ./plate { Plate }
 import ./span { Span, shared }
@@ -57,10 +57,9 @@ pub fn meetings(model: Model, frames: [Frame], plates: [Plate]) -> List<Meeting>
 fn seams(model: Model, frames: [Frame]) -> List<Seam> {
   var found: List<Seam> = [Seam(frames, spine(model.size))]
   for index, piece in model.pieces {
-    first = panel_of(index, :base)
-    found.push(Seam(frames, piece.crease(:base_foot, first), is_foot: true))
-    found.push(Seam(frames, piece.crease(:cover_foot, first), is_foot: true))
-    found.push(Seam(frames, piece.crease(:inside, first)))
+    found.push(Seam(frames, piece.crease(:base_foot, index), is_foot: true))
+    found.push(Seam(frames, piece.crease(:cover_foot, index), is_foot: true))
+    found.push(Seam(frames, piece.crease(:inside, index)))
   }
 
   found

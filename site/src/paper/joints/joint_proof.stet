@@ -4,11 +4,11 @@ import vectors { vec3 }
 import ../angle { Angle }
 import ../flat { Line, Point }
 import ../frame { Frame, Place }
+import ../panels { Side }
 import ./hinge_proof {
   by_line, in_space, is_hinged, is_near, is_nearby, is_small, is_square, is_turn, swing, turned,
 }
 import ./linkage_proof { Bars, coincide, landing }
-import ../piece { Side }
 
 // A half on the base's side of a crease lifts up from its host, and one on the cover's side down.
 spec fn signed(side: Side, sin: F64) -> F64 {

@@ -6,7 +6,7 @@ import ./hinge_proof { is_square }
 import ./joint_proof { Leaf, are_together, is_lifted }
 import ./linkage_proof
 import ../model { Model, spine_line }
-import ../piece { Crease, Half, Piece, Side }
+import ../piece { Crease, Half, Piece }
 import ./piece_proof { bars_of, first_spot, foot_end, is_cut_for, last_spot, unit_of }
 import ../pose { Folds, Pose }
 

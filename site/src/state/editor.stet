@@ -1,4 +1,4 @@
-// The piece that's in hand, and the things that can be done to it.
+// The piece that's selected or being placed, and the things that can be done to it.
 import widgets/dialog
 import ../cards { is_own, usual_cut }
 import ../named_card { Draft }
@@ -13,25 +13,25 @@ import ./motion
 import ./notices
 import ./workshop
 
-type Hand = empty | holding(Id) | placing(Kind)
+type Mode = idle | editing(Id) | placing(Kind)
 
-var hand = Hand.empty
+var mode = Mode.idle
 
 // Why the latest change was refused or cut short, with the draft that it was said of.
-var refusal: (Draft, Text)? = none
+var last_refusal: (Draft, Text)? = none
 
-// While a slider or a handle is held, nothing may scroll, so a refusal waits to be shown.
-type Grasp = free | held | held_and_refused
+// Whether the page may scroll to a refusal. If it's `overdue`, one came during a pause.
+type Scrolling = allowed | paused | overdue
 
-var grasp = Grasp.free
+var scrolling = Scrolling.allowed
 
 // The crease whose name is under the pointer or has the focus.
 pub var pointed_at: Seat? = none
 
-pub live selected: Support? = if @hand is :holding(id) { workshop.design.find(id) } else { none }
-pub live placing: Kind? = if @hand is :placing(kind) and has_room() { kind } else { none }
+pub live selected: Support? = if @mode is :editing(id) { workshop.design.find(id) } else { none }
+pub live placing: Kind? = if @mode is :placing(kind) and has_room() { kind } else { none }
 
-pub live notice: Text = if @refusal is some((draft, why)) and draft == workshop.draft {
+pub live refusal: Text = if @last_refusal is some((draft, why)) and draft == workshop.draft {
   why
 } else {
   ""
@@ -39,38 +39,39 @@ pub live notice: Text = if @refusal is some((draft, why)) and draft == workshop.
 
 pub fn has_room() -> Bool { workshop.design.free_id() is not none }
 
-fn take_up(held: Hand) {
-  @hand = held
-  @refusal = none
+fn switch_to(next: Mode) {
+  @mode = next
+  @last_refusal = none
   @pointed_at = none
-  @grasp = :free
-  workshop.end_gesture()
+  @scrolling = :allowed
+  workshop.end_undo_step()
 }
 
 // A refusal is said below the sliders, which on a small screen may be out of sight.
 fn refuse(why: Str) {
-  @refusal = (workshop.draft, why)
-  if @grasp == :free { Window.scroll_into_view("notice") } else { @grasp = :held_and_refused }
+  @last_refusal = (workshop.draft, why)
+  if @scrolling == :allowed { Window.scroll_into_view("refusal") } else { @scrolling = :overdue }
 }
 
-pub fn hold() { @grasp = :held }
+// While a pointer is down on a slider or a handle, scrolling would move that out from under it.
+pub fn pause_scrolling() { @scrolling = :paused }
 
-pub fn let_go() {
-  if @grasp == :held_and_refused and not @notice.is_empty() { Window.scroll_into_view("notice") }
-  @grasp = :free
+pub fn resume_scrolling() {
+  if @scrolling == :overdue and not @refusal.is_empty() { Window.scroll_into_view("refusal") }
+  @scrolling = :allowed
 }
 
-pub fn put_down() { take_up(:empty) }
+pub fn put_down() { switch_to(:idle) }
 
 pub fn select(id: Id) {
-  take_up(:holding(id))
+  switch_to(:editing(id))
   motion.lay_open()
 }
 
 // An empty card has only its spine, so there's no crease to choose.
 pub fn start_placing(kind: Kind) {
   if @placing == kind { return put_down() }
-  take_up(:placing(kind))
+  switch_to(:placing(kind))
   motion.lay_open()
   if workshop.design.supports.is_empty() { place(:spine) }
 }
@@ -94,13 +95,13 @@ pub fn place(seat: Seat) {
   select(id)
 }
 
-// Part of a drag, which `workshop.end_gesture` finishes.
+// Every turn is part of the same step to undo, until `workshop.end_undo_step` is called.
 pub fn turn(settings: [(Dial, Int)]) {
   var stopped_by: Misfit? = none
   for (dial, value) in settings {
     support = @selected else return
     turned = turning.turn(workshop.design, workshop.size, support, dial, value)
-    workshop.change_in_gesture(turned.design)
+    workshop.change_in_undo_step(turned.design)
     if turned.stopped_by is some(why) { stopped_by = why }
   }
 

@@ -1,6 +1,6 @@
 import test_tabs { BoundingBox, BrowserTab, css, open_tab, wait }
 import ../views/helpers {
-  act_on, click_middle, listed, new_card, notice, piece_count, title, verdict,
+  act_on, click_middle, listed, new_card, piece_count, refusal, title, verdict,
 }
 
 with test_tabs
@@ -32,8 +32,8 @@ test "a refusal is clear of a notice on a phone" {
     act_on(tab, name, tool)
   }
 
-  expect notice(tab) == "The glue tabs of C's twin and of B would overlap."
-  expect tab.count(css(".toast")) == 1 and not is_under_notice(tab, css(".notice"))
+  expect refusal(tab) == "The glue tabs of C's twin and of B would overlap."
+  expect tab.count(css(".toast")) == 1 and not is_under_notice(tab, css(".bench .refusal"))
 }
 
 fn is_within(inner: BoundingBox, outer: BoundingBox) -> Bool {

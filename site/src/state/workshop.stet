@@ -33,8 +33,8 @@ data Trail { history: undo.History<Draft>, latest: Draft }
 
 var trails = Map<Choice, Trail>()
 
-// While this is true, changes are all part of one drag, and make one step to undo.
-var is_in_gesture = false
+// While this is true, each change joins the latest step to undo, as those of one drag do.
+var is_in_undo_step = false
 
 // This is none for one of someone's own.
 pub live card: Card? = if @choice is :given(given) { given } else { none }
@@ -120,17 +120,17 @@ pub fn delete(id: Str) {
 }
 
 fn start_afresh() {
-  end_gesture()
+  end_undo_step()
   motion.forget_trial()
 }
 
 pub fn change(changed: Design) {
-  end_gesture()
-  change_in_gesture(changed)
-  end_gesture()
+  end_undo_step()
+  change_in_undo_step(changed)
+  end_undo_step()
 }
 
-pub fn change_in_gesture(changed: Design) { redraft(Draft { ..@draft, design: changed }) }
+pub fn change_in_undo_step(changed: Design) { redraft(Draft { ..@draft, design: changed }) }
 
 pub fn resize(width: Int, length: Int) fails BadSize { reshape(@draft.resized(width, length)) }
 pub fn open_to(opening: Opening) { reshape(Draft { ..@draft, opening }) }
@@ -138,23 +138,23 @@ pub fn open_to(opening: Opening) { reshape(Draft { ..@draft, opening }) }
 // The cards that come with the page keep their size and their opening.
 fn reshape(changed: Draft) {
   if @choice is :given(_) { return }
-  end_gesture()
+  end_undo_step()
   redraft(changed)
-  end_gesture()
+  end_undo_step()
 }
 
 fn redraft(changed: Draft) {
   if changed == @draft { return }
-  if not @is_in_gesture {
+  if not @is_in_undo_step {
     before = copy @draft
     fresh = Trail { history: undo.History<Draft>.new(), latest: before }
     @trails.get_or_insert(@choice, fresh).history.record(before)
   }
 
-  @is_in_gesture = keep(changed)
+  @is_in_undo_step = keep(changed)
 }
 
-pub fn end_gesture() { @is_in_gesture = false }
+pub fn end_undo_step() { @is_in_undo_step = false }
 
 pub fn undo() {
   var earlier = copy @draft

@@ -23,7 +23,7 @@
 .pieces { flex: 0 1 auto; min-height: 4rem; }
 
 /* It keeps room for two lines, or a refusal would push the sliders up. */
-.notice { margin: 0; scroll-margin-block: 0.5rem; min-height: 2lh; font-size: 0.9rem; color: light-dark(#9a4a00, #ffb878); }
+.refusal { margin: 0; scroll-margin-block: 0.5rem; min-height: 2lh; font-size: 0.9rem; color: light-dark(#9a4a00, #ffb878); }
 
 footer { display: flex; align-items: center; margin-top: auto; }
 .end { margin-inline-start: auto; }
@@ -31,10 +31,10 @@ footer { display: flex; align-items: center; margin-top: auto; }
 @media screen and (max-width: 62rem) {
   .bench { padding-block: 0; overflow: visible; }
   .pieces, .creases { max-height: 12rem; min-height: 0; }
-  .notice { min-height: 1.4em; }
+  .refusal { min-height: 1.4em; }
 }
 
 /* The stage stays at the top, so a refusal that's scrolled to has to stop below it. */
 @media screen and (max-width: 62rem) and (min-height: 36rem) {
-  .notice { scroll-margin-top: calc(var(--stage-height) + 0.5rem); }
+  .refusal { scroll-margin-top: calc(var(--stage-height) + 0.5rem); }
 }

@@ -25,7 +25,7 @@ pub view Bench() {
       <Pieces/>
     }
     if editor.selected is some(support) { <Inspector key={support.id} support={support}/> }
-    <p id="notice" class="notice" role="alert">{editor.notice}</p>
+    <p id="refusal" class="refusal" role="alert">{editor.refusal}</p>
     <History/>
   </section>
 }

@@ -2,7 +2,7 @@ import random
 import test_tabs { BrowserTab, css, open_tab }
 import ../paper/samples { box }
 import ../paper/support { Support }
-import ./helpers { notice, open_design, piece_count, saved_pieces, selected, verdict }
+import ./helpers { open_design, piece_count, refusal, saved_pieces, selected, verdict }
 
 with test_tabs
 
@@ -20,9 +20,9 @@ test "a second piece goes on the crease that's chosen, and holds the first one's
   tab.click("A · Rampart spine")
   tab.type("Cover side", "8")
   expect tab.value("Cover side") == "15"
-  expect notice(tab) == "One of B's glue tabs would hang off the paper."
+  expect refusal(tab) == "One of B's glue tabs would hang off the paper."
   tab.type("Cover side", "30")
-  expect notice(tab) == ""
+  expect refusal(tab) == ""
 
   tab.click("Remove")
   expect tab.is_visible("Peeled off A and 1 piece on it.")
@@ -51,9 +51,9 @@ test "a crease with no room is refused, and another can be chosen" {
   tab.type("Base side", "8")
   tab.click("Add a Box pleat")
   tab.click("A's cover-side foot")
-  expect notice(tab) == "There's no room to glue one there. Try another crease."
+  expect refusal(tab) == "There's no room to glue one there. Try another crease."
   tab.click("A's base-side foot")
-  expect notice(tab) == "" and tab.texts(css("h3")) == ["Box pleat B"]
+  expect refusal(tab) == "" and tab.texts(css("h3")) == ["Box pleat B"]
 }
 
 test "a pleat is added over a low step that runs along the whole spine" {

@@ -1,9 +1,9 @@
 import test_tabs { BrowserTab, css, open_tab }
-import ./helpers { enter, failures, listed, new_card, piece_count, pull, title, verdict }
+import ./helpers {
+  card_refusal, enter, failures, listed, new_card, piece_count, pull, title, verdict,
+}
 
 with test_tabs
-
-fn refusal(tab: BrowserTab) -> Text { tab.texts(css(".refusal")).join("") }
 
 test "a name is trimmed, and is refused if it's then empty or too long" {
   tab = open_tab("/")
@@ -12,9 +12,10 @@ test "a name is trimmed, and is refused if it's then empty or too long" {
   expect title(tab) == "Mia's 6th" and tab.value("Name") == "Mia's 6th"
 
   enter(tab, "Name", each("   ", "a".repeat(41)))
-  expect refusal(tab) == "A name needs 1 to 40 characters." and tab.value("Name") == "Mia's 6th"
+  expect card_refusal(tab) == "A name needs 1 to 40 characters."
+    and tab.value("Name") == "Mia's 6th"
   enter(tab, "Name", "🏰".repeat(40))
-  expect refusal(tab) == ""
+  expect card_refusal(tab) == ""
   tab.reload()
   expect title(tab) == "🏰".repeat(40)
 }
@@ -55,17 +56,17 @@ test "a size at which pieces stick out is taken, and one that would unglue a pie
   expect tab.is_disabled("Printable pattern")
 
   enter(tab, "Card width", "70")
-  expect refusal(tab)
+  expect card_refusal(tab)
     == "The card can't be 70 by 148 mm. One of A's glue tabs would hang off the paper."
   expect size(tab) == "85 by 148"
   tab.click("Undo")
-  expect size(tab) == "105 by 148" and refusal(tab) == ""
+  expect size(tab) == "105 by 148" and card_refusal(tab) == ""
 
   enter(tab, "Card length", "125")
-  expect refusal(tab)
+  expect card_refusal(tab)
     == "The card can't be 105 by 125 mm. One of J's glue tabs would hang off the paper."
   enter(tab, "Card length", "126")
-  expect refusal(tab) == "" and listed(tab) == ["Castle 105 by 126 mm · 9 pieces"]
+  expect card_refusal(tab) == "" and listed(tab) == ["Castle 105 by 126 mm · 9 pieces"]
 }
 
 test "a size that's out of range is refused on an empty card too" {
@@ -73,12 +74,12 @@ test "a size that's out of range is refused on an empty card too" {
   new_card(tab)
   for typed in ["59", "151", "100.5", "", "wide", "99999999999999999999"] {
     enter(tab, "Card width", typed)
-    expect refusal(tab) == "The width has to be a whole number from 60 to 150 mm."
+    expect card_refusal(tab) == "The width has to be a whole number from 60 to 150 mm."
   }
 
   for typed in ["79", "211", "-100"] {
     enter(tab, "Card length", typed)
-    expect refusal(tab) == "The length has to be a whole number from 80 to 210 mm."
+    expect card_refusal(tab) == "The length has to be a whole number from 80 to 210 mm."
   }
 
   expect size(tab) == "110 by 160" and tab.is_disabled("Undo")
@@ -105,7 +106,8 @@ test "each usual size is one step to undo, and is refused whole" {
   tab.click("Add a Box pleat")
   tab.type("Position", "180")
   tab.click("Square")
-  expect refusal(tab) == "The card can't be 150 by 150 mm. A would run past the end of its crease."
+  expect card_refusal(tab)
+    == "The card can't be 150 by 150 mm. A would run past the end of its crease."
   expect size(tab) == "148 by 210"
 }
 

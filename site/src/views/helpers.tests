@@ -59,8 +59,12 @@ pub fn click_middle(tab: BrowserTab, control: Str) {
   tab.pointer_up()
 }
 
-pub fn is_notice_in_view(tab: BrowserTab, height: Int) -> Bool {
-  shown = tab.bounding_box(css(".notice"))
+// Why a change to a piece was refused, and why one to my card's name or size was.
+pub fn refusal(tab: BrowserTab) -> Text { tab.texts(css(".bench .refusal")).join("") }
+pub fn card_refusal(tab: BrowserTab) -> Text { tab.texts(css(".settings .refusal")).join("") }
+
+pub fn is_refusal_in_view(tab: BrowserTab, height: Int) -> Bool {
+  shown = tab.bounding_box(css(".bench .refusal"))
   0.0 <= shown.y
     and shown.y + shown.height <= F64(height)
     and not shown.overlaps(tab.bounding_box(css(".stage")))
@@ -123,5 +127,3 @@ pub fn selected(tab: BrowserTab) -> Text {
   dials = tab.texts(css(".amount")).map(amount => amount.replace(" mm", "").replace("°", ""))
   "{row}, {paper}: {dials.join(" ")}"
 }
-
-pub fn notice(tab: BrowserTab) -> Text { tab.texts(css(".notice")).join("") }

@@ -1,4 +1,4 @@
-// The settings of the piece that's in hand.
+// The settings of the piece that's selected.
 import icons { Icon }
 import ../drawing/paint
 import ../paper/mirror { can_mirror }
@@ -72,6 +72,9 @@ view Swatch(support: Support, color: Color) {
   ></button>
 }
 
+// Scrolling waits only while a pointer is down. A step to undo can't go by the pointer, since keys
+// move a slider too. So it ends when the browser says that the value has changed, or else when the
+// focus leaves, since the browser says nothing of a drag that ends where it began.
 view Slider(support: Support, dial: Dial) {
   (label, unit) = caption(support.cut.kind, dial)
   (low, high) = limits(support.cut.kind, dial)
@@ -86,11 +89,11 @@ view Slider(support: Support, dial: Dial) {
       max={if dial == :position { crease_length } else { high }}
       value={support.sizes.get(dial)}
       on.input={editor.turn([(dial, value)])}
-      on.pointerdown={if event.button == 0 { editor.hold() }}
-      on.pointerup={editor.let_go()}
-      on.pointercancel={editor.let_go()}
-      on.change={workshop.end_gesture()}
-      on.blur={workshop.end_gesture()}
+      on.pointerdown={if event.button == 0 { editor.pause_scrolling() }}
+      on.pointerup={editor.resume_scrolling()}
+      on.pointercancel={editor.resume_scrolling()}
+      on.change={workshop.end_undo_step()}
+      on.blur={workshop.end_undo_step()}
     />
     <span class="amount number">"{support.sizes.get(dial)}{unit}"</span>
   </label>

@@ -3,7 +3,7 @@ import ../designs { castle }
 import ../paper/samples { box }
 import ../state/card_store
 import ./helpers {
-  act_on, click_middle, is_notice_in_view, new_card, notice, open_design, pick, piece_count,
+  act_on, click_middle, is_refusal_in_view, new_card, open_design, pick, piece_count, refusal,
   saved_pieces, selected, verdict,
 }
 
@@ -113,15 +113,15 @@ test "twins may make 16 pieces, and no more" {
   before = saved_pieces(tab)
   expect before.size == 15 and not tab.is_visible(full)
   act_on(tab, "B", "Mirror")
-  expect notice(tab) == full
+  expect refusal(tab) == full
     and saved_pieces(tab) == before
     and tab.texts(css("h3")) == ["Box pleat B"]
 
   act_on(tab, "Q", "Remove")
   act_on(tab, "B", "Mirror")
-  expect notice(tab) == "" and piece_count(tab) == 16 and tab.texts(css("h3")) == ["Box pleat Q"]
+  expect refusal(tab) == "" and piece_count(tab) == 16 and tab.texts(css("h3")) == ["Box pleat Q"]
   tab.click("Mirror")
-  expect notice(tab) == full and piece_count(tab) == 16
+  expect refusal(tab) == full and piece_count(tab) == 16
 }
 
 test "twins that can't be glued aren't added, and cost neither the pull nor a step of Undo" {
@@ -129,7 +129,7 @@ test "twins that can't be glued aren't added, and cost neither the pull nor a st
   pick(tab, "B")
   expect verdict(tab) == "It rises!"
   tab.click("Mirror")
-  expect notice(tab) == "The glue tabs of B's twin and of C would overlap."
+  expect refusal(tab) == "The glue tabs of B's twin and of C would overlap."
   expect saved_pieces(tab) == castle().supports and tab.texts(css("h3")) == ["Box pleat B"]
   expect tab.is_enabled("Printable pattern") and tab.is_disabled("Undo")
   tab.close()
@@ -137,7 +137,7 @@ test "twins that can't be glued aren't added, and cost neither the pull nor a st
   other =
     open_design(:blank_flat, [box(0, :spine, 80, 20, 50), box(1, :on(0, :base_foot), 15, 20, 30)])
   act_on(other, "B", "Mirror")
-  expect notice(other) == "A glue tab of B's twin would hang off the paper."
+  expect refusal(other) == "A glue tab of B's twin would hang off the paper."
   expect piece_count(other) == 2
 }
 
@@ -148,7 +148,7 @@ test "another tab sees the twins at once, and can't add them again" {
   other = open_tab("/")
   for both in [tab, other] { pick(both, "B") }
   for both in [tab, other] { both.click("Mirror") }
-  expect notice(other) == "The glue tabs of B's twin and of C would overlap."
+  expect refusal(other) == "The glue tabs of B's twin and of C would overlap."
   expect piece_count(tab) == 9 and saved_pieces(other) == saved_pieces(tab)
 }
 
@@ -189,8 +189,8 @@ test "a refusal is brought into view on a small screen" {
   tab = open_tab("/")
   tab.resize(width, height)
   act_on(tab, "B", "Mirror")
-  shown = tab.bounding_box(css(".notice"))
-  expect notice(tab) == "The glue tabs of B's twin and of C would overlap."
+  shown = tab.bounding_box(css(".bench .refusal"))
+  expect refusal(tab) == "The glue tabs of B's twin and of C would overlap."
   expect shown.y + shown.height <= F64(height)
     and not shown.overlaps(tab.bounding_box(css(".stage")))
 }
@@ -225,9 +225,9 @@ test "on a phone, the reason for a refused flip, cut or crease comes into view" 
   // The second time, the reason is already there, but out of sight again.
   for _ in 0..2 {
     bring_to_bottom(tab, control, 800)
-    expect not is_notice_in_view(tab, 800)
+    expect not is_refusal_in_view(tab, 800)
     click_middle(tab, control)
-    expect notice(tab) == why and is_notice_in_view(tab, 800)
+    expect refusal(tab) == why and is_refusal_in_view(tab, 800)
   }
 }
 
@@ -246,7 +246,7 @@ test "on a phone, a slider that stops short stays under the finger, and then say
 
   tab.pointer_up()
   expect tab.value("Base side") == "56"
-  expect notice(tab) == "The glue tabs of A and G would overlap." and is_notice_in_view(tab, 800)
+  expect refusal(tab) == "The glue tabs of A and G would overlap." and is_refusal_in_view(tab, 800)
 }
 
 test "no slider moves while it's held, and any reason is in view once it's let go" {
@@ -270,13 +270,13 @@ test "no slider moves while it's held, and any reason is in view once it's let g
     }
 
     tab.pointer_up()
-    if not notice(tab).is_empty() { reasons += 1 }
-    expect notice(tab).is_empty() or is_notice_in_view(tab, height)
+    if not refusal(tab).is_empty() { reasons += 1 }
+    expect refusal(tab).is_empty() or is_refusal_in_view(tab, height)
 
     // A key leaves nothing to let go of.
     bring_to_bottom(tab, dial, height)
     tab.press("home")
-    expect notice(tab).is_empty() or is_notice_in_view(tab, height)
+    expect refusal(tab).is_empty() or is_refusal_in_view(tab, height)
     tab.press("ctrl+z")
   }
 
@@ -301,7 +301,7 @@ test "a flip that would take a tab off the card is refused" {
   tab.click("Add a V-fold")
   tab.type("Position", "10")
   tab.click("Flip")
-  expect notice(tab) == "One of A's glue tabs would hang off the paper."
+  expect refusal(tab) == "One of A's glue tabs would hang off the paper."
   tab.click("Undo")
   expect tab.value("Position") == "80"
 }
@@ -309,7 +309,7 @@ test "a flip that would take a tab off the card is refused" {
 test "a refusal goes when another piece is selected" {
   tab = open_tab("/")
   act_on(tab, "A", "Flip")
-  expect notice(tab) == "One of A's glue tabs would hang off the paper."
+  expect refusal(tab) == "One of A's glue tabs would hang off the paper."
   tab.click("J · Tower spine")
-  expect notice(tab) == "" and tab.is_disabled("Undo")
+  expect refusal(tab) == "" and tab.is_disabled("Undo")
 }

@@ -3,7 +3,7 @@ import vectors { vec2 }
 import ../paper/goal { Goal }
 import ../paper/samples { box, glued, peak }
 import ../paper/support { Cut, Support }
-import ./helpers { enter, listed, new_card, open_design, piece_count, pull, verdict }
+import ./helpers { card_refusal, enter, listed, new_card, open_design, piece_count, pull, verdict }
 
 with test_tabs
 
@@ -380,8 +380,8 @@ test "an A5 card has a sheet for each page, with its spine edge labeled" {
 
   tab.click("Close")
   enter(tab, "Card length", "209")
-  expect tab.texts(css(".refusal"))
-    == ["The card can't be 148 by 209 mm. A would run past the end of its crease."]
+  expect card_refusal(tab)
+    == "The card can't be 148 by 209 mm. A would run past the end of its crease."
 }
 
 test "the longest name stays on its sheet, and clear of the 50 mm bar" {

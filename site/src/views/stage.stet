@@ -19,7 +19,7 @@ pub view Stage() {
   var camera = @front
   var pointers = gestures.Pointers.new()
   var pressed = Grab.table
-  var held = Grab.table
+  var grabbed = Grab.table
   live lens = @camera.lens()
 
   task keep_card_in_view {
@@ -33,25 +33,26 @@ pub view Stage() {
   // What's pressed hears the event before the stage does. A second finger makes it a pinch.
   fn press(event: PointerEvent) {
     if event.button == 0 { @pointers.press(event) }
-    @held = if @pointers.count() == 1 { @pressed } else { :table }
+    @grabbed = if @pointers.count() == 1 { @pressed } else { :table }
     @pressed = :table
-    if @held is :handle(_) { editor.hold() }
+    if @grabbed is :handle(_) { editor.pause_scrolling() }
   }
 
   fn move(event: PointerEvent) {
     moved = @pointers.move(event) else return
     pointer = screen_point(event.x, event.y, event.width, event.height)
-    match @held {
+    match @grabbed {
       :handle(handle) => drag(handle, @lens, pointer)
       :grip => motion.pull_by_hand(handles.pulled(@lens, workshop.size, motion.last, pointer))
       else => orbit(moved)
     }
   }
 
-  fn let_go() {
-    @held = :table
-    editor.let_go()
-    workshop.end_gesture()
+  // Only a pointer can move a handle, so its pause in scrolling and its step to undo end together.
+  fn end_drag() {
+    @grabbed = :table
+    editor.resume_scrolling()
+    workshop.end_undo_step()
   }
 
   <section id="stage" class="stage" aria-label="The card">
@@ -64,12 +65,12 @@ pub view Stage() {
       on.pointerdown={press(event)}
       on.pointermove={move(event)}
       on.pointerup={
-        if @pointers.lift(event) { tap(@held) }
-        let_go()
+        if @pointers.lift(event) { tap(@grabbed) }
+        end_drag()
       }
       on.pointercancel={
         @pointers.cancel(event)
-        let_go()
+        end_drag()
       }
       on.wheel.prevent={@camera.orbit(0.0, 0.0, gestures.wheel(event, always_zooms: true).scale)}
       on.keydown={

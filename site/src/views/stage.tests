@@ -3,7 +3,7 @@ import vectors { vec2, vec3 }
 import ../paper/card_size { CardSize, standard }
 import ../paper/goal { Opening }
 import ../paper/samples { box, clipped_tip }
-import ./helpers { banner, is_notice_in_view, new_card, notice, open_design, pick, selected }
+import ./helpers { banner, is_refusal_in_view, new_card, open_design, pick, refusal, selected }
 
 with test_tabs
 
@@ -139,11 +139,11 @@ test "a handle that stops short stays under the finger, and then says why" {
   // One of the handle's two dials stops short, and the other goes all the way.
   point(tab, foot_of_a(50.0, 79.0))
   wait(100ms)
-  expect tab.bounding_box(css(".stage")) == stage and not is_notice_in_view(tab, 800)
+  expect tab.bounding_box(css(".stage")) == stage and not is_refusal_in_view(tab, 800)
   tab.pointer_up()
   expect (tab.value("Base side"), tab.value("Width")) == ("56", "79")
-  expect notice(tab) == "The glue tabs of A and G would overlap."
-  expect is_notice_in_view(tab, 800)
+  expect refusal(tab) == "The glue tabs of A and G would overlap."
+  expect is_refusal_in_view(tab, 800)
 }
 
 test "a drag that's interrupted lets go of its handle" {

@@ -16,7 +16,6 @@ pub fn Line.through(from: Point, to: Point) -> Line {
 
 pub fn Line.at(self, along: F64, out: F64) -> Point { @origin + @along * along + @out * out }
 pub fn Line.offset(self, point: Point) -> F64 { (point - @origin).dot(@out) }
-pub fn Line.mirror(self, point: Point) -> Point { point - @out * (2.0 * @offset(point)) }
 
 pub fn rectangle(x: F64, y: F64, width: F64, height: F64) -> Polygon {
   [vec2(x, y), vec2(x + width, y), vec2(x + width, y + height), vec2(x, y + height)]

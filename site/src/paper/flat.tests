@@ -26,5 +26,4 @@ test "a segment is cut where it crosses the line" {
   segment = Segment { from: vec2(0.0, 0.0), to: vec2(8.0, 2.0) }
   expect segment.clip(right) == Segment { from: vec2(4.0, 1.0), to: vec2(8.0, 2.0) }
   expect Segment { from: vec2(0.0, 0.0), to: vec2(3.0, 2.0) }.clip(right) is none
-  expect right.mirror(vec2(1.0, 7.0)) == vec2(7.0, 7.0)
 }

@@ -1,5 +1,5 @@
 import ./paper/collision { collisions_at }
-import ./paper/goal { is_reached, overhangs, reach }
+import ./paper/goal { is_reached, panels_sticking_out, reach }
 import ./paper/model { Model }
 import ./paper/pose { Pose }
 import ./paper/trial { Jam, Trial }
@@ -27,7 +27,7 @@ test "the snag looks right until it's pulled" {
   (model, goal) = (Model.of(first_design(:snag), standard), Card.snag.goal())
   tips = Pose(model, 180.0).tips(model)
   expect goal.targets.all(target => is_reached(tips, target))
-  expect overhangs(model).is_empty() and collisions_at(model, 180.0).is_empty()
+  expect panels_sticking_out(model).is_empty() and collisions_at(model, 180.0).is_empty()
   expect Trial(model, goal).jam == Jam { step: 319, degrees: 79.75 }
 }
 

@@ -4,7 +4,7 @@ import ./paper/card_size { CardSize, max_length, max_width, min_length, min_widt
 import ./paper/collision/kinds { Collision }
 import ./paper/design { Design }
 import ./paper/frame { Place }
-import ./paper/goal { Opening, overhang }
+import ./paper/goal { Opening, millimeters_out }
 import ./paper/mirror { Refusal }
 import ./paper/model { Misfit, Model }
 import ./paper/panels { base }
@@ -43,7 +43,7 @@ pub fn sticking_out(model: Model, panels: [Int]) -> Text {
 
 pub fn how_far_out(model: Model, panels: [Int]) -> Text {
   by = if panel_names(model, panels).size == 1 { "by" } else { "by up to" }
-  "{sticking_out(model, panels)} {by} {overhang(model)} mm"
+  "{sticking_out(model, panels)} {by} {millimeters_out(model)} mm"
 }
 
 fn panel_names(model: Model, panels: [Int]) -> List<Text> {

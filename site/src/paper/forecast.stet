@@ -1,7 +1,7 @@
 // Quick looks at how a model's newest piece would fare. Only a pull checks all of the motion.
 import ./collision { Glimpse, collisions_at }
 import ./collision/kinds { Collision }
-import ./goal { Opening, overhangs }
+import ./goal { Opening, panels_sticking_out }
 import ./model { Model }
 import ./panels { is_page, piece_of }
 import ./sweep { collision_between }
@@ -13,7 +13,7 @@ const stride = 5
 // Whether it hides, and hits nothing at a few angles.
 pub fn seems_sound(model: Model, opening: Opening) -> Bool {
   last = last_step(opening)
-  not overhangs(model).any(panel => is_newest(model, panel))
+  not panels_sticking_out(model).any(panel => is_newest(model, panel))
     and [1, last / 4, last / 2, last * 3 / 4, last].all(step => {
       not has_newest(model, collisions_at(model, degrees(step)))
     })

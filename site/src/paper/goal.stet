@@ -34,7 +34,7 @@ pub fn is_on_page(point: Point, size: CardSize) -> Bool {
 }
 
 // The panels that stick out of the closed card. It's convex, so their corners are enough to tell.
-pub fn overhangs(model: Model) -> List<Int> {
+pub fn panels_sticking_out(model: Model) -> List<Int> {
   claim every panel in 0..model.panel_count() {
     result.has(panel) == not model.outline(panel).all(corner => is_on_page(corner, model.size))
   }
@@ -57,7 +57,7 @@ fn is_within(point: Point, size: CardSize, margin: Int) -> Bool {
 
 // The farthest that any corner is past one edge of the closed card, rounded up to whole
 // millimeters.
-pub fn overhang(model: Model) -> Int {
+pub fn millimeters_out(model: Model) -> Int {
   claim result >= 0 and hides_within(model, result)
   claim result == 0 or not hides_within(model, result - 1)
 

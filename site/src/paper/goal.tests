@@ -9,16 +9,18 @@ test "a corner is raised only if it's more than 1 mm from each page" {
 }
 
 test "how far a piece sticks out is rounded up, past whichever edge" {
-  expect overhang(glued([box(0, :spine, 80, 60, 50)])) == 0
-  expect overhang(glued([box(0, :spine, 80, 60, 65)])) == 15
+  expect millimeters_out(glued([box(0, :spine, 80, 60, 50)])) == 0
+  expect millimeters_out(glued([box(0, :spine, 80, 60, 65)])) == 15
 
   // The tip falls 86.6 from the apex.
-  expect overhang(glued([peak(0, :spine, 86, 100)])) == 1
-  expect overhang(glued([flipped(peak(0, :spine, 80, 100))])) == 7
+  expect millimeters_out(glued([peak(0, :spine, 86, 100)])) == 1
+  expect millimeters_out(glued([flipped(peak(0, :spine, 80, 100))])) == 7
 
   // B's apex is 8.66 from the spine, and its tip falls back by half its height.
-  expect overhang(glued([peak(0, :spine, 100, 60), peak(1, :on(0, :base_foot), 10, 40, width: 12)]))
-    == 12
+  expect millimeters_out(glued([
+    peak(0, :spine, 100, 60),
+    peak(1, :on(0, :base_foot), 10, 40, width: 12),
+  ])) == 12
 }
 
 test "how far pieces stick out is the farthest past any one edge" (seed: u32, on: CardSize) {
@@ -32,15 +34,16 @@ test "how far pieces stick out is the farthest past any one edge" (seed: u32, on
     }
   }
 
-  expect F64(overhang(model)) == farthest.round_to(6).ceil()
-  expect (overhang(model) == 0) == overhangs(model).is_empty()
+  expect F64(millimeters_out(model)) == farthest.round_to(6).ceil()
+  expect (millimeters_out(model) == 0) == panels_sticking_out(model).is_empty()
 }
 
 test "a piece can stick out past the spine" {
   // B's apex is 8.66 from the spine, and its tip falls back by half its height.
   under = peak(0, :spine, 100, 60)
-  expect overhangs(glued([under, peak(1, :on(0, :base_foot), 10, 17, width: 12)])) == []
-  expect overhangs(glued([under, peak(1, :on(0, :base_foot), 10, 18, width: 12)])) == [4, 5]
+  expect panels_sticking_out(glued([under, peak(1, :on(0, :base_foot), 10, 17, width: 12)])) == []
+  expect panels_sticking_out(glued([under, peak(1, :on(0, :base_foot), 10, 18, width: 12)]))
+    == [4, 5]
 }
 
 test "the nearest tip is found" {

@@ -24,12 +24,8 @@ pub fn panel_of(piece: Size, side: Side) -> Int {
   page_count + 2 * piece + if side == :base { 0 } else { 1 }
 }
 
-// The piece that a panel is half of.
-pub fn piece_of(panel: Int) -> Size {
-  require not is_page(panel)
-
-  (panel - page_count) / 2
-}
+// The piece that a panel is half of. A page has none, so ask `is_page` first.
+pub fn piece_of(panel: Int) -> Int { panel / 2 - 1 }
 
 pub fn side_of(panel: Int) -> Side {
   if panel % 2 == 0 { :base } else { :cover }

@@ -3,7 +3,8 @@
 import ./collision { Glimpse, is_clear }
 import ./frame { Place }
 import ./goal {
-  Goal, Opening, is_in_closed_card, is_off_both_pages, is_on_page, is_reached, overhangs, stands_up,
+  Goal, Opening, is_in_closed_card, is_off_both_pages, is_on_page, is_reached, panels_sticking_out,
+  stands_up,
 }
 import ./model { Model }
 import ./pose { Pose }
@@ -144,7 +145,7 @@ pub fn Trial.is_success(self) -> Bool {
   tips = @final_tips()
   not @model.pieces.is_empty()
     and @jam is none
-    and overhangs(@model).is_empty()
+    and panels_sticking_out(@model).is_empty()
     and stands_up(@model, @final_pose().frames, @goal.opening)
     and @goal.targets.all(target => is_reached(tips, target))
 }

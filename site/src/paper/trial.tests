@@ -21,11 +21,11 @@ test "a design fails if anything sticks out of the closed card" {
   free = Goal { opening: :upright }
   expect Trial(glued([box(0, :spine, 80, 60, 50)]), free).is_success()
   expect not Trial(glued([box(0, :spine, 80, 60, 51)]), free).is_success()
-  expect overhangs(glued([box(0, :spine, 80, 60, 51)])) == [2, 3]
+  expect panels_sticking_out(glued([box(0, :spine, 80, 60, 51)])) == [2, 3]
 
   // This one's tip falls 86.6 toward the near end.
-  expect overhangs(glued([peak(0, :spine, 87, 100)])) == []
-  expect overhangs(glued([peak(0, :spine, 86, 100)])) == [2, 3]
+  expect panels_sticking_out(glued([peak(0, :spine, 87, 100)])) == []
+  expect panels_sticking_out(glued([peak(0, :spine, 86, 100)])) == [2, 3]
 }
 
 test "a design fails if it sticks out of either end" {
@@ -35,7 +35,7 @@ test "a design fails if it sticks out of either end" {
   free = Goal { opening: :flat }
   expect Trial(glued([Support { ..hidden, is_flipped }]), free).is_success()
   expect not Trial(glued([Support { ..showing, is_flipped }]), free).is_success()
-  expect overhangs(glued([Support { ..showing, is_flipped }])) == [2, 3]
+  expect panels_sticking_out(glued([Support { ..showing, is_flipped }])) == [2, 3]
 }
 
 test "it's the card's own size that a piece has to hide in" {
@@ -45,8 +45,8 @@ test "it's the card's own size that a piece has to hide in" {
 
   // This one's tip falls 86.6 toward the far end.
   hill = flipped(peak(0, :spine, 100, 100))
-  expect overhangs(glued([hill], on: CardSize { width: 60, length: 187 })) == []
-  expect overhangs(glued([hill], on: CardSize { width: 150, length: 186 })) == [2, 3]
+  expect panels_sticking_out(glued([hill], on: CardSize { width: 60, length: 187 })) == []
+  expect panels_sticking_out(glued([hill], on: CardSize { width: 150, length: 186 })) == [2, 3]
 }
 
 // How far the open card's highest corner is from the nearer page, going by the pages' own frames.
@@ -75,7 +75,7 @@ test "a design that opens and hides succeeds just when something stands up" (see
   model = if seed % 2 == 0 { glued(lined_up_pleats(seed, 2)) } else { random_model(seed, 2) }
   for opening in Opening.all {
     trial = Trial(model, Goal { opening })
-    if trial.jam is none and overhangs(model).is_empty() {
+    if trial.jam is none and panels_sticking_out(model).is_empty() {
       expect trial.is_success() == (height(model, opening) > 1.0)
     }
   }

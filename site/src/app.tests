@@ -1,7 +1,30 @@
 import test_tabs { css, open_blank_tab, open_tab, wait }
-import ./views/helpers { banner, hue }
+import ./views/helpers { banner, hue, selected }
 
 with test_tabs
+
+test "README.md's first card comes out just as it says" {
+  tab = open_tab("/")
+  tab.set_frame_rate(10)
+  for button in ["Blank 180°", "Add a V-fold", "Add a Box pleat", "A's base-side foot", "House"] {
+    tab.click(button)
+  }
+
+  tab.type("Trim", "12")
+  expect selected(tab) == "B · House base-side foot, lilac paper: 25 24 24 0 44 12"
+  tab.click("Mirror")
+  expect tab.texts(css("[role=treeitem]"))
+    == ["A · Wall spine", "B · House base-side foot", "C · House cover-side foot"]
+
+  tab.click("Pull")
+  wait(6s)
+  expect banner(tab) == "It rises!"
+  tab.click("Get the pattern")
+  expect tab.count(css(".sheet")) == 2 and tab.count(css(".sheet .tab")) == 6
+  expect tab.texts(css(".instructions li"))[0]
+    == "Wall A: tab 1 onto the base, and tab 2 onto the cover."
+  expect tab.is_enabled("Print")
+}
 
 test "the castle opens by itself" {
   tab = open_tab("/")
